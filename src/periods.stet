@@ -1,0 +1,113 @@
+// Runs of whole days, and timelines that say what holds on each day.
+import time
+
+pub type Day = time.DayNumber
+
+// The ends of the calendar, which stand for "since always" and "still".
+pub const first_day: Day = -719_528
+pub const last_day: Day = 2_932_896
+
+// Both ends are included.
+pub data Period { first: Day, last: Day } where first <= last
+
+pub fn Period.has(self, day: Int) -> Bool { @first <= day <= @last }
+
+// The shortest period that holds both.
+pub fn Period.joined(self, other: Period) -> Period {
+  Period { first: min(@first, other.first), last: max(@last, other.last) }
+}
+
+pub fn date(day: Day) -> time.Date { time.Date.from_day_number(day) }
+
+// Whole months are written as months, as in "2024-03" or "2024-01 to 2024-03".
+pub fn Period.words(self) -> Text {
+  start = date(@first)
+  end = date(@last)
+  is_months = start.day == 1 and end == end.year_month().last_day()
+  (opening, closing) = if is_months {
+    ("{start.year_month()}", "{end.year_month()}")
+  } else {
+    ("{start}", "{end}")
+  }
+
+  if opening == closing { opening } else { "{opening} to {closing}" }
+}
+
+// Returns the same days in order, as the fewest periods.
+pub fn merged(periods: [Period]) -> List<Period> {
+  var runs = List<Period>()
+  for period in periods.sorted_by(each => each.first) {
+    if runs.last() is some(run) and period.first <= run.last + 1 {
+      runs[runs.size - 1] = run.joined(period)
+    } else {
+      runs.push(period)
+    }
+  }
+
+  runs
+}
+
+pub data Span<T> { period: Period, value: T }
+
+// At most one value for each day.
+pub type Timeline<T> { pub readonly spans: List<Span<T>> = [] }
+  claim every j in 0..@spans.size {
+    every i in 0..j { @spans[i].period.last < @spans[j].period.first }
+  }
+
+pub fn Timeline.add(edit self, period: Period, take value: T) {
+  require @spans.is_empty() or @spans[@spans.size - 1].period.last < period.first
+
+  @spans.push(Span { period, value })
+}
+
+// Cuts a period wherever the value changes. A piece has none if the timeline has no value then.
+pub fn Timeline.cut<T: Copy + Equal>(self, period: Period) -> List<Span<T?>> {
+  // The pieces follow one another from the first day to the last, so no day is lost or repeated.
+  claim result.size > 0
+    and result[0].period.first == period.first
+    and result[result.size - 1].period.last == period.last
+  claim every i in 1..result.size { result[i].period.first == result[i - 1].period.last + 1 }
+  claim every piece in result { @agrees_with(piece) }
+
+  var pieces = List<Span<T?>>(), next = period.first
+  var at = @spans.partition_point(span => span.period.last < period.first)
+  loop {
+    piece: Span<T?> = if at == @spans.size or @spans[at].period.first > period.last {
+      Span { period: Period { first: next, last: period.last }, value: none }
+    } else if @spans[at].period.first > next {
+      Span { period: Period { first: next, last: @spans[at].period.first - 1 }, value: none }
+    } else {
+      span = @spans[at]
+      at += 1
+      Span {
+        period: Period { first: next, last: min(span.period.last, period.last) },
+        value: span.value,
+      }
+    }
+
+    last = piece.period.last
+    pieces.push(piece)
+    if last == period.last { return pieces }
+    next = last + 1
+  }
+}
+
+// Whether the timeline has the piece's value, or its lack of one, on every day of the piece.
+pub spec fn Timeline.agrees_with(self, piece: Span<T?>) -> Bool {
+  match piece.value {
+    some(value) => any span in @spans {
+      identical(span.value, value)
+        and span.period.first <= piece.period.first
+        and piece.period.last <= span.period.last
+    }
+    none => every span in @spans {
+      span.period.last < piece.period.first or piece.period.last < span.period.first
+    }
+  }
+}
+
+// The parts of a period in which the timeline has no value.
+pub fn Timeline.holes<T: Copy + Equal>(self, period: Period) -> List<Period> {
+  @cut(period).filter(piece => piece.value is none).map(piece => piece.period)
+}
