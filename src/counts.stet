@@ -1,0 +1,72 @@
+// The totals that each agency reports.
+import ./periods { Period }
+import ./sheets { Column, Mistake, Rows, Sheet, Spellings }
+
+pub table Side | area_noun: Str {
+  registry     | "registry district"
+  health       | "health area"
+}
+
+// A registration district or a health area. The two sources' names have nothing to do with each
+// other.
+pub data Area { side: Side, name: Text }
+
+pub fn Area.words(self) -> Text { "{@side.area_noun} {@name}" }
+
+pub type Births = Int where it >= 0
+
+// One row of a counts file. `births` is none if the row is there and its total is blank.
+pub data Return { area: Area, period: Period, births: Births?, line: Size }
+
+// The births that this return adds to a source's total.
+pub fn Return.births_for(self, side: Side) -> Births {
+  if @area.side == side and @births is some(births) { births } else { 0 }
+}
+
+pub fn read(side: Side, sheet: Sheet, edit area_names: Spellings) -> List<Return> {
+  var rows = sheet.rows()
+  area = rows.column(["area", "district"])
+  opening = rows.column(["from", "month"])
+  closing = if opening.name == "month" { opening } else { rows.column(["to"]) }
+  count = rows.column(["births"])
+
+  var returns = List<Return>(), total = 0
+  while rows.next() {
+    name = area_names.settle(rows.filled_cell(area))
+    period = rows.period(rows.days(opening).first, rows.days(closing).last)
+    births = read_births(rows, count)
+
+    // Every later sum is a part of this one, so none of them can overflow.
+    total =
+      total.checked_add(births else 0) else fail rows.mistake("the births are too many to add up")
+    returns.push(Return { area: Area { side, name }, period, births, line: rows.line() })
+  }
+
+  refuse_overlaps(sheet.name, returns)
+  returns
+}
+
+fn read_births(rows: Rows, column: Column) -> Births? {
+  cell = rows.cell(column)
+  if cell.is_empty() { return none }
+  if cell.parse_digits(10) is some(number) and Births.of(number) is some(births) { return births }
+  fail rows.mistake(
+    "births is \"{cell}\", which isn't a count. Leave it blank for a missing return"
+  )
+}
+
+// Two returns for one area and day would count that day's births twice.
+fn refuse_overlaps(file: Str, returns: [Return]) {
+  var latest = Map<Text, Return>()
+  for filed in returns.sorted_by(each => each.period.first) {
+    if latest.get(filed.area.name) is some(earlier) and earlier.period.last >= filed.period.first {
+      fail Mistake {
+        file,
+        line: filed.line,
+        message: "{filed.area.words()} already has a return for {periods.date(filed.period.first)}, on line {earlier.line}",
+      }
+    }
+
+    latest[filed.area.name] = filed
+  }
+}

@@ -1,0 +1,60 @@
+// Each return as "area period births @line", or else the mistake.
+fn outcome(text: Str) -> Text {
+  var names = Spellings.new()
+  returns = read(:health, Sheet { name: "c.csv", text }, edit names) catch e { return e.words() }
+  returns
+    .map(filed => {
+      births = if filed.births is some(number) { "{number}" } else { "blank" }
+      "{filed.area.name} {filed.period.words()} {births} @{filed.line}"
+    })
+    .join("; ")
+}
+
+test "a period is a month, or runs from one date or month to another" {
+  expect outcome("district,month,births\nNorth,2024-02,7") == "North 2024-02 7 @2"
+  expect outcome("area,from,to,births\nA,2024-01,2024-03,7\nA,2024-04-01,2024-04-07,0")
+    == "A 2024-01 to 2024-03 7 @2; A 2024-04-01 to 2024-04-07 0 @3"
+}
+
+test "a blank total is missing, and isn't zero" {
+  expect outcome("area,month,births\nA,2024-01, ") == "A 2024-01 blank @2"
+}
+
+test "a spreadsheet's habits are accepted" {
+  expect outcome(
+    "\u{feff}Births; Note ;Month;AREA\r\n;;;\r\n3;x;2024-01; Öst \r\n4;;2024-02;ÖST\r\n"
+  ) == "Öst 2024-01 3 @3; Öst 2024-02 4 @4"
+}
+
+test "a file needs its columns" {
+  expect outcome("") == "c.csv:1: there's no column called area or district"
+  expect outcome("area,births") == "c.csv:1: there's no column called from or month"
+  expect outcome("area,from,births") == "c.csv:1: there's no column called to"
+  expect outcome("area,month") == "c.csv:1: there's no column called births"
+  expect outcome("area,month,births,Births").starts_with("c.csv:1: ")
+}
+
+test "a bad row is refused with its line" {
+  head = "area,from,to,births\n"
+  expect outcome(head + ",2024-01,2024-01,1") == "c.csv:2: area is blank"
+  expect outcome(head + "A,2024-01,,1") == "c.csv:2: to is blank"
+  expect outcome(head + "A,2024-02,2024-01-31,1") == "c.csv:2: the period ends before it begins"
+  expect outcome(head + "A,2023-02-29,2024-01,1")
+    == `c.csv:2: from is "2023-02-29", which isn't a date like 2024-03-31 or a month like 2024-03`
+  expect outcome(head + "A,2024-01,2024-01").starts_with("c.csv:2: ")
+
+  bad = each("-1", "1.5", "1 200", "NA", "9223372036854775808")
+  expect outcome(head + "A,2024-01,2024-01,{bad}")
+    == "c.csv:2: births is \"{bad}\", which isn't a count. Leave it blank for a missing return"
+}
+
+test "a total that would overflow is refused" {
+  expect outcome("area,month,births\nA,2024-01,9223372036854775807\nB,2024-01,1")
+    == "c.csv:3: the births are too many to add up"
+}
+
+test "an area can't report a day twice" {
+  expect outcome(
+    "area,from,to,births\nA,2024-01-31,2024-02,1\nB,2024-01,2024-01,1\na,2024-01,2024-01,"
+  ) == "c.csv:2: health area A already has a return for 2024-01-31, on line 4"
+}
