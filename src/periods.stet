@@ -55,6 +55,8 @@ pub type Timeline<T> { pub readonly spans: List<Span<T>> = [] }
     every i in 0..j { @spans[i].period.last < @spans[j].period.first }
   }
 
+pub fn Timeline.new() -> Timeline<T> { Timeline {} }
+
 pub fn Timeline.add(edit self, period: Period, take value: T) {
   require @spans.is_empty() or @spans[@spans.size - 1].period.last < period.first
 

@@ -1,0 +1,30 @@
+// Everything that the two agencies supplied, checked and put in order.
+import ./counts { Return }
+import ./places { Patch }
+import ./sheets { Sheet, Spellings }
+
+pub data Sheets {
+  registry_areas: Sheet,
+  registry_counts: Sheet,
+  health_areas: Sheet,
+  health_counts: Sheet,
+}
+
+pub type Inputs {
+  // Both sources' returns, by their first day. No area has two for one day.
+  pub readonly returns: List<Return>,
+  pub readonly patches: List<Patch>,
+}
+
+pub fn read(files: Sheets) -> Inputs {
+  var villages = Spellings.new(), districts = Spellings.new(), areas = Spellings.new()
+  registry = places.read(:registry, files.registry_areas, edit districts, edit villages)
+  health = places.read(:health, files.health_areas, edit areas, edit villages)
+
+  var returns = counts.read(:registry, files.registry_counts, edit districts)
+  returns.append(counts.read(:health, files.health_counts, edit areas))
+
+  // No two returns tie, so the blocks' numbers don't depend on the order of the rows.
+  returns.sort_by(filed => (filed.period.first, Int(filed.area.side), filed.area.name[..]))
+  Inputs { returns, patches: places.patches(registry, health) }
+}

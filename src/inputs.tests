@@ -1,0 +1,39 @@
+import ./samples { sample }
+
+fn patches_of(districts: Str, areas: Str) -> Text {
+  inputs = read(sample(districts, areas)) catch e { return e.words() }
+  inputs.patches.map(patch => patch.villages.join("+")).join(" ")
+}
+
+test "villages share a patch only if both sources always kept them together" {
+  expect patches_of("N,Elm,, N,Ash,, N,Oak,,", "H,Ash,, H,Elm,, J,Oak,,") == "Ash+Elm Oak"
+  expect patches_of("N,Ash,, N,Elm,,2024-01 S,Elm,2024-02,", "H,Ash,, H,Elm,,") == "Ash Elm"
+  expect patches_of("N,Ash,,", "H,Elm,,") == "Ash Elm"
+}
+
+test "a village's name matches whatever its case" {
+  expect patches_of("N,Évora,,", "H,ÉVORA,,") == "Évora"
+}
+
+test "rows that repeat or continue a listing are one listing" {
+  expect patches_of("N,Ash,, N,Elm,2024-01, N,Elm,,2023-12 N,Elm,2020-01,2020-02", "") == "Ash+Elm"
+}
+
+test "a village can't be in two areas of one source at once" {
+  expect patches_of("N,Ash,,2024-01 S,Ash,2024-01-31,", "")
+    == "registry-areas.csv:3: Ash is in both registry district N (line 2) and S at once"
+  expect patches_of("", "H,Ash,,2020-01 H,Ash,2020-02, H,Ash,2021-01,2021-01 J,ash,2024-01,")
+    == "health-areas.csv:5: Ash is in both health area H (line 3) and J at once"
+}
+
+test "a bad listing is refused" {
+  expect patches_of("N,,,", "") == "registry-areas.csv:2: village is blank"
+  expect patches_of("N,Ash,2024-02,2024-01", "")
+    == "registry-areas.csv:2: the period ends before it begins"
+}
+
+test "returns are put in order, and take their area's spelling from its table" {
+  inputs = read(sample("North,Ash,,", "", "S,2024-02,1 NORTH,2024-02,2", "north,2024-01,2024-03,3"))
+  expect inputs.returns.map(filed => filed.area.words()).join(", ")
+    == "health area north, registry district North, registry district S"
+}
