@@ -1,0 +1,81 @@
+// Builds the smallest blocks of place and time that divide no return.
+//
+// Two returns that count the same village on the same day can't be compared apart, so they have to
+// be in one block. Nothing else joins returns, so no block could be smaller.
+import graph
+import ./counts { Return, Side }
+import ./coverage { Cell, Coverage }
+import ./inputs { Inputs }
+import ./periods { Period }
+
+// Some of a block's place and time. `patch` is a position in `Inputs.patches`.
+pub data Part { patch: Size, period: Period }
+
+// Since boundaries move, a block may hold a village for only some of its days.
+pub data Block { returns: List<Return> = [], parts: List<Part> = [] }
+
+pub fn Block.births(self, side: Side) -> Int { @returns.sum(filed => filed.births_for(side)) }
+
+// The blocks are in order of their first days.
+pub fn build(inputs: Inputs) -> List<Block> {
+  // Each count is in exactly one block, whole, and the blocks hold nothing else.
+  claim every filed: Return {
+    result.sum(block => block.returns.count_of(filed)) == inputs.returns.count_of(filed)
+  }
+
+  // The blocks add up to each source's total.
+  claim every side: Side {
+    result.sum(block => reported(block.returns, side)) == reported(inputs.returns, side)
+  }
+
+  coverage = Coverage.new(inputs.returns)
+  (block_of, block_count) = label_returns(inputs, coverage)
+  var blocks = List.filled(block_count, Block {})
+  for at, filed in inputs.returns { blocks[block_of[at]].returns.push(filed) }
+
+  for at, patch in inputs.patches {
+    for cell in coverage.cells(patch) {
+      if any_return(cell) is some(filed) { blocks[block_of[filed]].add_part(at, cell.period) }
+    }
+  }
+
+  blocks
+}
+
+// All the births that a source reported in these returns.
+pub spec fn reported(returns: [Return], side: Side) -> Int {
+  returns.sum(filed => if filed.area.side == side { filed.births else 0 } else { 0 })
+}
+
+// Returns the block of each return, and the number of blocks.
+fn label_returns(inputs: Inputs, coverage: Coverage) -> (List<Size>, Size) {
+  var joined = graph.UnionFind.new()
+  for patch in inputs.patches {
+    for cell in coverage.cells(patch) {
+      if cell.registry is :counted(a) and cell.health is :counted(b) { _ = joined.union(a, b) }
+    }
+  }
+
+  var numbers = Map<Size, Size>()
+  block_of =
+    joined.labels(inputs.returns.size).map(root => numbers.get_or_insert(root, numbers.size))
+  (block_of, numbers.size)
+}
+
+fn any_return(cell: Cell) -> Size? {
+  match (cell.registry, cell.health) {
+    (:counted(filed), _) | (_, :counted(filed)) => filed
+    else => none
+  }
+}
+
+// A patch's parts have to be added in order of time.
+fn Block.add_part(edit self, patch: Size, period: Period) {
+  if edit @parts.last() is some(part)
+      and part.patch == patch
+      and part.period.last + 1 == period.first {
+    part.period = part.period.joined(period)
+  } else {
+    @parts.push(Part { patch, period })
+  }
+}

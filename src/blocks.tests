@@ -1,0 +1,80 @@
+import ./inputs { Sheets }
+import ./samples { sample }
+
+// Each block as its villages and their days, and then its two totals.
+fn outline(files: Sheets) -> List<Text> {
+  given = inputs.read(files)
+  build(given).map(block => {
+    parts = block.parts.map(part => {
+      "{given.patches[part.patch].villages.join("+")} {part.period.words()}"
+    })
+
+    "{parts.join(", ")}: {block.births(:registry)} v {block.births(:health)}"
+  })
+}
+
+test "no returns make no blocks" { expect outline(sample("N,Ash,,", "H,Ash,,")).is_empty() }
+
+test "areas and periods that match are compared one to one" {
+  expect outline(
+    sample(
+      "N,Ash,, S,Elm,,",
+      "H,Ash,, J,Elm,,",
+      "N,2024-01,1 N,2024-02,2 S,2024-01,3",
+      "H,2024-01,2024-01,4 H,2024-02,2024-02,5 J,2024-01,2024-01,6",
+    )
+  ) == ["Ash 2024-01: 1 v 4", "Elm 2024-01: 3 v 6", "Ash 2024-02: 2 v 5"]
+}
+
+test "areas that overlap in a chain make one block" {
+  expect outline(
+    sample(
+      "N,Ash,, N,Elm,, S,Oak,, S,Yew,,",
+      "H,Ash,, J,Elm,, J,Oak,, K,Yew,,",
+      "N,2024-01,1 S,2024-01,2",
+      "H,2024-01,2024-01,10 J,2024-01,2024-01,20 K,2024-01,2024-01,30",
+    )
+  ) == ["Ash 2024-01, Elm 2024-01, Oak 2024-01, Yew 2024-01: 3 v 60"]
+}
+
+test "a block runs until both sources end a period on the same day" {
+  expect outline(
+    sample(
+      "N,Ash,,",
+      "H,Ash,,",
+      "N,2024-01,1 N,2024-02,2 N,2024-03,4",
+      "H,2024-01-01,2024-02-01,10 H,2024-02-02,2024-02-29,20 H,2024-03,2024-03,40",
+    )
+  ) == ["Ash 2024-01 to 2024-02: 3 v 30", "Ash 2024-03: 4 v 40"]
+}
+
+test "a village that moves in one source joins its two areas for just that period" {
+  expect outline(
+    sample(
+      "N,Ash,, N,Elm,,2024-01-15 S,Elm,2024-01-16, S,Oak,,",
+      "H,Ash,, H,Elm,,2024-01 J,Elm,2024-02, J,Oak,,",
+      "N,2024-01,1 S,2024-01,2 N,2024-02,3 S,2024-02,4",
+      "H,2024-01,2024-01,10 J,2024-01,2024-01,20 H,2024-02,2024-02,30 J,2024-02,2024-02,40",
+    )
+  )
+    == [
+      "Ash 2024-01, Elm 2024-01, Oak 2024-01: 3 v 30",
+      "Ash 2024-02: 3 v 30",
+      "Elm 2024-02, Oak 2024-02: 4 v 40",
+    ]
+}
+
+test "a village that moves in both sources on one day joins nothing" {
+  expect outline(
+    sample(
+      "N,Ash,, N,Elm,,2024-01-15 S,Elm,2024-01-16, S,Oak,,",
+      "H,Ash,, H,Elm,,2024-01-15 J,Elm,2024-01-16, J,Oak,,",
+      "N,2024-01,1 S,2024-01,2",
+      "H,2024-01,2024-01,10 J,2024-01,2024-01,20",
+    )
+  )
+    == [
+      "Ash 2024-01, Elm 2024-01-01 to 2024-01-15: 1 v 10",
+      "Elm 2024-01-16 to 2024-01-31, Oak 2024-01: 2 v 20",
+    ]
+}
