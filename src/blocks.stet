@@ -5,6 +5,7 @@
 import graph
 import ./counts { Return, Side }
 import ./coverage { Cell, Coverage }
+import ./gaps { Gap }
 import ./inputs { Inputs }
 import ./periods { Period }
 
@@ -12,9 +13,51 @@ import ./periods { Period }
 pub data Part { patch: Size, period: Period }
 
 // Since boundaries move, a block may hold a village for only some of its days.
-pub data Block { returns: List<Return> = [], parts: List<Part> = [] }
+pub data Block {
+  returns: List<Return> = [],
+  parts: List<Part> = [],
+  // Where only one source has a row. Blank totals are seen in `returns`.
+  gaps: List<Gap> = [],
+}
 
-pub fn Block.births(self, side: Side) -> Int { @returns.sum(filed => filed.births_for(side)) }
+// Each number is how many births the registry is below or above the health service.
+pub type Verdict = shortfall(Int) | surplus(Int) | equal | incomplete
+
+pub fn Block.births(self, side: Side) -> Int {
+  claim result == reported(@returns, side)
+
+  @returns.sum(filed => filed.births_for(side))
+}
+
+pub fn Block.verdict(self) -> Verdict {
+  claim (result is :incomplete) == @lacks_a_return()
+  claim match result {
+    :shortfall(births) => births > 0 and @excess() == -births
+    :surplus(births) => births > 0 and @excess() == births
+    :equal => @excess() == 0
+    :incomplete => true
+  }
+
+  if not @gaps.is_empty() or @returns.any(filed => filed.births is none) { return :incomplete }
+  excess = @births(:registry) - @births(:health)
+  if excess < 0 { :shortfall(-excess) } else if excess > 0 { :surplus(excess) } else { :equal }
+}
+
+pub spec fn Block.lacks_a_return(self) -> Bool {
+  @gaps.size > 0 or any filed in @returns { filed.births is none }
+}
+
+pub spec fn Block.excess(self) -> Int {
+  reported(@returns, :registry) - reported(@returns, :health)
+}
+
+// All that keeps the block from being compared.
+pub fn Block.missing(self) -> List<Gap> {
+  blanks = @returns
+    .filter(filed => filed.births is none)
+    .map(filed => Gap { cause: :left_blank(filed.area), period: filed.period })
+  gaps.merged(blanks + @gaps)
+}
 
 // The blocks are in order of their first days.
 pub fn build(inputs: Inputs) -> List<Block> {
@@ -35,9 +78,11 @@ pub fn build(inputs: Inputs) -> List<Block> {
 
   for at, patch in inputs.patches {
     for cell in coverage.cells(patch) {
-      if any_return(cell) is some(filed) { blocks[block_of[filed]].add_part(at, cell.period) }
+      if any_return(cell) is some(filed) { blocks[block_of[filed]].add_cell(at, cell) }
     }
   }
+
+  for (filed, gap) in gaps.unplaced(inputs) { blocks[block_of[filed]].gaps.push(gap) }
 
   blocks
 }
@@ -69,8 +114,15 @@ fn any_return(cell: Cell) -> Size? {
   }
 }
 
-// A patch's parts have to be added in order of time.
-fn Block.add_part(edit self, patch: Size, period: Period) {
+// A patch's cells have to be added in order of time.
+fn Block.add_cell(edit self, patch: Size, cell: Cell) {
+  period = cell.period
+  if gaps.cause_of(cell.registry, :registry, patch) is some(cause) {
+    @gaps.push(Gap { cause, period })
+  }
+
+  if gaps.cause_of(cell.health, :health, patch) is some(cause) { @gaps.push(Gap { cause, period }) }
+
   if edit @parts.last() is some(part)
       and part.patch == patch
       and part.period.last + 1 == period.first {

@@ -12,6 +12,10 @@ pub data Period { first: Day, last: Day } where first <= last
 
 pub fn Period.has(self, day: Int) -> Bool { @first <= day <= @last }
 
+pub fn Period.overlaps(self, other: Period) -> Bool {
+  @first <= other.last and other.first <= @last
+}
+
 // The shortest period that holds both.
 pub fn Period.joined(self, other: Period) -> Period {
   Period { first: min(@first, other.first), last: max(@last, other.last) }
