@@ -1,5 +1,6 @@
 import ./inputs { Sheets }
 import ./samples { sample }
+import ./worlds { Row, World }
 
 // Each block as its villages and their days, and then its two totals.
 fn outline(files: Sheets) -> List<Text> {
@@ -77,4 +78,76 @@ test "a village that moves in both sources on one day joins nothing" {
       "Ash 2024-01, Elm 2024-01-01 to 2024-01-15: 1 v 10",
       "Elm 2024-01-16 to 2024-01-31, Oak 2024-01: 2 v 20",
     ]
+}
+
+fn number(name: Str) -> Int { name.to_int() else panic("a world's names are numbers") }
+
+fn Block.rows(self) -> List<Row> {
+  @returns.map(filed => {
+    Row {
+      side: Int(filed.area.side),
+      area: number(filed.area.name),
+      first: filed.period.first,
+      last: filed.period.last,
+      births: filed.births,
+    }
+  })
+}
+
+fn Block.village_days(self, given: Inputs) -> List<(Int, Int)> {
+  var days = List<(Int, Int)>()
+  for part in @parts {
+    for village in given.patches[part.patch].villages {
+      for day in part.period.first..=part.period.last { days.push((number(village), day)) }
+    }
+  }
+
+  days.sorted()
+}
+
+test "the blocks, their villages and their verdicts match the model's" (seed: u64) {
+  world = World(seed)
+  given = inputs.read(world.sheets())
+  built = build(given)
+  groups = world.groups()
+  expect built.size == groups.size
+  for group in groups {
+    block = built.first_where(each => each.rows().has(group[0])) else panic("a row was lost")
+    expect block.returns.size == group.size and group.all(row => block.rows().has(row))
+    expect block.village_days(given) == world.counted_by(group).keys().sorted()
+    expect world.excess(group) == match block.verdict() {
+      :shortfall(births) => some(-births)
+      :surplus(births) => some(births)
+      :equal => some(0)
+      :incomplete => none
+    }
+  }
+}
+
+// This goes by the meaning of "smallest", and not by how the blocks are found.
+test "no part of a block could be compared by itself" (seed: u64) {
+  world = World(seed)
+  for block in build(inputs.read(world.sheets())) {
+    rows = block.rows()
+    if rows.size > 8 { continue }  // Larger ones have too many subsets, and are left to the model.
+    for subset in 1..(1 << rows.size) - 1 {
+      var sides: List<List<Row>> = [[], []]
+      for at, row in rows {
+        if ((subset >> at) & 1) == 1 { sides[row.side].push(row) }
+      }
+
+      expect world.counted_by(sides[0]) != world.counted_by(sides[1])
+    }
+  }
+}
+
+test "the random worlds have blocks of every kind, and large ones that are complete" {
+  all = List
+    .filled_by(100, seed => build(inputs.read(World(u64(seed)).sheets())))
+    .flat_map(each => each)
+  expect all.count(block => block.verdict() is :shortfall(_)) > 100
+  expect all.count(block => block.verdict() is :surplus(_)) > 100
+  expect all.count(block => block.verdict() is :equal) > 50
+  expect all.count(block => block.verdict() is :incomplete and block.returns.size > 1) > 50
+  expect all.count(block => block.verdict() is not :incomplete and block.returns.size > 5) > 50
 }
