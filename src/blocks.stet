@@ -51,6 +51,20 @@ pub spec fn Block.excess(self) -> Int {
   reported(@returns, :registry) - reported(@returns, :health)
 }
 
+// From the first day of any of the block's returns to the last.
+pub fn Block.period(self) -> Period {
+  var period = @returns[0].period
+  for filed in @returns { period = period.joined(filed.period) }
+  period
+}
+
+// A source's areas that have a row in this block, in order of name.
+pub fn Block.area_names(self, side: Side) -> List<Text> {
+  Set.of(@returns.filter(filed => filed.area.side == side).map(filed => filed.area.name))
+    .keys()
+    .sorted()
+}
+
 // All that keeps the block from being compared.
 pub fn Block.missing(self) -> List<Gap> {
   blanks = @returns

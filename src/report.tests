@@ -1,0 +1,35 @@
+import ./inputs { Sheets }
+import ./samples { sample }
+
+fn overview_of(files: Sheets) -> Text {
+  given = inputs.read(files)
+  overview(given, blocks.build(given))
+}
+
+test "with no returns, there's just a summary of zeros" {
+  expect overview_of(sample("N,Ash,,", "H,Ash,,"))
+    .ends_with("Total            0         0       0\n\nNo complete block has a shortfall.\n")
+}
+
+test "the largest count is reported exactly" {
+  files = sample("N,Ash,,", "H,Ash,,", "N,2024-01,0", "H,2024-01,2024-01,9223372036854775807")
+  expect overview_of(files).contains("is 9,223,372,036,854,775,807 births short (100.0%)")
+}
+
+test "a long list of areas is cut short" {
+  names = ["A", "B", "C", "D", "E", "F"]
+  districts = names.map(name => "{name},{name},,").join(" ")
+  areas = names.map(name => "H,{name},,").join(" ")
+  registry = names.map(name => "{name},2024-01,1").join(" ")
+  expect overview_of(sample(districts, areas, registry, "H,2024-01,2024-01,7"))
+    .contains("   2024-01; registry: A, B, C, D and 2 more; health: H\n")
+}
+
+test "returns that both sources lack are listed" {
+  expect overview_of(sample("N,Ash,, S,Elm,,", "H,Ash,,", "N,2024-01,1", "H,2024-01,2024-01,1"))
+    .contains("no return either\n   registry district S has no return for 2024-01\n")
+}
+
+test "a name can't send the terminal a command" {
+  expect not overview_of(sample("", "", "N\u{1b}[2J,2024-01,1")).contains("\u{1b}")
+}
