@@ -1,4 +1,5 @@
 // Everything that the two agencies supplied, checked and put in order.
+import ./borders { Border }
 import ./counts { Return }
 import ./places { Patch }
 import ./sheets { Sheet, Spellings }
@@ -8,12 +9,14 @@ pub data Sheets {
   registry_counts: Sheet,
   health_areas: Sheet,
   health_counts: Sheet,
+  borders: Sheet? = none,
 }
 
 pub type Inputs {
   // Both sources' returns, by their first day. No area has two for one day.
   pub readonly returns: List<Return>,
   pub readonly patches: List<Patch>,
+  pub readonly borders: List<Border>,
 }
 
 pub fn read(files: Sheets) -> Inputs {
@@ -26,5 +29,13 @@ pub fn read(files: Sheets) -> Inputs {
 
   // No two returns tie, so the blocks' numbers don't depend on the order of the rows.
   returns.sort_by(filed => (filed.period.first, Int(filed.area.side), filed.area.name[..]))
-  Inputs { returns, patches: places.patches(registry, health) }
+
+  patches = places.patches(registry, health)
+  touching: List<Border> = if files.borders is some(sheet) {
+    borders.read(sheet, patches, edit villages)
+  } else {
+    []
+  }
+
+  Inputs { returns, patches, borders: touching }
 }

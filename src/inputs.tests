@@ -1,4 +1,4 @@
-import ./samples { sample }
+import ./samples { sample, sheet }
 
 fn patches_of(districts: Str, areas: Str) -> Text {
   inputs = read(sample(districts, areas)) catch e { return e.words() }
@@ -36,4 +36,24 @@ test "returns are put in order, and take their area's spelling from its table" {
   inputs = read(sample("North,Ash,,", "", "S,2024-02,1 NORTH,2024-02,2", "north,2024-01,2024-03,3"))
   expect inputs.returns.map(filed => filed.area.words()).join(", ")
     == "health area north, registry district North, registry district S"
+}
+
+fn borders_of(rows: Str) -> Text {
+  files = sample("N,Ash,, N,Elm,, S,Oak,,", "H,Yew,,")
+  inputs = read(Sheets {
+    ..files,
+    borders: sheet("borders.csv", "village,neighbor", rows),
+  }) catch e {
+    return e.words()
+  }
+
+  inputs.borders.map(border => "{border.one.name}-{border.other.name}").join(" ")
+}
+
+test "one border is kept for each pair of patches" {
+  expect borders_of("Yew,Oak Elm,Oak oak,ash Ash,Elm Ash,Ash") == "Ash-Oak Oak-Yew"
+}
+
+test "a border with an unknown village is refused" {
+  expect borders_of("Ash,Oak Ash,Oke") == "borders.csv:3: Oke is in neither source's table of areas"
 }

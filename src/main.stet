@@ -14,6 +14,7 @@ import ./sheets { Mistake, Sheet }
 //   registry-areas.csv   district, village, from, to
 //   health-counts.csv    area, from, to, births
 //   health-areas.csv     area, village, from, to
+//   borders.csv          village, neighbor (optional)
 type Command =
   | report(folder: cli.File)  // rank the shortfalls, and list what's missing
 
@@ -26,11 +27,13 @@ fn read_sheet(folder: Path, name: Str) -> Sheet {
 }
 
 fn read_inputs(folder: Path) -> Inputs {
+  borders = some(read_sheet(folder, "borders.csv")) catch io.Error { reason: :missing, .. } { none }
   inputs.read(Sheets {
     registry_areas: read_sheet(folder, "registry-areas.csv"),
     registry_counts: read_sheet(folder, "registry-counts.csv"),
     health_areas: read_sheet(folder, "health-areas.csv"),
     health_counts: read_sheet(folder, "health-counts.csv"),
+    borders,
   })
 }
 

@@ -1,0 +1,47 @@
+// The optional table of villages that touch.
+import ./places { Patch }
+import ./sheets { Column, Rows, Sheet, Spellings }
+
+// `patch` is a position in the list of patches.
+pub data Village { name: Text, patch: Size }
+
+pub data Border { one: Village, other: Village }
+
+// Returns one border for each pair of patches that touch: the first in order of name.
+pub fn read(sheet: Sheet, patches: [Patch], edit village_names: Spellings) -> List<Border> {
+  var patch_of = Map<Text, Size>()
+  for at, patch in patches {
+    for name in patch.villages { patch_of[name] = at }
+  }
+
+  var rows = sheet.rows()
+  village = rows.column(["village"])
+  neighbor = rows.column(["neighbor", "neighbour"])
+
+  var borders = List<Border>()
+  while rows.next() {
+    a = read_village(rows, village, patch_of, edit village_names)
+    b = read_village(rows, neighbor, patch_of, edit village_names)
+    if a.patch == b.patch { continue }
+    borders.push(
+      if a.patch < b.patch { Border { one: a, other: b } } else { Border { one: b, other: a } }
+    )
+  }
+
+  borders.sort_by(
+    each => (each.one.patch, each.other.patch, each.one.name[..], each.other.name[..])
+  )
+  borders.dedup_by(each => (each.one.patch, each.other.patch))
+  borders
+}
+
+fn read_village(
+  rows: Rows,
+  column: Column,
+  patch_of: Map<Text, Size>,
+  edit names: Spellings,
+) -> Village {
+  name = names.settle(rows.filled_cell(column))
+  patch = patch_of.get(name) else fail rows.mistake("{name} is in neither source's table of areas")
+  Village { name, patch }
+}
