@@ -1,6 +1,6 @@
 import ./inputs { Sheets }
 import ./samples { sample }
-import ./worlds { Row, World }
+import ./worlds { Row, World, number, rows_of }
 
 // Each block as its villages and their days, and then its two totals.
 fn outline(files: Sheets) -> List<Text> {
@@ -80,20 +80,6 @@ test "a village that moves in both sources on one day joins nothing" {
     ]
 }
 
-fn number(name: Str) -> Int { name.to_int() else panic("a world's names are numbers") }
-
-fn Block.rows(self) -> List<Row> {
-  @returns.map(filed => {
-    Row {
-      side: Int(filed.area.side),
-      area: number(filed.area.name),
-      first: filed.period.first,
-      last: filed.period.last,
-      births: filed.births,
-    }
-  })
-}
-
 fn Block.village_days(self, given: Inputs) -> List<(Int, Int)> {
   var days = List<(Int, Int)>()
   for part in @parts {
@@ -112,8 +98,8 @@ test "the blocks, their villages and their verdicts match the model's" (seed: u6
   groups = world.groups()
   expect built.size == groups.size
   for group in groups {
-    block = built.first_where(each => each.rows().has(group[0])) else panic("a row was lost")
-    expect block.returns.size == group.size and group.all(row => block.rows().has(row))
+    block = built.first_where(each => rows_of(each).has(group[0])) else panic("a row was lost")
+    expect block.returns.size == group.size and group.all(row => rows_of(block).has(row))
     expect block.village_days(given) == world.counted_by(group).keys().sorted()
     expect world.excess(group) == match block.verdict() {
       :shortfall(births) => some(-births)
@@ -128,7 +114,7 @@ test "the blocks, their villages and their verdicts match the model's" (seed: u6
 test "no part of a block could be compared by itself" (seed: u64) {
   world = World(seed)
   for block in build(inputs.read(world.sheets())) {
-    rows = block.rows()
+    rows = rows_of(block)
     if rows.size > 8 { continue }  // Larger ones have too many subsets, and are left to the model.
     for subset in 1..(1 << rows.size) - 1 {
       var sides: List<List<Row>> = [[], []]

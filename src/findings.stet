@@ -1,5 +1,5 @@
 // What the blocks show: their totals by verdict, and the shortfalls in order.
-import ./blocks { Block, Verdict }
+import ./blocks { Block }
 
 // `block` is a position in the list of blocks.
 pub data Shortfall { block: Size, births: Int }

@@ -61,6 +61,13 @@ pub type Timeline<T> { pub readonly spans: List<Span<T>> = [] }
 
 pub fn Timeline.new() -> Timeline<T> { Timeline {} }
 
+// The spans may be in any order, but mustn't overlap.
+pub fn Timeline.of<T: Copy>(spans: [Span<T>]) -> Timeline<T> {
+  var timeline = Timeline<T> {}
+  for span in spans.sorted_by(each => each.period.first) { timeline.add(span.period, span.value) }
+  timeline
+}
+
 pub fn Timeline.add(edit self, period: Period, take value: T) {
   require @spans.is_empty() or @spans[@spans.size - 1].period.last < period.first
 

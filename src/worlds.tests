@@ -1,6 +1,7 @@
 // Small random countries, and a slow model of them that looks at one village and day at a time.
 // The model is written from the spec, and calls none of the program's logic.
 import random
+import ./blocks { Block }
 import ./inputs { Sheets }
 import ./samples { sheet }
 
@@ -15,6 +16,7 @@ pub data World {
   // `area_on[side][village][day]`, which is none if the village isn't listed.
   area_on: List<List<List<Int?>>>,
   rows: List<Row>,
+  borders: List<(Int, Int)> = [],
 }
 
 // In half of the worlds nothing is missing, so that there are enough complete blocks.
@@ -44,8 +46,17 @@ pub fn World.new(seed: u64) -> World {
     }
   }
 
+  for _ in 0..rng.below(4) {
+    (a, b) = (rng.below(village_count), rng.below(village_count))
+    if world.lists(a) and world.lists(b) { world.borders.push((a, b)) }
+  }
+
   rng.shuffle(edit world.rows)
   world
+}
+
+fn World.lists(self, village: Int) -> Bool {
+  @area_on.any(side => side[village].any(area => area is not none))
 }
 
 fn random_history(edit rng: random.Rng, is_flawed: Bool) -> List<Int?> {
@@ -88,7 +99,27 @@ pub fn World.sheets(self) -> Sheets {
     registry_counts: sheet("registry-counts.csv", "area,from,to,births", @counts_text(0)),
     health_areas: sheet("health-areas.csv", "area,village,from,to", @areas_text(1)),
     health_counts: sheet("health-counts.csv", "area,from,to,births", @counts_text(1)),
+    borders: sheet(
+      "borders.csv",
+      "village,neighbor",
+      @borders.map(((a, b)) => "{a},{b}").join(" "),
+    ),
   }
+}
+
+pub fn number(name: Str) -> Int { name.to_int() else panic("a world's names are numbers") }
+
+// A block that the program built, in the model's terms.
+pub fn rows_of(block: Block) -> List<Row> {
+  block.returns.map(filed => {
+    Row {
+      side: Int(filed.area.side),
+      area: number(filed.area.name),
+      first: filed.period.first,
+      last: filed.period.last,
+      births: filed.births,
+    }
+  })
 }
 
 // The villages and days that these rows count.
@@ -139,4 +170,21 @@ fn World.is_unplaced(self, row: Row) -> Bool {
   }
 
   counted.is_empty()
+}
+
+pub fn World.follows(self, earlier: [Row], later: [Row]) -> Bool {
+  next = @counted_by(later)
+  @counted_by(earlier).any(((village, day)) => next.has((village, day + 1)))
+}
+
+pub fn World.is_beside(self, a: [Row], b: [Row]) -> Bool { @reaches(a, b) or @reaches(b, a) }
+
+fn World.reaches(self, here: [Row], there: [Row]) -> Bool {
+  beyond = @counted_by(there)
+  @counted_by(here).any(((village, day)) => {
+    @borders.any(((one, other)) => one == village and beyond.has((other, day)))
+      or there.any(
+        row => row.first <= day <= row.last and @area_on[row.side][village].has(row.area)
+      )
+  })
 }

@@ -1,0 +1,128 @@
+// Finds the surpluses next to each shortfall, which may hold its missing births. They're only
+// pointed out: no birth is ever moved from one block to another.
+import ./blocks { Block }
+import ./counts { Area }
+import ./findings
+import ./inputs { Inputs }
+import ./periods { Span, Timeline }
+
+// Why two blocks are neighbors.
+pub type Clue =
+  // The second block takes over this village on the day after the first leaves off.
+  | follows(village: Text)
+  // On some day, each block holds one of these villages.
+  | touches(village: Text, neighbor: Text)
+  // On some day, one block holds the village, and the other an area that it's in at another time.
+  | moved(village: Text, area: Area)
+
+pub fn Clue.is_late(self) -> Bool { self is :follows(_) }
+
+pub fn Clue.words(self) -> Text {
+  match self {
+    :follows(village) => "it comes next in {village}"
+    :touches(village, neighbor) => "{village} borders {neighbor}"
+    :moved(village, area) => "{village} is in {area.words()} at another time"
+  }
+}
+
+// `shortfall` and `surplus` are positions in the list of blocks, and `births` is the whole surplus.
+pub data Lead { shortfall: Size, surplus: Size, births: Int, clue: Clue }
+
+// Late registrations come first, and then the larger surpluses.
+pub fn find(given: Inputs, all: [Block]) -> List<Lead> {
+  claim every lead in result {
+    lead.shortfall < all.size and findings.is_short(all[lead.shortfall])
+  }
+
+  claim every lead in result {
+    lead.surplus < all.size
+      and not all[lead.surplus].lacks_a_return()
+      and all[lead.surplus].excess() == lead.births
+      and lead.births > 0
+  }
+
+  verdicts = all.map(block => block.verdict())
+  var leads = List<Lead>()
+  for pair, clue in neighbors(given, all).clues {
+    if verdicts[pair.from] is :shortfall(_) and verdicts[pair.to] is :surplus(births) {
+      leads.push(Lead { shortfall: pair.from, surplus: pair.to, births, clue })
+    }
+  }
+
+  leads.sort_by(lead => (not lead.clue.is_late(), -lead.births, lead.surplus))
+  leads
+}
+
+data Pair { from: Size, to: Size, is_late: Bool }
+
+// Two blocks may be neighbors both in time and in place. The first clue of each kind is kept.
+type Neighbors { clues: Map<Pair, Clue> = Map() }
+
+fn Neighbors.add(edit self, from: Size, to: Size, clue: Clue) {
+  pair = Pair { from, to, is_late: clue.is_late() }
+  if from != to and not @clues.has(pair) { @clues[pair] = clue }
+}
+
+// Adds each two blocks that these timelines have on the same day.
+fn Neighbors.add_side_by_side(edit self, here: Timeline<Size>, there: Timeline<Size>, clue: Clue) {
+  for span in here.spans {
+    for piece in there.cut(span.period) {
+      other = piece.value else continue
+      @add(span.value, other, clue)
+      @add(other, span.value, clue)
+    }
+  }
+}
+
+fn neighbors(given: Inputs, all: [Block]) -> Neighbors {
+  by_patch = blocks_by_patch(all, given.patches.size)
+  by_area = blocks_by_area(all)
+  var found = Neighbors {}
+
+  // A real border is better evidence than a past boundary, so these go first.
+  for border in given.borders {
+    clue = Clue.touches(border.one.name, border.other.name)
+    found.add_side_by_side(by_patch[border.one.patch], by_patch[border.other.patch], clue)
+  }
+
+  for at, patch in given.patches {
+    village = patch.villages[0]
+    spans = by_patch[at].spans
+    for i in 1..spans.size {
+      if spans[i - 1].period.last + 1 == spans[i].period.first {
+        found.add(spans[i - 1].value, spans[i].value, :follows(village))
+      }
+    }
+
+    for area in Set.of((patch.registry.spans + patch.health.spans).map(stay => stay.value)) {
+      there = by_area.get(area) else continue
+      found.add_side_by_side(by_patch[at], there, :moved(village, area))
+    }
+  }
+
+  found
+}
+
+// The block that holds each patch on each day.
+fn blocks_by_patch(all: [Block], patch_count: Size) -> List<Timeline<Size>> {
+  var spans = List.filled(patch_count, List<Span<Size>>())
+  for at, block in all {
+    for part in block.parts {
+      spans[part.patch].push(Span { period: part.period, value: at })
+    }
+  }
+
+  spans.map(each => Timeline.of(each))
+}
+
+// The block that holds each area's return for each day.
+fn blocks_by_area(all: [Block]) -> Map<Area, Timeline<Size>> {
+  var spans = Map<Area, List<Span<Size>>>()
+  for at, block in all {
+    for filed in block.returns {
+      spans.get_or_insert(filed.area, []).push(Span { period: filed.period, value: at })
+    }
+  }
+
+  Map.of_pairs(spans.map((area, each) => (area, Timeline.of(each))))
+}
