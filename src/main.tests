@@ -5,6 +5,7 @@ const registry_areas: [u8] = embed "../example/registry-areas.csv"
 const registry_counts: [u8] = embed "../example/registry-counts.csv"
 const health_areas: [u8] = embed "../example/health-areas.csv"
 const health_counts: [u8] = embed "../example/health-counts.csv"
+const borders: [u8] = embed "../example/borders.csv"
 const example_report: [u8] = embed "../test/example-report.txt"
 
 const example: List<(Text, List<u8>)> = [
@@ -12,6 +13,7 @@ const example: List<(Text, List<u8>)> = [
   ("in/registry-counts.csv", registry_counts),
   ("in/health-areas.csv", health_areas),
   ("in/health-counts.csv", health_counts),
+  ("in/borders.csv", borders),
 ]
 
 fn with_example(scene: fn()) {
@@ -36,6 +38,15 @@ test "the order of the rows doesn't change the report" with scenarios {
     }
 
     expect run_command("report in") == CommandResult { stdout: example_report.utf8_lossy() }
+  })
+}
+
+test "borders.csv may be left out" with scenarios {
+  scenarios.run(main, autostart: false, () => {
+    for (path, contents) in example[..4] { write_file(path, contents) }
+    outcome = run_command("report in")
+    expect outcome.exit_code == 0 and outcome.stdout.contains("Late registration?")
+    expect not outcome.stdout.contains("Across a boundary?")
   })
 }
 

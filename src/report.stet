@@ -4,44 +4,84 @@ import unicode
 import ./blocks { Block }
 import ./counts { Side }
 import ./findings { Shortfall, Tally }
-import ./gaps
+import ./gaps { Gap }
 import ./inputs { Inputs }
+import ./leads { Lead }
 
 // A line names this many of a block's areas, and counts the rest.
 const max_names = 4
 
 pub fn overview(given: Inputs, all: [Block]) -> Text {
-  var text = summary_table(all)
+  sections = [
+    summary_table(all),
+    shortfall_section(given, all),
+    incomplete_section(given, all),
+    unreported_section(given),
+    if all.is_empty() { "" } else { titled("All blocks", block_table(all)) },
+  ]
 
+  sections.filter(text => not text.is_empty()).join("\n")
+}
+
+fn shortfall_section(given: Inputs, all: [Block]) -> Text {
   ranking = findings.rank(all)
-  text.add(
-    if ranking.is_empty() {
-      "\nNo complete block has a shortfall.\n"
-    } else {
-      "\nShortfalls, largest first\n"
-    }
-  )
-  for at, shortfall in ranking { text.add(shortfall_entry(at + 1, shortfall, all)) }
+  if ranking.is_empty() { return "No complete block has a shortfall.\n" }
 
-  if all.any(block => block.verdict() is :incomplete) {
-    text.add("\nIncomplete blocks, not compared\n")
+  found = leads.find(given, all)
+  by_shortfall = found.group_by(lead => lead.shortfall)
+  var sharers = Map<Size, Set<Size>>()
+  for lead in found {
+    sharers.get_or_insert(lead.surplus, Set()).add(lead.shortfall)
   }
 
-  for at, block in all {
-    if block.verdict() is not :incomplete { continue }
-    text.add(line("Block {at + 1}: {whereabouts(block)}"))
-    for gap in block.missing() { text.add(line("   {gap.words(given.patches)}")) }
+  var text = "Shortfalls, largest first\n"
+  for at, shortfall in ranking {
+    text.add(shortfall_entry(at + 1, shortfall, all))
+    nearby = by_shortfall.get(shortfall.block) else continue
+    for lead in nearby { text.add(lead_entry(lead, sharers[lead.surplus].size - 1)) }
   }
 
-  unreported = gaps.outside_blocks(given)
-  if not unreported.is_empty() {
-    text.add("\nMissing where the other source has no return either\n")
-  }
-
-  for gap in unreported { text.add(line("   {gap.words(given.patches)}")) }
-
-  if not all.is_empty() { text.add("\nAll blocks\n{block_table(all)}") }
   text
+}
+
+// One surplus can't explain several shortfalls in full, so the reader is told when it's shared.
+fn lead_entry(lead: Lead, other_shortfalls: Int) -> Text {
+  question = if lead.clue.is_late() { "Late registration?" } else { "Across a boundary?" }
+  surplus = "Block {lead.surplus + 1} has a surplus of {lead.births.with_commas()}"
+  sharing = if other_shortfalls == 0 {
+    ""
+  } else {
+    " It's also next to {other_shortfalls.with_noun("other shortfall")}."
+  }
+
+  line("   {question} {surplus}, and {lead.clue.words()}.{sharing}")
+}
+
+fn incomplete_section(given: Inputs, all: [Block]) -> Text {
+  var text = ""
+  for at, block in all {
+    if block.verdict() is :incomplete {
+      text.add(line("Block {at + 1}: {whereabouts(block)}") + gap_lines(block.missing(), given))
+    }
+  }
+
+  titled("Incomplete blocks, not compared", text)
+}
+
+fn unreported_section(given: Inputs) -> Text {
+  titled(
+    "Missing where the other source has no return either",
+    gap_lines(gaps.outside_blocks(given), given),
+  )
+}
+
+fn gap_lines(missing: [Gap], given: Inputs) -> Text {
+  missing.map(gap => line("   {gap.words(given.patches)}")).join("")
+}
+
+// A section with nothing in it is left out.
+fn titled(title: Str, body: Str) -> Text {
+  if body.is_empty() { "" } else { "{title}\n{body}" }
 }
 
 // Names come from the files, so they mustn't be able to move the cursor or begin a line.

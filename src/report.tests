@@ -33,3 +33,16 @@ test "returns that both sources lack are listed" {
 test "a name can't send the terminal a command" {
   expect not overview_of(sample("", "", "N\u{1b}[2J,2024-01,1")).contains("\u{1b}")
 }
+
+test "a surplus that two shortfalls could claim says so" {
+  files = sample(
+    "N,Ash,, S,Elm,,",
+    "H,Ash,, J,Elm,,2024-01 H,Elm,2024-02,",
+    "N,2024-01,1 S,2024-01,1 N,2024-02,4 S,2024-02,4",
+    "H,2024-01,2024-01,3 J,2024-01,2024-01,3 H,2024-02,2024-02,5",
+  )
+
+  expect overview_of(files).contains(
+    "Block 3 has a surplus of 3, and it comes next in Elm. It's also next to 1 other shortfall.\n"
+  )
+}

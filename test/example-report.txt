@@ -8,8 +8,10 @@ Total            8       621     653
 Shortfalls, largest first
 1. Block 2 is 22 births short (15.7%): registry 118, health 140
    2024-01 to 2024-03; registry: Northfold; health: Hill Clinic, Lake Clinic
+   Late registration? Block 6 has a surplus of 18, and it comes next in Ashby.
 2. Block 1 is 9 births short (13.0%): registry 60, health 69
    2024-01 to 2024-03; registry: Eastvale; health: Vale Hospital
+   Across a boundary? Block 4 has a surplus of 8, and Garth borders Holme.
 3. Block 3 is 4 births short (5.3%): registry 71, health 75
    2024-01 to 2024-03; registry: Southmoor; health: Moor Clinic
 

@@ -1,0 +1,5 @@
+village,neighbor
+Birchley,Colder
+Colder,Dunwell
+Elmstead,Fenwick
+Garth,Holme
