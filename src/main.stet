@@ -3,6 +3,7 @@ import cli
 import io
 import system
 import ./blocks
+import ./exports
 import ./inputs { Inputs, Sheets }
 import ./report
 import ./sheets { Mistake, Sheet }
@@ -16,7 +17,9 @@ import ./sheets { Mistake, Sheet }
 //   health-areas.csv     area, village, from, to
 //   borders.csv          village, neighbor (optional)
 type Command =
-  | report(folder: cli.File)  // rank the shortfalls, and list what's missing
+  | report(folder: cli.File)   // rank the shortfalls, and list what's missing
+  | blocks(folder: cli.File)   // print every block, as CSV
+  | returns(folder: cli.File)  // print every count with its block, as CSV
 
 Command is cli.Cli
 
@@ -38,11 +41,15 @@ fn read_inputs(folder: Path) -> Inputs {
 }
 
 fn run(command: Command) -> Text {
+  given = match command {
+    :report(folder) | :blocks(folder) | :returns(folder) => read_inputs(folder.path())
+  }
+
+  all = blocks.build(given)
   match command {
-    :report(folder) => {
-      given = read_inputs(folder.path())
-      report.overview(given, blocks.build(given))
-    }
+    :report(_) => report.overview(given, all)
+    :blocks(_) => exports.block_rows(given, all)
+    :returns(_) => exports.return_rows(all)
   }
 }
 

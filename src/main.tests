@@ -7,6 +7,7 @@ const health_areas: [u8] = embed "../example/health-areas.csv"
 const health_counts: [u8] = embed "../example/health-counts.csv"
 const borders: [u8] = embed "../example/borders.csv"
 const example_report: [u8] = embed "../test/example-report.txt"
+const example_blocks: [u8] = embed "../test/example-blocks.csv"
 
 const example: List<(Text, List<u8>)> = [
   ("in/registry-areas.csv", registry_areas),
@@ -26,6 +27,15 @@ fn with_example(scene: fn()) {
 test "the example's report" with scenarios {
   with_example(() => {
     expect run_command("report in") == CommandResult { stdout: example_report.utf8_lossy() }
+  })
+}
+
+test "the example's blocks and returns, as CSV" with scenarios {
+  with_example(() => {
+    expect run_command("blocks in") == CommandResult { stdout: example_blocks.utf8_lossy() }
+    listed = run_command("returns in").stdout
+    expect listed.lines().size == 1 + 23 + 14
+    expect listed.contains("\n4,health,11,Mere Clinic,2024-01-29,2024-02-25,13\n")
   })
 }
 
