@@ -17,11 +17,16 @@ import ./sheets { Mistake, Sheet }
 //   health-areas.csv     area, village, from, to
 //   borders.csv          village, neighbor (optional)
 type Command =
-  | report(folder: cli.File)   // rank the shortfalls, and list what's missing
-  | blocks(folder: cli.File)   // print every block, as CSV
-  | returns(folder: cli.File)  // print every count with its block, as CSV
+  | report(folder: cli.File)                    // rank the shortfalls, and list what's missing
+  | show(folder: cli.File, block: BlockNumber)  // list one block's villages and returns
+  | blocks(folder: cli.File)                    // print every block, as CSV
+  | returns(folder: cli.File)                   // print every count with its block, as CSV
 
 Command is cli.Cli
+
+type BlockNumber = Int where it >= 1
+
+data NoSuchBlock { number: Int, count: Int }
 
 const program = "birth-totals"
 
@@ -42,12 +47,17 @@ fn read_inputs(folder: Path) -> Inputs {
 
 fn run(command: Command) -> Text {
   given = match command {
-    :report(folder) | :blocks(folder) | :returns(folder) => read_inputs(folder.path())
+    :report(folder) | :show(folder, _) | :blocks(folder) | :returns(folder) =>
+      read_inputs(folder.path())
   }
 
   all = blocks.build(given)
   match command {
     :report(_) => report.overview(given, all)
+    :show(_, number) => {
+      if number > all.size { fail NoSuchBlock { number, count: all.size } }
+      report.details(given, all, number - 1)
+    }
     :blocks(_) => exports.block_rows(given, all)
     :returns(_) => exports.return_rows(all)
   }
@@ -62,6 +72,10 @@ fn main() -> u8 {
   output = run(command) catch e {
     return match e {
       Mistake(mistake) => complain(1, mistake.words())
+      NoSuchBlock(asked) => complain(
+        2,
+        "there's no block {asked.number}: the input has {asked.count.with_noun("block")}",
+      )
       io.Error(failure) => complain(2, failure.unquoted())
     }
   }

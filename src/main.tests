@@ -39,6 +39,18 @@ test "the example's blocks and returns, as CSV" with scenarios {
   })
 }
 
+test "a block is shown by its number in the report" with scenarios {
+  with_example(() => {
+    expect run_command("show in 8").stdout.starts_with("Block 8, 2024-04 to 2024-06: equal (")
+    expect run_command("show in 9") == CommandResult {
+      exit_code: 2,
+      stderr: "birth-totals: there's no block 9: the input has 8 blocks\n",
+    }
+
+    expect run_command("show in 0").exit_code == 2
+  })
+}
+
 test "the order of the rows doesn't change the report" with scenarios {
   with_example(() => {
     for (path, contents) in example {

@@ -84,6 +84,45 @@ fn titled(title: Str, body: Str) -> Text {
   if body.is_empty() { "" } else { "{title}\n{body}" }
 }
 
+// Everything about one block, so that its comparison can be checked by hand.
+pub fn details(given: Inputs, all: [Block], at: Size) -> Text {
+  require at < all.size
+
+  block = all[at]
+  sections = [
+    "Block {at + 1}, {block.period().words()}: {outcome(block)} ({totals(block)})\n",
+    titled("Missing", gap_lines(block.missing(), given)),
+    titled("Villages", village_lines(block, given)),
+    titled("Returns", return_table(block)),
+  ]
+
+  sections.filter(text => not text.is_empty()).join("\n")
+}
+
+// One line for each period, with the villages that the block holds for just that time.
+fn village_lines(block: Block, given: Inputs) -> Text {
+  var text = ""
+  by_period = block.parts
+    .sorted_by(part => (part.period.first, part.period.last))
+    .group_by(part => part.period)
+  for period, parts in by_period {
+    villages = parts.flat_map(part => given.patches[part.patch].villages).sorted()
+    text.add(line("   {period.words()}: {villages.join(", ")}"))
+  }
+
+  text
+}
+
+fn return_table(block: Block) -> Text {
+  var rows: List<List<Text>> = [["Source", "Area", "Period", "Births", "Line"]]
+  for filed in block.returns.sorted_by(each => (Int(each.area.side), each.area.name[..])) {
+    births = filed.births.map(count => count.with_commas()) else "blank"
+    rows.push([filed.area.side.name, filed.area.name, filed.period.words(), births, "{filed.line}"])
+  }
+
+  unicode.format_table(rows, [:left, :left, :left, :right, :right])
+}
+
 // Names come from the files, so they mustn't be able to move the cursor or begin a line.
 fn line(text: Str) -> Text { "{printf.replace_control_chars(text)}\n" }
 

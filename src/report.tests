@@ -46,3 +46,25 @@ test "a surplus that two shortfalls could claim says so" {
     "Block 3 has a surplus of 3, and it comes next in Elm. It's also next to 1 other shortfall.\n"
   )
 }
+
+test "a block's details give the days of each village, and the line of each return" {
+  listed = "N,Oak,, N,Ash,, N,Elm,,2024-01-15"
+  given = inputs.read(sample(listed, listed, "N,2024-02, N,2024-01,1200", "N,2024-01,2024-02,7"))
+  expect details(given, blocks.build(given), 0) == """
+    Block 1, 2024-01 to 2024-02: incomplete (registry 1,200, health 7)
+
+    Missing
+       registry district N has a blank return for 2024-02
+
+    Villages
+       2024-01-01 to 2024-01-15: Elm
+       2024-01 to 2024-02: Ash, Oak
+
+    Returns
+    Source    Area  Period              Births  Line
+    registry  N     2024-01              1,200     3
+    registry  N     2024-02              blank     2
+    health    N     2024-01 to 2024-02       7     2
+
+    """
+}
