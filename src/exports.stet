@@ -1,4 +1,4 @@
-// CSV for a spreadsheet or another program. Unlike the report, it shortens nothing.
+// CSV for a spreadsheet or another program.
 import csv
 import ./blocks { Block }
 import ./findings

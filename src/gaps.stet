@@ -4,6 +4,7 @@ import ./coverage { Cover, Coverage }
 import ./inputs { Inputs }
 import ./periods { Period, Timeline }
 import ./places { Patch }
+import ./wording { Detail }
 
 pub type Cause =
   | left_blank(Area)  // The area's row has no total.
@@ -33,13 +34,13 @@ pub fn merged(gaps: [Gap]) -> List<Gap> {
   runs.sorted_by(gap => gap.period.first)
 }
 
-pub fn Gap.words(self, patches: [Patch]) -> Text {
+pub fn Gap.words(self, patches: [Patch], detail: Detail = :brief) -> Text {
   when = @period.words()
   match @cause {
     :left_blank(area) => "{area.words()} has a blank return for {when}"
     :no_return(area) => "{area.words()} has no return for {when}"
     :no_area(side, patch) =>
-      "no {side.area_noun} lists {patches[patch].villages.join(", ")} for {when}"
+      "no {side.area_noun} lists {wording.listed(patches[patch].villages, detail)} for {when}"
     :no_villages(area) => "{area.words()} has a return but no villages for {when}"
   }
 }

@@ -7,9 +7,7 @@ import ./findings { Shortfall, Tally }
 import ./gaps { Gap }
 import ./inputs { Inputs }
 import ./leads { Lead }
-
-// A line names this many of a block's areas, and counts the rest.
-const max_names = 4
+import ./wording { Detail }
 
 pub fn overview(given: Inputs, all: [Block]) -> Text {
   sections = [
@@ -75,8 +73,8 @@ fn unreported_section(given: Inputs) -> Text {
   )
 }
 
-fn gap_lines(missing: [Gap], given: Inputs) -> Text {
-  missing.map(gap => line("   {gap.words(given.patches)}")).join("")
+fn gap_lines(missing: [Gap], given: Inputs, detail: Detail = :brief) -> Text {
+  missing.map(gap => line("   {gap.words(given.patches, detail)}")).join("")
 }
 
 // A section with nothing in it is left out.
@@ -91,7 +89,7 @@ pub fn details(given: Inputs, all: [Block], at: Size) -> Text {
   block = all[at]
   sections = [
     "Block {at + 1}, {block.period().words()}: {outcome(block)} ({totals(block)})\n",
-    titled("Missing", gap_lines(block.missing(), given)),
+    titled("Missing", gap_lines(block.missing(), given, :full)),
     titled("Villages", village_lines(block, given)),
     titled("Returns", return_table(block)),
   ]
@@ -167,9 +165,7 @@ fn whereabouts(block: Block) -> Text {
 
 fn areas(block: Block, side: Side) -> Text {
   names = block.area_names(side)
-  if names.is_empty() { return "(none)" }
-  if names.size <= max_names { return names.join(", ") }
-  "{names[..max_names].join(", ")} and {(names.size - max_names).with_commas()} more"
+  if names.is_empty() { "(none)" } else { wording.listed(names, :brief) }
 }
 
 fn outcome(block: Block) -> Text {

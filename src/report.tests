@@ -68,3 +68,10 @@ test "a block's details give the days of each village, and the line of each retu
 
     """
 }
+
+test "unlisted villages are counted in the report, and all named in the details" {
+  given = inputs.read(sample("N,A,, N,B,, N,C,, N,D,, N,E,, N,F,,", "", "N,2024-01,1"))
+  all = blocks.build(given)
+  expect overview(given, all).contains("no health area lists A, B, C, D and 2 more for 2024-01\n")
+  expect details(given, all, 0).contains("no health area lists A, B, C, D, E, F for 2024-01\n")
+}
