@@ -1,0 +1,60 @@
+#!/bin/sh
+# Runs every command on a made-up country: 200,000 villages, 500 districts that report by month, and
+# 2,000 health areas that report by quarter, for ten years. The answers are known by construction.
+set -eu
+mkdir in
+
+# Each district has 400 villages, in four health areas. On 16 February 2020, the registry moves a
+# village from district 0 to district 1, which joins the two from that quarter on.
+awk 'BEGIN {
+  print "district,village,from,to"
+  print "D0,V0,,2020-02-15"
+  print "D1,V0,2020-02-16,"
+  for (v = 1; v < 200000; v++) printf "D%d,V%d,,\n", int(v / 400), v
+}' > in/registry-areas.csv
+awk 'BEGIN {
+  print "area,village,from,to"
+  for (v = 0; v < 200000; v++) printf "H%d,V%d,,\n", int(v / 100), v
+}' > in/health-areas.csv
+awk 'BEGIN {
+  print "village,neighbor"
+  for (v = 1; v < 200000; v++) printf "V%d,V%d\n", v - 1, v
+}' > in/borders.csv
+
+# Both sources count 120 births for a district's quarter. But district 7 registers 25 of them late
+# in 2016, and district 9 sends no return for May 2017.
+awk 'BEGIN {
+  print "district,month,births"
+  for (d = 0; d < 500; d++) for (y = 2015; y < 2025; y++) for (m = 1; m <= 12; m++) {
+    births = 40
+    if (d == 7 && y == 2016 && m == 3) births = 15
+    if (d == 7 && y == 2016 && m == 4) births = 65
+    if (!(d == 9 && y == 2017 && m == 5)) printf "D%d,%d-%02d,%d\n", d, y, m, births
+  }
+}' > in/registry-counts.csv
+awk 'BEGIN {
+  print "area,from,to,births"
+  for (h = 0; h < 2000; h++) for (y = 2015; y < 2025; y++) for (m = 1; m <= 12; m += 3)
+    printf "H%d,%d-%02d,%d-%02d,30\n", h, y, m, y, m + 2
+}' > in/health-counts.csv
+
+expect_line() {
+  grep -q -- "$1" out || { echo "expected a line like '$1' in:"; head -n 20 out; exit 1; }
+}
+
+"$PROGRAM" report in > out
+expect_line '^Shortfall  *1  *95  *120$'
+expect_line '^Incomplete  *1  *80  *120$'
+expect_line '^Total  *19,980  *2,399,960  *2,400,000$'
+expect_line 'Late registration? Block [0-9]* has a surplus of 25,'
+expect_line 'registry district D9 has no return for 2017-05$'
+
+"$PROGRAM" blocks in > out
+test "$(tr -d '"' < out | awk -F, 'NR > 1 { r += $5; h += $6 } END { print NR - 1, r, h }')" \
+  = "19980 2399960 2400000"
+
+"$PROGRAM" returns in > out
+test "$(awk -F, 'NR > 1 { sum += $7 } END { print NR - 1, sum }' out)" = "139999 4799960"
+
+"$PROGRAM" show in 10001 > out
+expect_line '^Block 10001, 2020-01 to 2020-03: equal (registry 240, health 240)$'
