@@ -10,8 +10,6 @@ pub const last_day: Day = 2_932_896
 // Both ends are included.
 pub data Period { first: Day, last: Day } where first <= last
 
-pub fn Period.has(self, day: Int) -> Bool { @first <= day <= @last }
-
 pub fn Period.overlaps(self, other: Period) -> Bool {
   @first <= other.last and other.first <= @last
 }

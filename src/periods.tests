@@ -1,5 +1,7 @@
 type SmallDay = Int where 0 <= it <= 12
 
+fn Period.has(self, day: Int) -> Bool { @first <= day <= @last }
+
 fn days(a: Day, b: Day) -> Period { Period { first: min(a, b), last: max(a, b) } }
 
 fn dates(first: Str, last: Str) -> Period { days(day_of(first), day_of(last)) }
