@@ -24,3 +24,26 @@ SPEC.md is a brief, so each of these was decided here.
 6. Every complete block in which the registry has fewer births is ranked, the largest shortfall first.
 7. A surplus is pointed out only if its block is complete and next to the shortfall. That never
    changes a total.
+
+## Other rules
+- Blocks are numbered by their first day, and then by their first return, the registry's first and
+  by area name. The order of the rows doesn't matter, but new data can change the numbers.
+- Equal shortfalls are ranked in the order of their blocks.
+- A return of 0 is kept whole like any other, though it could be divided exactly.
+- A blank return holds its block together as a filled one would. An absent row joins nothing.
+- A block is incomplete if one source counts a village on a day when the other's table doesn't list it.
+- A return for an area with no villages is kept, in an incomplete block of its own.
+- If an area has no villages for part of a return's period, the block is incomplete, unless the
+  table puts all of its villages in other areas then, as when a district is formed in mid-month.
+- Returns that both sources lack are in no block. The report lists them apart, between the first and
+  the last day of any return.
+- A surplus is pointed out under every shortfall that it's next to, with how many others share it.
+- The input is refused at its first mistake, with the file and line. That includes two returns of one
+  area for the same day, a border with an unknown village, and a total above 2^63 - 1.
+- Rows that repeat or extend a village's time in the same area are accepted.
+- Names match whatever their case and outer spaces, and print as first spelled. Accents count.
+- Files may be separated by commas, semicolons, tabs or bars. `area` and `district` are the same
+  column, and so are `neighbor` and `neighbour`. If a file has `from`, its `month` is ignored.
+- The report gives four names of a long list and counts the rest, as the CSV's `missing` column does
+  for villages. `show` gives them all.
+- In the CSV, a name that a spreadsheet would run as a formula gets a leading apostrophe.
