@@ -7,7 +7,11 @@ import ./counts { Return, Side }
 import ./coverage { Cell, Coverage }
 import ./gaps { Gap }
 import ./inputs { Inputs }
-import ./periods { Period }
+import ./periods { Day, Period }
+import ./places { Patch }
+import ./terms { counts_patch, has_count, is_balanced, is_counted }
+
+part proofs/blocks
 
 // Some of a block's place and time. `patch` is a position in `Inputs.patches`.
 pub data Part { patch: Size, period: Period }
@@ -85,18 +89,22 @@ pub fn build(inputs: Inputs) -> List<Block> {
     result.sum(block => reported(block.returns, side)) == reported(inputs.returns, side)
   }
 
-  coverage = Coverage.new(inputs.returns)
-  (block_of, block_count) = label_returns(inputs, coverage)
-  var blocks = List.filled(block_count, Block {})
-  for at, filed in inputs.returns { blocks[block_of[at]].returns.push(filed) }
-
-  for at, patch in inputs.patches {
-    for cell in coverage.cells(patch) {
-      if any_return(cell) is some(filed) { blocks[block_of[filed]].add_cell(at, cell) }
-    }
+  // A block is only compared if both sources count the same villages on the same days in it.
+  claim every block in result {
+    if not block.lacks_a_return() { is_balanced(block.returns, inputs.patches) }
   }
 
-  for (filed, gap) in gaps.unplaced(inputs) { blocks[block_of[filed]].gaps.push(gap) }
+  coverage = Coverage.new(inputs.returns)
+  (block_of, block_count) = label_returns(inputs, coverage)
+  var blocks = gather(inputs.returns, block_of, block_count)
+  add_cells(edit blocks, block_of, inputs.patches, coverage)
+  add_unplaced(edit blocks, block_of, inputs)
+
+  prove every b, block in blocks {
+    if block.gaps.size == 0 { is_balanced(block.returns, inputs.patches) }
+  } by {
+    balanced_block(block.returns, b, inputs.returns, block_of, inputs.patches)
+  }
 
   blocks
 }
@@ -108,17 +116,118 @@ pub spec fn reported(returns: [Return], side: Side) -> Int {
 
 // Returns the block of each return, and the number of blocks.
 fn label_returns(inputs: Inputs, coverage: Coverage) -> (List<Size>, Size) {
+  proved require coverage.returns == inputs.returns
+  claim result.0.size == inputs.returns.size
+  claim keeps_together(result.0, inputs.returns, inputs.patches)
+
   var joined = graph.UnionFind.new()
-  for patch in inputs.patches {
-    for cell in coverage.cells(patch) {
+  for at, patch in inputs.patches {
+    invariant every k in 0..at { joins_all(joined, inputs.returns, inputs.patches[k]) }
+
+    spec before = joined
+    cells = coverage.cells(patch)
+    for i, cell in cells {
+      invariant keeps_joins(joined, before)
+      invariant every k in 0..i {
+        if cells[k].registry is :counted(a) and cells[k].health is :counted(b) {
+          are_joined(joined, a, b)
+        }
+      }
+
       if cell.registry is :counted(a) and cell.health is :counted(b) { _ = joined.union(a, b) }
     }
+
+    proof shared_counts_have_cells(cells, inputs.returns, patch)
+    prove joins_all(joined, inputs.returns, patch)
   }
 
-  var numbers = Map<Size, Size>()
-  block_of =
-    joined.labels(inputs.returns.size).map(root => numbers.get_or_insert(root, numbers.size))
-  (block_of, numbers.size)
+  renumber(joined.labels(inputs.returns.size))
+}
+
+// Numbers the labels from 0, in the order in which they first appear, and counts them.
+fn renumber(labels: [Size]) -> (List<Size>, Size) {
+  claim result.0.size == labels.size
+  claim every a in 0..labels.size {
+    every b in 0..labels.size { (result.0[a] == result.0[b]) == (labels[a] == labels[b]) }
+  }
+
+  var numbers = Map<Size, Size>(), renumbered = List<Size>()
+  for at, label in labels {
+    invariant renumbered.size == at
+    invariant every k in 0..at {
+      numbers.get(labels[k]) == renumbered[k] and renumbered[k] < numbers.size
+    }
+
+    invariant every k, number in numbers {
+      number < numbers.size and every other, same in numbers { same != number or other == k }
+    }
+
+    renumbered.push(numbers.get_or_insert(label, numbers.size))
+  }
+
+  (renumbered, numbers.size)
+}
+
+// Puts each return in its block.
+fn gather(all: [Return], block_of: [Size], block_count: Size) -> List<Block> {
+  proved require block_of.size == all.size
+  claim every filed: Return {
+    result.sum(block => block.returns.count_of(filed)) == all.count_of(filed)
+  }
+
+  claim every side: Side {
+    result.sum(block => reported(block.returns, side)) == reported(all, side)
+  }
+
+  claim result.size == block_count
+  claim every b, block in result {
+    is_group(block.returns, b, all, block_of) and block.gaps.size == 0
+  }
+
+  var blocks = List.filled(block_count, Block {})
+  for at, filed in all {
+    invariant every b, block in blocks {
+      is_group(block.returns, b, all[..at], block_of) and block.gaps.size == 0
+    }
+
+    blocks[block_of[at]].returns.push(filed)
+  }
+
+  blocks
+}
+
+// Gives each block its parts, and a gap wherever only one source counts one.
+fn add_cells(edit blocks: List<Block>, block_of: [Size], patches: [Patch], coverage: Coverage) {
+  proved require block_of.size == coverage.returns.size
+  claim same_returns(blocks, old blocks)
+  claim every patch in patches { marks_lone_counts(blocks, block_of, coverage.returns, patch) }
+
+  for at, patch in patches {
+    invariant same_returns(blocks, old blocks)
+    invariant every k in 0..at {
+      marks_lone_counts(blocks, block_of, coverage.returns, patches[k])
+    }
+
+    spec before = blocks
+    cells = coverage.cells(patch)
+    for i, cell in cells {
+      invariant same_returns(blocks, before) and keeps_gaps(blocks, before)
+      invariant every k in 0..i {
+        if lone_return(cells[k]) is some(filed) { has_gap(blocks, block_of[filed]) }
+      }
+
+      if any_return(cell) is some(filed) { blocks[block_of[filed]].add_cell(at, cell) }
+    }
+
+    proof lone_counts_have_cells(cells, coverage.returns, patch)
+    prove marks_lone_counts(blocks, block_of, coverage.returns, patch)
+  }
+}
+
+fn add_unplaced(edit blocks: List<Block>, block_of: [Size], inputs: Inputs) {
+  claim same_returns(blocks, old blocks) and keeps_gaps(blocks, old blocks)
+
+  for (filed, gap) in gaps.unplaced(inputs) { blocks[block_of[filed]].gaps.push(gap) }
 }
 
 fn any_return(cell: Cell) -> Size? {

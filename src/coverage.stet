@@ -1,7 +1,10 @@
 // Works out which return of each source counts a village on each day.
 import ./counts { Area, Return }
-import ./periods { Period, Span, Timeline }
+import ./periods { Day, Period, Span, Timeline }
 import ./places { History, Patch }
+import ./terms { is_counted }
+
+part proofs/coverage
 
 // What one source has for a village on a day. A return is named by its position in the list.
 pub type Cover = counted(Size) | no_return(Area) | no_area
@@ -10,38 +13,70 @@ pub type Cover = counted(Size) | no_return(Area) | no_area
 pub data Cell { period: Period, registry: Cover, health: Cover }
 
 pub type Coverage {
+  pub readonly returns: ProofOnly<List<Return>>,
   // From the first day of any return to the last, or none if there are no returns.
   window: Period?,
   returns_by_area: Map<Area, Timeline<Size>>,
 }
+  claim is_within(@returns, @window)
+  claim is_index(@returns_by_area, @returns)
 
 // The returns have to be in order of their first days.
-pub fn Coverage.new(returns: [Return]) -> Coverage {
+pub fn Coverage.new(all: [Return]) -> Coverage {
+  claim result.returns == all
+
   var window: Period? = none, returns_by_area = Map<Area, Timeline<Size>>()
-  for at, filed in returns {
+  for at, filed in all {
+    invariant is_within(all[..at], window)
+    invariant is_index(returns_by_area, all[..at])
+
     window = filed.period.joined(window else filed.period)
     returns_by_area.get_or_insert(filed.area, Timeline.new()).add(filed.period, at)
   }
 
-  Coverage { window, returns_by_area }
+  Coverage { returns: proof_only(all), window, returns_by_area }
 }
 
 // A patch's cells in order, with one for every day that's in the window.
 pub fn Coverage.cells(self, patch: Patch) -> List<Cell> {
+  // Each cell names just the returns that count the patch then, and no return's day is left out.
+  claim every cell in result { cell.is_right(@returns, patch) }
+  claim every filed in @returns { has_cells(result, filed.period) }
+
   window = @window else return []
   var cells = List<Cell>()
-  for outer in @covers(patch.registry, window) {
-    for inner in @covers(patch.health, outer.period) {
+  outers = @covers(patch.registry, window)
+  for i, outer in outers {
+    invariant every cell in cells { cell.is_right(@returns, patch) }
+    invariant every k in 0..i { has_cells(cells, outers[k].period) }
+
+    inners = @covers(patch.health, outer.period)
+    for j, inner in inners {
+      invariant every cell in cells { cell.is_right(@returns, patch) }
+      invariant every k in 0..i { has_cells(cells, outers[k].period) }
+      invariant every k in 0..j { has_cells(cells, inners[k].period) }
+
       cells.push(Cell { period: inner.period, registry: outer.value, health: inner.value })
     }
+
+    prove has_cells(cells, outer.period)
   }
 
+  prove has_cells(cells, window)
   cells
 }
 
 fn Coverage.covers(self, history: History, period: Period) -> List<Span<Cover>> {
+  claim are_right(result, @returns, history, period)
+  claim periods.has_days(result, period)
+
   var covers = List<Span<Cover>>()
-  for stay in history.cut(period) {
+  stays = history.cut(period)
+  for i, stay in stays {
+    invariant are_right(covers, @returns, history, period)
+    invariant every k in 0..i { periods.has_days(covers, stays[k].period) }
+
+    proof only_area(history, stay)
     area = stay.value else {
       covers.push(Span { period: stay.period, value: :no_area })
       continue
@@ -52,11 +87,49 @@ fn Coverage.covers(self, history: History, period: Period) -> List<Span<Cover>> 
       continue
     }
 
-    for piece in filings.cut(stay.period) {
+    pieces = filings.cut(stay.period)
+    for j, piece in pieces {
+      invariant are_right(covers, @returns, history, period)
+      invariant every k in 0..i { periods.has_days(covers, stays[k].period) }
+      invariant every k in 0..j { periods.has_days(covers, pieces[k].period) }
+
       cover: Cover = if piece.value is some(at) { :counted(at) } else { :no_return(area) }
+      proof only_return(self, area, filings, piece)
+      prove cover.is_right_for(@returns, history, piece.period)
       covers.push(Span { period: piece.period, value: cover })
     }
+
+    prove periods.has_days(covers, stay.period)
   }
 
   covers
+}
+
+pub spec fn Cell.is_right(self, all: [Return], patch: Patch) -> Bool {
+  @registry.is_right_for(all, patch.registry, @period)
+    and @health.is_right_for(all, patch.health, @period)
+}
+
+pub spec fn Cover.is_right_for(self, all: [Return], history: History, period: Period) -> Bool {
+  every day: Day {
+    if period.includes(day) { @is_right(all, history, day) }
+  }
+}
+
+// Whether the cover names the one return that counts the village on this day, or else none does.
+pub spec fn Cover.is_right(self, all: [Return], history: History, day: Int) -> Bool {
+  match self {
+    :counted(named) => named < all.size
+      and every at, filed in all { is_counted(filed, history, day) == (at == named) }
+    :no_return(_) | :no_area => every filed in all { not is_counted(filed, history, day) }
+  }
+}
+
+// Whether each day of the period is in one of the cells.
+pub spec fn has_cells(cells: [Cell], period: Period) -> Bool {
+  every day: Day {
+    if period.includes(day) {
+      any cell in cells { cell.period.includes(day) }
+    }
+  }
 }

@@ -10,6 +10,12 @@ pub const last_day: Day = 2_932_896
 // Both ends are included.
 pub data Period { first: Day, last: Day } where first <= last
 
+pub spec fn Period.includes(self, day: Int) -> Bool { @first <= day <= @last }
+
+pub spec fn Period.contains(self, other: Period) -> Bool {
+  @first <= other.first and other.last <= @last
+}
+
 pub fn Period.overlaps(self, other: Period) -> Bool {
   @first <= other.last and other.first <= @last
 }
@@ -57,6 +63,10 @@ pub type Timeline<T> { pub readonly spans: List<Span<T>> = [] }
     every i in 0..j { @spans[i].period.last < @spans[j].period.first }
   }
 
+pub spec fn Timeline.holds(self, value: T, day: Int) -> Bool {
+  any span in @spans { identical(span.value, value) and span.period.includes(day) }
+}
+
 pub fn Timeline.new() -> Timeline<T> { Timeline {} }
 
 // The spans may be in any order, but mustn't overlap.
@@ -80,6 +90,7 @@ pub fn Timeline.cut<T: Copy + Equal>(self, period: Period) -> List<Span<T?>> {
     and result[result.size - 1].period.last == period.last
   claim every i in 1..result.size { result[i].period.first == result[i - 1].period.last + 1 }
   claim every piece in result { @agrees_with(piece) }
+  claim has_days(result, period) and every piece in result { period.contains(piece.period) }
 
   var pieces = List<Span<T?>>(), next = period.first
   var at = @spans.partition_point(span => span.period.last < period.first)
@@ -101,6 +112,15 @@ pub fn Timeline.cut<T: Copy + Equal>(self, period: Period) -> List<Span<T?>> {
     pieces.push(piece)
     if last == period.last { return pieces }
     next = last + 1
+  }
+}
+
+// Whether each day of the period is in one of the spans.
+pub spec fn has_days<T>(spans: [Span<T>], period: Period) -> Bool {
+  every day: Day {
+    if period.includes(day) {
+      any span in spans { span.period.includes(day) }
+    }
   }
 }
 

@@ -8,7 +8,17 @@ pub type History = Timeline<Area>
 
 // Villages that both agencies have always kept together. No count can tell them apart, so they're
 // handled as one, and the work grows with the boundaries and not with the villages.
-pub data Patch { villages: List<Text>, registry: History, health: History }
+pub type Patch {
+  pub readonly villages: List<Text>,
+  pub readonly registry: History,
+  pub readonly health: History,
+}
+  claim is_of(:registry, @registry) and is_of(:health, @health)
+
+// Whether all of a history's areas are this source's.
+pub spec fn is_of(side: Side, history: History) -> Bool {
+  every stay in history.spans { stay.value.side == side }
+}
 
 pub fn Patch.history(self, side: Side) -> read History {
   match side {
@@ -27,6 +37,10 @@ pub fn read(
   edit area_names: Spellings,
   edit village_names: Spellings,
 ) -> Map<Text, History> {
+  claim if succeeds {
+    every _, history in result { is_of(side, history) }
+  }
+
   var rows = sheet.rows()
   area = rows.column(["area", "district"])
   village = rows.column(["village"])
@@ -35,6 +49,10 @@ pub fn read(
 
   var listings = Map<Text, List<Listing>>()
   while rows.next() {
+    invariant every _, listed in listings {
+      every each in listed { each.area.side == side }
+    }
+
     name = area_names.settle(rows.filled_cell(area))
     village_name = village_names.settle(rows.filled_cell(village))
     first = if rows.cell(opening).is_empty() { periods.first_day } else { rows.days(opening).first }
@@ -55,6 +73,12 @@ pub fn read(
 
 // Rows for the same area may overlap or follow each other, as when a table is reissued each year.
 fn history_of(village: Str, listings: [Listing], file: Str) -> History {
+  claim if succeeds {
+    every stay in result.spans {
+      any listing in listings { listing.area == stay.value }
+    }
+  }
+
   var stays = List<Listing>()
   for listing in listings.sorted_by(each => each.period.first) {
     if edit stays.last() is some(stay) {
@@ -81,6 +105,9 @@ fn history_of(village: Str, listings: [Listing], file: Str) -> History {
 
 // The patches, and the villages in each, are in order of name.
 pub fn patches(registry: Map<Text, History>, health: Map<Text, History>) -> List<Patch> {
+  proved require every _, history in registry { is_of(:registry, history) }
+  proved require every _, history in health { is_of(:health, history) }
+
   villages = Set.of(registry.keys() + health.keys()).keys().sorted()
   groups = villages.group_by(village => {
     (registry.get(village) else History.new(), health.get(village) else History.new())
