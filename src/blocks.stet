@@ -9,7 +9,10 @@ import ./gaps { Gap }
 import ./inputs { Inputs }
 import ./periods { Day, Period }
 import ./places { Patch }
-import ./terms { counts_patch, has_count, is_balanced, is_counted }
+import ./terms {
+  counts_patch, has_count, is_balanced, is_closed, is_counted, is_indivisible, is_proper_part,
+  overlap,
+}
 
 part proofs/blocks
 
@@ -94,6 +97,22 @@ pub fn build(inputs: Inputs) -> List<Block> {
     if not block.lacks_a_return() { is_balanced(block.returns, inputs.patches) }
   }
 
+  // Two returns that count the same village on the same day are in the same block.
+  claim every block in result { is_closed(block.returns, inputs.returns, inputs.patches) }
+
+  // No block is empty, and wherever one was cut in two, both parts would count some village and
+  // day.
+  claim every block in result {
+    block.returns.size > 0 and is_indivisible(block.returns, inputs.patches)
+  }
+
+  // No part of a block could be compared by itself.
+  claim every block in result {
+    every group: List<Return> {
+      if is_proper_part(group, block.returns) { not is_balanced(group, inputs.patches) }
+    }
+  }
+
   coverage = Coverage.new(inputs.returns)
   (block_of, block_count) = label_returns(inputs, coverage)
   var blocks = gather(inputs.returns, block_of, block_count)
@@ -104,6 +123,16 @@ pub fn build(inputs: Inputs) -> List<Block> {
     if block.gaps.size == 0 { is_balanced(block.returns, inputs.patches) }
   } by {
     balanced_block(block.returns, b, inputs.returns, block_of, inputs.patches)
+  }
+
+  prove every b, block in blocks {
+    is_closed(block.returns, inputs.returns, inputs.patches)
+      and is_indivisible(block.returns, inputs.patches)
+      and every group: List<Return> {
+        if is_proper_part(group, block.returns) { not is_balanced(group, inputs.patches) }
+      }
+  } by {
+    smallest_block(block.returns, b, inputs.returns, block_of, inputs.patches)
   }
 
   blocks
@@ -119,22 +148,32 @@ fn label_returns(inputs: Inputs, coverage: Coverage) -> (List<Size>, Size) {
   proved require coverage.returns == inputs.returns
   claim result.0.size == inputs.returns.size
   claim keeps_together(result.0, inputs.returns, inputs.patches)
+  claim is_finest(result.0, inputs.returns, inputs.patches)
+  claim every b in 0..result.1 { result.0.has(b) }
+  claim every patch in inputs.patches { is_counted_once(inputs.returns, patch) }
 
   var joined = graph.UnionFind.new()
   for at, patch in inputs.patches {
     invariant every k in 0..at { joins_all(joined, inputs.returns, inputs.patches[k]) }
+    invariant every k in 0..at { is_counted_once(inputs.returns, inputs.patches[k]) }
+    invariant joins_no_more(joined, inputs.returns, inputs.patches)
 
     spec before = joined
     cells = coverage.cells(patch)
     for i, cell in cells {
       invariant keeps_joins(joined, before)
+      invariant joins_no_more(joined, inputs.returns, inputs.patches)
       invariant every k in 0..i {
         if cells[k].registry is :counted(a) and cells[k].health is :counted(b) {
           are_joined(joined, a, b)
         }
       }
 
-      if cell.registry is :counted(a) and cell.health is :counted(b) { _ = joined.union(a, b) }
+      if cell.registry is :counted(a) and cell.health is :counted(b) {
+        proof cell_shows(cell, inputs.returns, patch, cell.period.first)
+        prove overlap(inputs.returns[a], inputs.returns[b], patch)
+        _ = joined.union(a, b)
+      }
     }
 
     proof shared_counts_have_cells(cells, inputs.returns, patch)
@@ -146,14 +185,14 @@ fn label_returns(inputs: Inputs, coverage: Coverage) -> (List<Size>, Size) {
 
 // Numbers the labels from 0, in the order in which they first appear, and counts them.
 fn renumber(labels: [Size]) -> (List<Size>, Size) {
-  claim result.0.size == labels.size
+  claim result.0.size == labels.size and every b in 0..result.1 { result.0.has(b) }
   claim every a in 0..labels.size {
     every b in 0..labels.size { (result.0[a] == result.0[b]) == (labels[a] == labels[b]) }
   }
 
   var numbers = Map<Size, Size>(), renumbered = List<Size>()
   for at, label in labels {
-    invariant renumbered.size == at
+    invariant renumbered.size == at and every b in 0..numbers.size { renumbered.has(b) }
     invariant every k in 0..at {
       numbers.get(labels[k]) == renumbered[k] and renumbered[k] < numbers.size
     }

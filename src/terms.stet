@@ -27,3 +27,35 @@ pub spec fn is_balanced(group: [Return], patches: [Patch]) -> Bool {
     }
   }
 }
+
+// Whether two returns count a patch on the same day.
+pub spec fn overlap(one: Return, other: Return, patch: Patch) -> Bool {
+  any day: Day {
+    counts_patch(one, patch, day) and counts_patch(other, patch, day)
+  }
+}
+
+// Whether a group has each return that overlaps one of its own.
+pub spec fn is_closed(group: [Return], all: [Return], patches: [Patch]) -> Bool {
+  every patch in patches {
+    every one in group {
+      every other in all {
+        if overlap(one, other, patch) { group.has(other) }
+      }
+    }
+  }
+}
+
+// Whether a group has some of these returns but not all, and no others.
+pub spec fn is_proper_part(group: [Return], whole: [Return]) -> Bool {
+  group.size > 0
+    and (every filed in group { whole.has(filed) })
+    and any filed in whole { not group.has(filed) }
+}
+
+// Whether each part of these returns overlaps the rest of them.
+pub spec fn is_indivisible(whole: [Return], patches: [Patch]) -> Bool {
+  every group: List<Return> {
+    if is_proper_part(group, whole) { not is_closed(group, whole, patches) }
+  }
+}

@@ -27,19 +27,48 @@ spec fn keeps_gaps(blocks: [Block], before: [Block]) -> Bool {
   }
 }
 
-// Whether two returns, one of each source, count the patch on the same day.
-spec fn share(registry: Return, health: Return, patch: Patch) -> Bool {
-  any day: Day {
-    is_counted(registry, patch.registry, day) and is_counted(health, patch.health, day)
-  }
-}
-
+// Whether returns that overlap have the same label.
 spec fn keeps_together(labels: [Size], all: [Return], patches: [Patch]) -> Bool {
   labels.size == all.size and every patch in patches {
     every a in 0..all.size {
       every b in 0..all.size {
-        if share(all[a], all[b], patch) { labels[a] == labels[b] }
+        if overlap(all[a], all[b], patch) { labels[a] == labels[b] }
       }
+    }
+  }
+}
+
+// Whether any labels that keep overlapping returns together also keep these groups together.
+spec fn is_finest(block_of: [Size], all: [Return], patches: [Patch]) -> Bool {
+  block_of.size == all.size and every labels: List<Size> {
+    if keeps_together(labels, all, patches) {
+      every a in 0..all.size {
+        every b in 0..all.size {
+          if block_of[a] == block_of[b] { labels[a] == labels[b] }
+        }
+      }
+    }
+  }
+}
+
+// The same, for sets that are still being joined.
+spec fn joins_no_more(sets: graph.UnionFind, all: [Return], patches: [Patch]) -> Bool {
+  every labels: List<Size> {
+    if keeps_together(labels, all, patches) {
+      every a in 0..all.size {
+        every b in 0..all.size {
+          if are_joined(sets, a, b) { labels[a] == labels[b] }
+        }
+      }
+    }
+  }
+}
+
+// Whether no source has two returns that count the patch on one day.
+spec fn is_counted_once(all: [Return], patch: Patch) -> Bool {
+  every one in all {
+    every other in all {
+      if one.area.side == other.area.side and overlap(one, other, patch) { one == other }
     }
   }
 }
@@ -59,7 +88,7 @@ spec fn keeps_joins(sets: graph.UnionFind, before: graph.UnionFind) -> Bool {
 spec fn joins_all(sets: graph.UnionFind, all: [Return], patch: Patch) -> Bool {
   every a in 0..all.size {
     every b in 0..all.size {
-      if share(all[a], all[b], patch) { are_joined(sets, a, b) }
+      if overlap(all[a], all[b], patch) { are_joined(sets, a, b) }
     }
   }
 }
@@ -72,6 +101,7 @@ spec fn counts_alone(filed: Return, all: [Return], patch: Patch) -> Bool {
   }
 }
 
+// The cell's return, if only one source has one.
 spec fn lone_return(cell: Cell) -> Size? {
   match (cell.registry, cell.health) {
     (:counted(_), :counted(_)) => none
@@ -91,24 +121,13 @@ spec fn are_cells_of(cells: [Cell], all: [Return], patch: Patch) -> Bool {
     and every filed in all { coverage.has_cells(cells, filed.period) }
 }
 
-proof fn shared_counts_have_cells(cells: [Cell], all: [Return], patch: Patch) {
+proof fn cells_show(cells: [Cell], all: [Return], patch: Patch) {
   require are_cells_of(cells, all, patch)
-  claim every a in 0..all.size {
-    every b in 0..all.size {
-      if share(all[a], all[b], patch) {
-        any cell in cells {
-          cell.registry is :counted(x) and x == a and cell.health is :counted(y) and y == b
-        }
+  claim every filed in all {
+    every day: Day {
+      if counts_patch(filed, patch, day) {
+        any cell in cells { shows(cell, all, patch, day) }
       }
-    }
-  }
-}
-
-proof fn lone_counts_have_cells(cells: [Cell], all: [Return], patch: Patch) {
-  require are_cells_of(cells, all, patch)
-  claim every at, filed in all {
-    if counts_alone(filed, all, patch) {
-      any cell in cells { lone_return(cell) is some(lone) and lone == at }
     }
   }
 
@@ -121,12 +140,42 @@ proof fn lone_counts_have_cells(cells: [Cell], all: [Return], patch: Patch) {
   }
 }
 
+proof fn shared_counts_have_cells(cells: [Cell], all: [Return], patch: Patch) {
+  require are_cells_of(cells, all, patch)
+  claim is_counted_once(all, patch)
+  claim every a in 0..all.size {
+    every b in 0..all.size {
+      if a != b and overlap(all[a], all[b], patch) {
+        any cell in cells {
+          (names(cell.registry, a) and names(cell.health, b))
+            or (names(cell.registry, b) and names(cell.health, a))
+        }
+      }
+    }
+  }
+
+  cells_show(cells, all, patch)
+}
+
+proof fn lone_counts_have_cells(cells: [Cell], all: [Return], patch: Patch) {
+  require are_cells_of(cells, all, patch)
+  claim every at, filed in all {
+    if counts_alone(filed, all, patch) {
+      any cell in cells { lone_return(cell) is some(lone) and lone == at }
+    }
+  }
+
+  cells_show(cells, all, patch)
+}
+
 // What a cell says about one of its days, in the terms of the claims.
 spec fn shows(cell: Cell, all: [Return], patch: Patch, day: Int) -> Bool {
   has_count(all, :registry, patch, day) == (cell.registry is :counted(_))
     and has_count(all, :health, patch, day) == (cell.health is :counted(_))
     and every at, filed in all {
       counts_patch(filed, patch, day) == (names(cell.registry, at) or names(cell.health, at))
+        and (if names(cell.registry, at) { filed.area.side is :registry })
+        and (if names(cell.health, at) { filed.area.side is :health })
     }
 }
 
@@ -162,4 +211,66 @@ proof fn balanced_block(
   }
 
   claim is_balanced(group, patches)
+}
+
+proof fn smallest_block(
+  whole: [Return],
+  b: Int,
+  all: [Return],
+  block_of: [Size],
+  patches: [Patch],
+) {
+  require is_group(whole, b, all, block_of) and keeps_together(block_of, all, patches)
+  require is_finest(block_of, all, patches) and all.size <= 1 << 48
+  require every patch in patches { is_counted_once(all, patch) }
+  claim is_closed(whole, all, patches) and is_indivisible(whole, patches)
+  claim every group: List<Return> {
+    if is_proper_part(group, whole) { not is_balanced(group, patches) }
+  }
+
+  prove every group: List<Return> {
+    if is_proper_part(group, whole) {
+      not is_closed(group, whole, patches) and not is_balanced(group, patches)
+    }
+  } by {
+    no_closed_part(group, whole, b, all, block_of, patches)
+    balanced_part_is_closed(group, whole, all, patches)
+  }
+}
+
+// A closed part could be given a label of its own, which would be finer than the finest.
+proof fn no_closed_part(
+  group: [Return],
+  whole: [Return],
+  b: Int,
+  all: [Return],
+  block_of: [Size],
+  patches: [Patch],
+) {
+  require is_group(whole, b, all, block_of) and keeps_together(block_of, all, patches)
+  require is_finest(block_of, all, patches) and all.size <= 1 << 48
+  require is_proper_part(group, whole)
+  claim not is_closed(group, whole, patches)
+
+  labels = range_list(0, all.size)
+    .map(at => if block_of[at] == b and group.has(all[at]) { Size(1) } else { Size(0) })
+  prove labels.size == all.size
+  prove every at in 0..all.size {
+    (labels[at] == 1) == (block_of[at] == b and group.has(all[at])) and 0 <= labels[at] <= 1
+  }
+
+  prove if is_closed(group, whole, patches) { keeps_together(labels, all, patches) }
+  prove whole.has(group[0])
+}
+
+// A balanced part needs the other source's return for each village and day, and there's only one.
+proof fn balanced_part_is_closed(
+  group: [Return],
+  whole: [Return],
+  all: [Return],
+  patches: [Patch],
+) {
+  require is_proper_part(group, whole) and every filed in whole { all.has(filed) }
+  require every patch in patches { is_counted_once(all, patch) }
+  claim if is_balanced(group, patches) { is_closed(group, whole, patches) }
 }
