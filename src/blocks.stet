@@ -10,8 +10,8 @@ import ./inputs { Inputs }
 import ./periods { Day, Period }
 import ./places { Patch }
 import ./terms {
-  counts_patch, has_count, is_balanced, is_closed, is_counted, is_indivisible, is_proper_part,
-  overlap,
+  counts_patch, has_count, is_balanced, is_closed, is_complete, is_indivisible, is_proper_part,
+  is_unplaced, overlap,
 }
 
 part proofs/blocks
@@ -97,6 +97,11 @@ pub fn build(inputs: Inputs) -> List<Block> {
     if not block.lacks_a_return() { is_balanced(block.returns, inputs.patches) }
   }
 
+  // A block is marked incomplete if a return is missing or has no known place, and only then.
+  claim every block in result {
+    block.lacks_a_return() == not is_complete(block.returns, inputs.patches)
+  }
+
   // Two returns that count the same village on the same day are in the same block.
   claim every block in result { is_closed(block.returns, inputs.returns, inputs.patches) }
 
@@ -120,7 +125,9 @@ pub fn build(inputs: Inputs) -> List<Block> {
   add_unplaced(edit blocks, block_of, inputs)
 
   prove every b, block in blocks {
-    if block.gaps.size == 0 { is_balanced(block.returns, inputs.patches) }
+    has_gap(blocks, b)
+      == (not is_balanced(block.returns, inputs.patches)
+        or any filed in block.returns { is_unplaced(filed, inputs.patches) })
   } by {
     balanced_block(block.returns, b, inputs.returns, block_of, inputs.patches)
   }
@@ -239,34 +246,56 @@ fn gather(all: [Return], block_of: [Size], block_count: Size) -> List<Block> {
 fn add_cells(edit blocks: List<Block>, block_of: [Size], patches: [Patch], coverage: Coverage) {
   proved require block_of.size == coverage.returns.size
   claim same_returns(blocks, old blocks)
-  claim every patch in patches { marks_lone_counts(blocks, block_of, coverage.returns, patch) }
+  claim every b in 0..blocks.size {
+    has_gap(blocks, b)
+      == (has_gap(old blocks, b)
+        or any patch in patches { has_lone_count(b, block_of, coverage.returns, patch) })
+  }
 
   for at, patch in patches {
     invariant same_returns(blocks, old blocks)
-    invariant every k in 0..at {
-      marks_lone_counts(blocks, block_of, coverage.returns, patches[k])
+    invariant every b in 0..blocks.size {
+      has_gap(blocks, b)
+        == (has_gap(old blocks, b)
+          or any k in 0..at { has_lone_count(b, block_of, coverage.returns, patches[k]) })
     }
 
     spec before = blocks
     cells = coverage.cells(patch)
     for i, cell in cells {
-      invariant same_returns(blocks, before) and keeps_gaps(blocks, before)
-      invariant every k in 0..i {
-        if lone_return(cells[k]) is some(filed) { has_gap(blocks, block_of[filed]) }
+      invariant same_returns(blocks, before)
+      invariant every b in 0..blocks.size {
+        has_gap(blocks, b)
+          == (has_gap(before, b) or any k in 0..i { is_lone_cell(cells[k], b, block_of) })
       }
 
       if any_return(cell) is some(filed) { blocks[block_of[filed]].add_cell(at, cell) }
     }
 
-    proof lone_counts_have_cells(cells, coverage.returns, patch)
-    prove marks_lone_counts(blocks, block_of, coverage.returns, patch)
+    proof lone_counts_have_cells(cells, block_of, coverage.returns, patch)
   }
 }
 
 fn add_unplaced(edit blocks: List<Block>, block_of: [Size], inputs: Inputs) {
-  claim same_returns(blocks, old blocks) and keeps_gaps(blocks, old blocks)
+  proved require block_of.size == inputs.returns.size
+  claim same_returns(blocks, old blocks)
+  claim every b in 0..blocks.size {
+    has_gap(blocks, b)
+      == (has_gap(old blocks, b) or any at, filed in inputs.returns {
+        block_of[at] == b and is_unplaced(filed, inputs.patches)
+      })
+  }
 
-  for (filed, gap) in gaps.unplaced(inputs) { blocks[block_of[filed]].gaps.push(gap) }
+  found = gaps.unplaced(inputs)
+  for i, (filed, gap) in found {
+    invariant same_returns(blocks, old blocks)
+    invariant every k in 0..i { found[k].0 < block_of.size }
+    invariant every b in 0..blocks.size {
+      has_gap(blocks, b) == (has_gap(old blocks, b) or any k in 0..i { block_of[found[k].0] == b })
+    }
+
+    blocks[block_of[filed]].gaps.push(gap)
+  }
 }
 
 fn any_return(cell: Cell) -> Size? {

@@ -2,9 +2,12 @@
 import ./counts { Area, Return, Side }
 import ./coverage { Cover, Coverage }
 import ./inputs { Inputs }
-import ./periods { Period, Timeline }
+import ./periods { Day, Period, Timeline, has_day }
 import ./places { Patch }
+import ./terms { counts_patch, ever_counts, is_idle, is_listed, is_unplaced }
 import ./wording { Detail }
+
+part proofs/gaps
 
 pub type Cause =
   | left_blank(Area)  // The area's row has no total.
@@ -68,40 +71,74 @@ pub fn outside_blocks(inputs: Inputs) -> List<Gap> {
 // An area that's formed or abolished partway through a period has no villages for the rest of it.
 // That's no gap, provided the table puts its villages in other areas then.
 pub fn unplaced(inputs: Inputs) -> List<(Size, Gap)> {
-  stays = stays_by_area(inputs.patches)
-  var lifetimes = Map<Area, Timeline<Bool>>()
-  for area, list in stays {
-    var lifetime = Timeline<Bool>.new()
-    for period in periods.merged(list.map(stay => stay.period)) { lifetime.add(period, true) }
-    lifetimes[area] = lifetime
+  claim every at, filed in inputs.returns {
+    is_unplaced(filed, inputs.patches) == any found in result { found.0 == at }
   }
 
+  stays = stays_by_area(inputs.patches)
+  lifetimes = lifetimes_of(stays)
   var gaps = List<(Size, Gap)>()
   for at, filed in inputs.returns {
-    idle = lifetimes.get(filed.area)?.holes(filed.period) else [filed.period]
-    if idle.is_empty() { continue }
-    unknown = if idle == [filed.period] {
-      idle
-    } else {
-      held = stays.get(filed.area) else panic("an area with a lifetime has villages")
-      unlisted_days(filed, idle, held, inputs.patches)
+    invariant every found in gaps { found.0 < at }
+    invariant every k in 0..at {
+      is_unplaced(inputs.returns[k], inputs.patches) == any found in gaps { found.0 == k }
     }
 
-    for period in unknown {
+    spec before = gaps
+    unknown = unplaced_days(filed, lifetimes, stays, inputs.patches)
+    for i, period in unknown {
+      invariant gaps.size == before.size + i and gaps[..before.size] == before
+      invariant every k in before.size..gaps.size { gaps[k].0 == at }
+
       gaps.push((at, Gap { cause: :no_villages(filed.area), period }))
     }
+
+    prove if unknown.size > 0 { gaps[before.size].0 == at }
+    prove every k in 0..before.size { gaps[k] == before[k] }
   }
 
   gaps
+}
+
+fn unplaced_days(
+  filed: Return,
+  lifetimes: Map<Area, Timeline<Bool>>,
+  stays: Map<Area, List<Stay>>,
+  patches: [Patch],
+) -> List<Period> {
+  proved require has_all_stays(stays, patches, patches.size) and are_lifetimes(lifetimes, stays)
+  claim (result.size > 0) == is_unplaced(filed, patches)
+
+  lifetime = lifetimes.get(filed.area) else return [filed.period]
+  idle = lifetime.holes(filed.period)
+  proof idle_days(filed, lifetime, stays[filed.area], patches)
+  prove every day: Day { has_day(idle, day) == is_idle(filed, patches, day) }
+  if idle.is_empty() or idle == [filed.period] {
+    prove has_day(idle, filed.period.first) == is_idle(filed, patches, filed.period.first)
+    return idle
+  }
+
+  held = stays.get(filed.area) else panic("an area with a lifetime has villages")
+  days = unlisted_days(filed, idle, held, patches)
+  prove if days.size > 0 { has_day(days, days[0].first) }
+  days
 }
 
 // A patch's time in an area.
 data Stay { patch: Size, period: Period }
 
 fn stays_by_area(patches: [Patch]) -> Map<Area, List<Stay>> {
+  claim has_all_stays(result, patches, patches.size)
+
   var stays = Map<Area, List<Stay>>()
   for at, patch in patches {
-    for span in patch.registry.spans + patch.health.spans {
+    invariant has_all_stays(stays, patches, at)
+
+    spans = patch.registry.spans + patch.health.spans
+    for i, span in spans {
+      invariant has_all_stays(stays, patches, at)
+      invariant every k in 0..i { has_stay(stays, at, spans[k]) }
+
       stays.get_or_insert(span.value, []).push(Stay { patch: at, period: span.period })
     }
   }
@@ -109,12 +146,54 @@ fn stays_by_area(patches: [Patch]) -> Map<Area, List<Stay>> {
   stays
 }
 
+// The days on which each area has any village.
+fn lifetimes_of(stays: Map<Area, List<Stay>>) -> Map<Area, Timeline<Bool>> {
+  claim are_lifetimes(result, stays)
+
+  var lifetimes = Map<Area, Timeline<Bool>>()
+  for area, held in stays { lifetimes[area] = lifetime_of(held) }
+  lifetimes
+}
+
+fn lifetime_of(stays: [Stay]) -> Timeline<Bool> {
+  claim is_lifetime(result, stays)
+
+  var lifetime = Timeline<Bool>.new()
+  runs = periods.merged(stays.map(stay => stay.period))
+  for at, period in runs {
+    invariant lifetime.spans.size == at and every k in 0..at { lifetime.spans[k].period == runs[k] }
+
+    lifetime.add(period, true)
+  }
+
+  prove every day: Day { lifetime.is_set(day) == has_day(runs, day) }
+  lifetime
+}
+
 // The idle days on which some village that the return counts is in no area of its source.
 fn unlisted_days(filed: Return, idle: [Period], stays: [Stay], patches: [Patch]) -> List<Period> {
+  proved require every stay in stays { stay.patch < patches.size }
+  claim every day: Day {
+    has_day(result, day)
+      == (has_day(idle, day) and any stay in stays { is_unlisted(stay, filed, patches, day) })
+  }
+
   var days = List<Period>()
-  for stay in stays {
+  for at, stay in stays {
+    invariant every day: Day {
+      has_day(days, day)
+        == (has_day(idle, day) and any k in 0..at { is_unlisted(stays[k], filed, patches, day) })
+    }
+
     if not stay.period.overlaps(filed.period) { continue }
-    for period in idle {
+    spec before = days
+    for i, period in idle {
+      invariant every day: Day {
+        has_day(days, day)
+          == (has_day(before, day)
+            or (has_day(idle[..i], day) and is_unlisted(stay, filed, patches, day)))
+      }
+
       days.append(patches[stay.patch].history(filed.area.side).holes(period))
     }
   }

@@ -43,8 +43,16 @@ pub fn Period.words(self) -> Text {
 
 // Returns the same days in order, as the fewest periods.
 pub fn merged(periods: [Period]) -> List<Period> {
+  claim every day: Day { has_day(result, day) == has_day(periods, day) }
+
   var runs = List<Period>()
-  for period in periods.sorted_by(each => each.first) {
+  sorted = periods.sorted_by(each => each.first)
+  for at, period in sorted {
+    invariant every day: Day { has_day(runs, day) == has_day(sorted[..at], day) }
+    invariant every run in runs {
+      every k in at..sorted.size { run.first <= sorted[k].first }
+    }
+
     if runs.last() is some(run) and period.first <= run.last + 1 {
       runs[runs.size - 1] = run.joined(period)
     } else {
@@ -53,6 +61,10 @@ pub fn merged(periods: [Period]) -> List<Period> {
   }
 
   runs
+}
+
+pub spec fn has_day(periods: [Period], day: Int) -> Bool {
+  any period in periods { period.includes(day) }
 }
 
 pub data Span<T> { period: Period, value: T }
@@ -65,6 +77,10 @@ pub type Timeline<T> { pub readonly spans: List<Span<T>> = [] }
 
 pub spec fn Timeline.holds(self, value: T, day: Int) -> Bool {
   any span in @spans { identical(span.value, value) and span.period.includes(day) }
+}
+
+pub spec fn Timeline.is_set(self, day: Int) -> Bool {
+  any span in @spans { span.period.includes(day) }
 }
 
 pub fn Timeline.new() -> Timeline<T> { Timeline {} }
@@ -91,6 +107,7 @@ pub fn Timeline.cut<T: Copy + Equal>(self, period: Period) -> List<Span<T?>> {
   claim every i in 1..result.size { result[i].period.first == result[i - 1].period.last + 1 }
   claim every piece in result { @agrees_with(piece) }
   claim has_days(result, period) and every piece in result { period.contains(piece.period) }
+  claim if @is_unset_in(period) { result.size == 1 and result[0].value is none }
 
   var pieces = List<Span<T?>>(), next = period.first
   var at = @spans.partition_point(span => span.period.last < period.first)
@@ -138,7 +155,19 @@ pub spec fn Timeline.agrees_with(self, piece: Span<T?>) -> Bool {
   }
 }
 
+pub spec fn Timeline.is_unset_in(self, period: Period) -> Bool {
+  every span in @spans {
+    span.period.last < period.first or period.last < span.period.first
+  }
+}
+
 // The parts of a period in which the timeline has no value.
 pub fn Timeline.holes<T: Copy + Equal>(self, period: Period) -> List<Period> {
+  claim every day: Day {
+    has_day(result, day) == (period.includes(day) and not @is_set(day))
+  }
+
+  claim if @is_unset_in(period) { result == [period] }
+
   @cut(period).filter(piece => piece.value is none).map(piece => piece.period)
 }

@@ -1,7 +1,7 @@
 // What the rules mean, a village and a day at a time. The claims are written in these terms, which
 // use only the tables and the returns, and nothing that the program works out from them. A patch
 // stands for each of its villages.
-import ./counts { Return, Side }
+import ./counts { Area, Return, Side }
 import ./periods { Day }
 import ./places { History, Patch }
 
@@ -57,5 +57,37 @@ pub spec fn is_proper_part(group: [Return], whole: [Return]) -> Bool {
 pub spec fn is_indivisible(whole: [Return], patches: [Patch]) -> Bool {
   every group: List<Return> {
     if is_proper_part(group, whole) { not is_closed(group, whole, patches) }
+  }
+}
+
+// Whether a group has every return that it needs, so that its two totals can be compared.
+pub spec fn is_complete(group: [Return], patches: [Patch]) -> Bool {
+  is_balanced(group, patches)
+    and every filed in group { filed.births is not none and not is_unplaced(filed, patches) }
+}
+
+// Whether a return counts births in no known place. Either its area has no villages at all in its
+// period, or it has none on some day when one of them is in no area of that source.
+pub spec fn is_unplaced(filed: Return, patches: [Patch]) -> Bool {
+  (every patch in patches { not ever_counts(filed, patch) }) or any day: Day {
+    is_idle(filed, patches, day) and any patch in patches {
+      ever_counts(filed, patch) and not is_listed(patch, filed.area.side, day)
+    }
+  }
+}
+
+pub spec fn ever_counts(filed: Return, patch: Patch) -> Bool {
+  any day: Day { counts_patch(filed, patch, day) }
+}
+
+// Whether this is one of a return's days, and it counts no village then.
+pub spec fn is_idle(filed: Return, patches: [Patch], day: Int) -> Bool {
+  filed.period.includes(day) and every patch in patches { not counts_patch(filed, patch, day) }
+}
+
+pub spec fn is_listed(patch: Patch, side: Side, day: Int) -> Bool {
+  match side {
+    :registry => patch.registry.is_set(day)
+    :health => patch.health.is_set(day)
   }
 }

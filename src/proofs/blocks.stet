@@ -21,12 +21,6 @@ spec fn has_gap(blocks: [Block], b: Int) -> Bool {
   0 <= b < blocks.size and blocks[b].gaps.size > 0
 }
 
-spec fn keeps_gaps(blocks: [Block], before: [Block]) -> Bool {
-  every b in 0..before.size {
-    if has_gap(before, b) { has_gap(blocks, b) }
-  }
-}
-
 // Whether returns that overlap have the same label.
 spec fn keeps_together(labels: [Size], all: [Return], patches: [Patch]) -> Bool {
   labels.size == all.size and every patch in patches {
@@ -110,10 +104,13 @@ spec fn lone_return(cell: Cell) -> Size? {
   }
 }
 
-spec fn marks_lone_counts(blocks: [Block], block_of: [Size], all: [Return], patch: Patch) -> Bool {
-  block_of.size == all.size and every at, filed in all {
-    if counts_alone(filed, all, patch) { has_gap(blocks, block_of[at]) }
-  }
+spec fn is_lone_cell(cell: Cell, b: Int, block_of: [Size]) -> Bool {
+  lone_return(cell) is some(at) and at < block_of.size and block_of[at] == b
+}
+
+spec fn has_lone_count(b: Int, block_of: [Size], all: [Return], patch: Patch) -> Bool {
+  block_of.size == all.size
+    and any at, filed in all { block_of[at] == b and counts_alone(filed, all, patch) }
 }
 
 spec fn are_cells_of(cells: [Cell], all: [Return], patch: Patch) -> Bool {
@@ -157,15 +154,24 @@ proof fn shared_counts_have_cells(cells: [Cell], all: [Return], patch: Patch) {
   cells_show(cells, all, patch)
 }
 
-proof fn lone_counts_have_cells(cells: [Cell], all: [Return], patch: Patch) {
-  require are_cells_of(cells, all, patch)
-  claim every at, filed in all {
+proof fn lone_counts_have_cells(cells: [Cell], block_of: [Size], all: [Return], patch: Patch) {
+  require are_cells_of(cells, all, patch) and block_of.size == all.size
+  claim every b: Int {
+    has_lone_count(b, block_of, all, patch) == any cell in cells { is_lone_cell(cell, b, block_of) }
+  }
+
+  cells_show(cells, all, patch)
+  prove every at, filed in all {
     if counts_alone(filed, all, patch) {
       any cell in cells { lone_return(cell) is some(lone) and lone == at }
     }
   }
 
-  cells_show(cells, all, patch)
+  prove every cell in cells {
+    if lone_return(cell) is some(at) { at < all.size and counts_alone(all[at], all, patch) }
+  } by {
+    cell_shows(cell, all, patch, cell.period.first)
+  }
 }
 
 // What a cell says about one of its days, in the terms of the claims.
@@ -204,13 +210,19 @@ proof fn balanced_block(
   patches: [Patch],
 ) {
   require is_group(group, b, all, block_of) and keeps_together(block_of, all, patches)
-  require every patch in patches {
-    every at, filed in all {
-      if block_of[at] == b { not counts_alone(filed, all, patch) }
+  claim is_balanced(group, patches)
+    == every patch in patches { not has_lone_count(b, block_of, all, patch) }
+
+  prove every patch in patches {
+    every day: Day {
+      every at, filed in all {
+        if block_of[at] == b and counts_patch(filed, patch, day) {
+          has_count(group, :registry, patch, day) == has_count(all, :registry, patch, day)
+            and has_count(group, :health, patch, day) == has_count(all, :health, patch, day)
+        }
+      }
     }
   }
-
-  claim is_balanced(group, patches)
 }
 
 proof fn smallest_block(
