@@ -56,9 +56,21 @@ fn read_births(rows: Rows, column: Column) -> Births? {
 }
 
 // Two returns for one area and day would count that day's births twice.
-fn refuse_overlaps(file: Str, returns: [Return]) {
+fn refuse_overlaps(file: Str, all: [Return]) {
+  claim fails == has_repeat(all)
+
   var latest = Map<Text, Return>()
-  for filed in returns.sorted_by(each => each.period.first) {
+  sorted = all.sorted_by(each => each.period.first)
+  for at, filed in sorted {
+    invariant not has_repeat(sorted[..at])
+    invariant every name, last in latest {
+      last.area.name == name and any k in 0..at { sorted[k] == last }
+    }
+
+    invariant every k in 0..at {
+      latest.get(sorted[k].area.name) is some(last) and sorted[k].period.last <= last.period.last
+    }
+
     if latest.get(filed.area.name) is some(earlier) and earlier.period.last >= filed.period.first {
       fail Mistake {
         file,
@@ -68,5 +80,14 @@ fn refuse_overlaps(file: Str, returns: [Return]) {
     }
 
     latest[filed.area.name] = filed
+  }
+}
+
+// Whether some area has two returns for one day.
+spec fn has_repeat(all: [Return]) -> Bool {
+  any j in 0..all.size {
+    any i in 0..j {
+      all[i].area.name == all[j].area.name and all[i].period.overlaps(all[j].period)
+    }
   }
 }

@@ -1,6 +1,6 @@
 // Which area each village was in on each day, by each agency's table.
 import ./counts { Area, Side }
-import ./periods { Period, Timeline }
+import ./periods { Day, Period, Timeline }
 import ./sheets { Mistake, Sheet, Spellings }
 
 // The areas of one source that a village has been in.
@@ -73,6 +73,24 @@ pub fn read(
 
 // Rows for the same area may overlap or follow each other, as when a table is reissued each year.
 fn history_of(village: Str, listings: [Listing], file: Str) -> History {
+  // The village is in an area on just the days that some row says so.
+  claim if succeeds {
+    every area: Area {
+      every day: Day { result.holds(area, day) == lists(listings, area, day) }
+    }
+  }
+
+  // The rows are only refused if they put it in two areas on one day.
+  claim if fails {
+    any day: Day {
+      any one in listings {
+        any other in listings {
+          one.area != other.area and one.period.includes(day) and other.period.includes(day)
+        }
+      }
+    }
+  }
+
   claim if succeeds {
     every stay in result.spans {
       any listing in listings { listing.area == stay.value }
@@ -80,7 +98,20 @@ fn history_of(village: Str, listings: [Listing], file: Str) -> History {
   }
 
   var stays = List<Listing>()
-  for listing in listings.sorted_by(each => each.period.first) {
+  sorted = listings.sorted_by(each => each.period.first)
+  for at, listing in sorted {
+    invariant every area: Area {
+      every day: Day { lists(stays, area, day) == lists(sorted[..at], area, day) }
+    }
+
+    invariant every stay in stays {
+      every k in at..sorted.size { stay.period.first <= sorted[k].period.first }
+    }
+
+    invariant every stay in stays {
+      any each in listings { each.area == stay.area }
+    }
+
     if edit stays.last() is some(stay) {
       if stay.area == listing.area and listing.period.first <= stay.period.last + 1 {
         // Keep the line of the row that reaches furthest, since any clash is with that one.
@@ -90,6 +121,7 @@ fn history_of(village: Str, listings: [Listing], file: Str) -> History {
       }
 
       if listing.period.first <= stay.period.last {
+        prove lists(sorted[..at], stay.area, listing.period.first)
         clash = "{stay.area.words()} (line {stay.line}) and {listing.area.name}"
         fail Mistake { file, line: listing.line, message: "{village} is in both {clash} at once" }
       }
@@ -99,8 +131,23 @@ fn history_of(village: Str, listings: [Listing], file: Str) -> History {
   }
 
   var history = History.new()
-  for stay in stays { history.add(stay.period, stay.area) }
+  for at, stay in stays {
+    invariant history.spans.size == at and every k in 0..at {
+      history.spans[k].period == stays[k].period and history.spans[k].value == stays[k].area
+    }
+
+    history.add(stay.period, stay.area)
+  }
+
+  prove every area: Area {
+    every day: Day { history.holds(area, day) == lists(stays, area, day) }
+  }
+
   history
+}
+
+spec fn lists(listings: [Listing], area: Area, day: Int) -> Bool {
+  any listing in listings { listing.area == area and listing.period.includes(day) }
 }
 
 // The patches, and the villages in each, are in order of name.
@@ -108,12 +155,84 @@ pub fn patches(registry: Map<Text, History>, health: Map<Text, History>) -> List
   proved require every _, history in registry { is_of(:registry, history) }
   proved require every _, history in health { is_of(:health, history) }
 
-  villages = Set.of(registry.keys() + health.keys()).keys().sorted()
-  groups = villages.group_by(village => {
-    (registry.get(village) else History.new(), health.get(village) else History.new())
-  })
+  // Each village of either table is in a patch, and each patch has its villages' own histories.
+  claim every village: Text {
+    (registry.has(village) or health.has(village))
+      == any patch in result { patch.villages.has(village) }
+  }
 
-  groups.map((histories, members) => {
-    Patch { villages: members, registry: histories.0, health: histories.1 }
-  })
+  claim every patch in result {
+    patch.villages.size > 0 and every village in patch.villages {
+      is_history_of(village, patch.registry, registry)
+        and is_history_of(village, patch.health, health)
+    }
+  }
+
+  var found = List<Patch>()
+  groups = kept_together(registry, health)
+  for histories, members in groups {
+    invariant every key, group in groups {
+      _rest.has(key) or any patch in found { patch.villages == group }
+    }
+
+    invariant every patch in found {
+      any _, group in groups { patch.villages == group }
+    }
+
+    prove is_history_of(members[0], histories.0, registry)
+      and is_history_of(members[0], histories.1, health)
+    found.push(Patch { villages: members, registry: histories.0, health: histories.1 })
+  }
+
+  found
+}
+
+// The villages that have each pair of histories.
+fn kept_together(
+  registry: Map<Text, History>,
+  health: Map<Text, History>,
+) -> Map<(History, History), List<Text>> {
+  claim every village: Text {
+    (registry.has(village) or health.has(village))
+      == any _, members in result { members.has(village) }
+  }
+
+  claim every histories, members in result {
+    members.size > 0 and every village in members {
+      is_history_of(village, histories.0, registry) and is_history_of(village, histories.1, health)
+    }
+  }
+
+  villages = Set.of(registry.keys() + health.keys()).keys().sorted()
+  prove every village: Text {
+    (registry.has(village) or health.has(village)) == villages.has(village)
+  }
+
+  var groups = Map<(History, History), List<Text>>()
+  for at, village in villages {
+    invariant every k in 0..at {
+      any _, members in groups { members.has(villages[k]) }
+    }
+
+    invariant every histories, members in groups {
+      members.size > 0 and every each in members {
+        villages.has(each)
+          and is_history_of(each, histories.0, registry)
+          and is_history_of(each, histories.1, health)
+      }
+    }
+
+    groups.get_or_insert((history_in(registry, village), history_in(health, village)), [])
+      .push(village)
+  }
+
+  groups
+}
+
+fn history_in(table: Map<Text, History>, village: Text) -> History {
+  table.get(village) else History.new()
+}
+
+spec fn is_history_of(village: Text, history: History, table: Map<Text, History>) -> Bool {
+  if table.get(village) is some(own) { history.spans == own.spans } else { history.spans.size == 0 }
 }
