@@ -1,6 +1,7 @@
+import ./calendar
 import ./inputs { Sheets }
 import ./samples { sample }
-import ./worlds { Row, World, number, rows_of }
+import ./worlds { Row, Scale, World, number, rows_of }
 
 // Each block as its villages and their days, and then its two totals.
 fn outline(files: Sheets) -> List<Text> {
@@ -84,7 +85,9 @@ fn Block.village_days(self, given: Inputs) -> List<(Int, Int)> {
   var days = List<(Int, Int)>()
   for part in @parts {
     for village in given.patches[part.patch].villages {
-      for day in part.period.first..=part.period.last { days.push((number(village), day)) }
+      for day in part.period.first..=part.period.last {
+        days.push((number(village), calendar.from_program(day)))
+      }
     }
   }
 
@@ -92,8 +95,8 @@ fn Block.village_days(self, given: Inputs) -> List<(Int, Int)> {
 }
 
 test "the blocks, their villages and their verdicts match the model's" (seed: u64) {
-  world = World(seed)
-  given = inputs.read(world.sheets())
+  world = World(seed, each(Scale.all))
+  given = inputs.read(world.sheets)
   built = build(given)
   groups = world.groups()
   expect built.size == groups.size
@@ -112,8 +115,8 @@ test "the blocks, their villages and their verdicts match the model's" (seed: u6
 
 // This goes by the meaning of "smallest", and not by how the blocks are found.
 test "no part of a block could be compared by itself" (seed: u64) {
-  world = World(seed)
-  for block in build(inputs.read(world.sheets())) {
+  world = World(seed, each(Scale.all))
+  for block in build(inputs.read(world.sheets)) {
     rows = rows_of(block)
     if rows.size > 8 { continue }  // Larger ones have too many subsets, and are left to the model.
     for subset in 1..(1 << rows.size) - 1 {
@@ -128,12 +131,27 @@ test "no part of a block could be compared by itself" (seed: u64) {
 }
 
 test "the random worlds have blocks of every kind, and large ones that are complete" {
+  scale = each(Scale.all)
   all = List
-    .filled_by(100, seed => build(inputs.read(World(u64(seed)).sheets())))
+    .filled_by(100, seed => build(inputs.read(World(u64(seed), scale).sheets)))
     .flat_map(each => each)
   expect all.count(block => block.verdict() is :shortfall(_)) > 100
   expect all.count(block => block.verdict() is :surplus(_)) > 100
   expect all.count(block => block.verdict() is :equal) > 50
   expect all.count(block => block.verdict() is :incomplete and block.returns.size > 1) > 50
   expect all.count(block => block.verdict() is not :incomplete and block.returns.size > 5) > 50
+}
+
+test "the random worlds' files have blanks, months and long listings" {
+  files = List.filled_by(30, seed => World(u64(seed), :months).sheets)
+  for listing in [
+    ",,\n", ",,2024-01\n", ",2024-02,\n", ",2024-02,2024-02\n", ",2024-02-01,2024-02-29\n",
+  ] {
+    expect files.any(each => each.registry_areas.text.contains(listing))
+  }
+
+  expect files.count(each => each.registry_counts.text.starts_with("district,month,")) > 10
+  for period in [",2024-01,2024-03,", ",2024-01-26,2024-02-22,", ",2023-12-29,2024-01-04,"] {
+    expect files.any(each => each.health_counts.text.contains(period))
+  }
 }

@@ -1,6 +1,6 @@
 import ./inputs { Sheets }
 import ./samples { sample, sheet }
-import ./worlds { World, rows_of }
+import ./worlds { Scale, World, rows_of }
 
 fn leads_of(files: Sheets) -> Text {
   given = inputs.read(files)
@@ -39,8 +39,8 @@ test "a surplus at the same time needs a border or a moved village" {
 }
 
 test "the leads match the model's" (seed: u64) {
-  world = World(seed)
-  given = inputs.read(world.sheets())
+  world = World(seed, each(Scale.all))
+  given = inputs.read(world.sheets)
   all = blocks.build(given)
   groups = all.map(block => rows_of(block))
   excesses = groups.map(group => world.excess(group))

@@ -2,14 +2,22 @@
 // The model is written from the spec, and calls none of the program's logic.
 import random
 import ./blocks { Block }
+import ./calendar { date, day_count, month_of, months }
 import ./inputs { Sheets }
-import ./samples { sheet }
+import ./samples { sample, sheet }
+import ./sheets { Sheet }
 
-pub const day_count = 8
 pub const village_count = 5
 const area_count = 4
 
-// Side 0 is the registry, and side 1 is the health service. Days count from 1 January 1970.
+// A world's returns cover eight days, in which anything may change on any day, or else they cover
+// December to March, by months, quarters and weeks, with tables that reach further both ways.
+pub table Scale | first: Int | last: Int {
+  days          | 117        | 124
+  months        | 30         | 151
+}
+
+// Side 0 is the registry, and side 1 is the health service.
 pub data Row { side: Int, area: Int, first: Int, last: Int, births: Int? }
 
 pub data World {
@@ -17,26 +25,33 @@ pub data World {
   area_on: List<List<List<Int?>>>,
   rows: List<Row>,
   borders: List<(Int, Int)> = [],
+  sheets: Sheets = sample("", ""),
 }
 
 // In half of the worlds nothing is missing, so that there are enough complete blocks.
-pub fn World.new(seed: u64) -> World {
+pub fn World.new(seed: u64, scale: Scale) -> World {
   var rng = random.new(seed)
   is_flawed = rng.below(2) == 0
   var world = World { area_on: [[], []], rows: [] }
   for village in 0..village_count {
-    world.area_on[0].push(random_history(edit rng, is_flawed))
+    world.area_on[0].push(random_history(edit rng, scale, is_flawed))
     is_alike = rng.below(3) > 0
-    history = if is_alike { world.area_on[0][village] } else { random_history(edit rng, is_flawed) }
+    history = if is_alike {
+      world.area_on[0][village]
+    } else {
+      random_history(edit rng, scale, is_flawed)
+    }
+
     world.area_on[1].push(history)
   }
 
+  unit = if rng.below(4) == 0 { 1250 } else { 1 }
   for side in 0..2 {
+    is_monthly = rng.below(4) < if side == 0 { 3 } else { 1 }
     for area in 0..area_count {
-      var first = 0
-      for last in 0..day_count {
-        if last < day_count - 1 and rng.below(8) >= (if last % 2 == 1 { 7 } else { 1 }) { continue }
-        births: Int? = if is_flawed and rng.below(15) == 0 { none } else { rng.below(4) }
+      var first = scale.first
+      for last in random_ends(edit rng, scale, is_monthly) {
+        births: Int? = if is_flawed and rng.below(15) == 0 { none } else { rng.below(4) * unit }
         if not is_flawed or rng.below(15) > 0 {
           world.rows.push(Row { side, area, first, last, births })
         }
@@ -52,6 +67,7 @@ pub fn World.new(seed: u64) -> World {
   }
 
   rng.shuffle(edit world.rows)
+  world.sheets = world.written(edit rng)
   world
 }
 
@@ -59,55 +75,131 @@ fn World.lists(self, village: Int) -> Bool {
   @area_on.any(side => side[village].any(area => area is not none))
 }
 
-fn random_history(edit rng: random.Rng, is_flawed: Bool) -> List<Int?> {
-  var days = List<Int?>(), area: Int? = none
-  for day in 0..day_count {
-    if day == 0 or rng.below(8) == 0 {
+fn random_history(edit rng: random.Rng, scale: Scale, is_flawed: Bool) -> List<Int?> {
+  (first, last) = if scale is :days { (scale.first, scale.last) } else { (0, day_count - 1) }
+  var days = List.filled<Int?>(day_count, none), area: Int? = none
+  for day in first..=last {
+    if day == first or (rng.below(odds_against_a_move(day, scale)) == 0) {
       area = if is_flawed and rng.below(6) == 0 { none } else { rng.below(area_count) }
     }
 
-    days.push(area)
+    days[day] = area
   }
 
   days
 }
 
-fn date(day: Int) -> Text { "1970-01-0{day + 1}" }
+// Most boundaries move as a month begins, and a slip is likeliest a day either side of that.
+fn odds_against_a_move(day: Int, scale: Scale) -> Int {
+  month = month_of(day)
+  if scale is :days or day == month.first { return 8 }
+  if day == month.first + 1 or day == month.last { 40 } else { 500 }
+}
 
-fn World.areas_text(self, side: Int) -> Text {
-  var lines = List<Text>()
-  for village, days in @area_on[side] {
-    for day, listed in days {
-      if listed is some(area) { lines.push("{area},{village},{date(day)},{date(day)}") }
+// The last day of each of an area's returns.
+fn random_ends(edit rng: random.Rng, scale: Scale, is_monthly: Bool) -> List<Int> {
+  rhythm = if is_monthly { 0 } else { rng.below(8) }
+  var ends = List<Int>()
+  for day in scale.first..scale.last {
+    so_far = day - scale.first + 1
+    ends_month = day == month_of(day).last
+    is_end = match (scale, rhythm) {
+      (:days, _) => rng.below(8) < if so_far % 2 == 0 { 7 } else { 1 }
+      (_, 0..=2) => ends_month
+      (_, 3) => day == months[1].last  // A quarter follows.
+      (_, 4) => so_far % 28 == 0
+      (_, 5) => so_far % 7 == 0
+      else => rng.below(60) < if ends_month { 40 } else { 1 }
     }
+
+    if is_end { ends.push(day) }
   }
 
-  lines.join(" ")
+  ends + [scale.last]
 }
 
-fn World.counts_text(self, side: Int) -> Text {
-  lines = @rows.filter(row => row.side == side).map(row => {
-    "{row.area},{date(row.first)},{date(row.last)},{row.births.map(n => "{n}") else ""}"
-  })
+// The two sources' areas have the same names, which mustn't be mixed up.
+pub fn area_name(area: Int) -> Text { "A{area}" }
 
-  lines.join(" ")
+pub fn village_name(village: Int) -> Text { "V{village}" }
+
+pub fn number(name: Str) -> Int {
+  name[1..].to_int() else panic("a world's names are numbered")
 }
 
-pub fn World.sheets(self) -> Sheets {
+// Wherever the files allow several ways to say something, this picks one.
+fn World.written(self, edit rng: random.Rng) -> Sheets {
   Sheets {
-    registry_areas: sheet("registry-areas.csv", "area,village,from,to", @areas_text(0)),
-    registry_counts: sheet("registry-counts.csv", "area,from,to,births", @counts_text(0)),
-    health_areas: sheet("health-areas.csv", "area,village,from,to", @areas_text(1)),
-    health_counts: sheet("health-counts.csv", "area,from,to,births", @counts_text(1)),
+    registry_areas: @areas_sheet(0, "registry-areas.csv", edit rng),
+    registry_counts: @counts_sheet(0, "registry-counts.csv", edit rng),
+    health_areas: @areas_sheet(1, "health-areas.csv", edit rng),
+    health_counts: @counts_sheet(1, "health-counts.csv", edit rng),
     borders: sheet(
       "borders.csv",
       "village,neighbor",
-      @borders.map(((a, b)) => "{a},{b}").join(" "),
+      @borders.map(((a, b)) => "{village_name(a)},{village_name(b)}").join(" "),
     ),
   }
 }
 
-pub fn number(name: Str) -> Int { name.to_int() else panic("a world's names are numbers") }
+fn World.areas_sheet(self, side: Int, name: Str, edit rng: random.Rng) -> Sheet {
+  var lines = List<Text>()
+  for village, days in @area_on[side] {
+    for (start, end, area) in calendar.runs(days) {
+      for (first, last) in random_listings(start, end, edit rng) {
+        lines.push("{area_name(area)},{village_name(village)},{from_and_to(first, last, edit rng)}")
+      }
+    }
+  }
+
+  rng.shuffle(edit lines)
+  sheet(name, "area,village,from,to", lines.join(" "))
+}
+
+// Rows that together list just these days.
+fn random_listings(first: Int, last: Int, edit rng: random.Rng) -> List<(Int, Int)> {
+  a = first + rng.below(last - first + 1)
+  b = a + rng.below(last - a + 1)
+  match rng.below(6) {
+    0 => [(first, b), (a, last)]
+    1 => [(first, last), (a, b)]
+    2 if last - first < 8 => List.filled_by(last - first + 1, i => (first + i, first + i))
+    2 | 3 => months
+      .filter(month => month.first <= last and first <= month.last)
+      .map(month => (max(first, month.first), min(last, month.last)))
+    else => [(first, last)]
+  }
+}
+
+fn from_and_to(first: Int, last: Int, edit rng: random.Rng) -> Text {
+  (opening, closing) = (month_of(first), month_of(last))
+  from = if first == opening.first and rng.below(3) > 0 { opening.name } else { date(first) }
+  to = if last == closing.last and rng.below(3) > 0 { closing.name } else { date(last) }
+  "{if first == 0 { "" } else { from }},{if last == day_count - 1 { "" } else { to }}"
+}
+
+fn World.counts_sheet(self, side: Int, name: Str, edit rng: random.Rng) -> Sheet {
+  rows = @rows.filter(row => row.side == side)
+  is_by_month = rows.all(
+    row => months.any(month => (month.first, month.last) == (row.first, row.last))
+  ) and rng.below(4) > 0
+  var lines = List<Text>()
+  for row in rows {
+    period = if is_by_month {
+      month_of(row.first).name
+    } else {
+      from_and_to(row.first, row.last, edit rng)
+    }
+
+    lines.push("{area_name(row.area)},{period},{row.births.map(n => "{n}") else ""}")
+  }
+
+  sheet(
+    name,
+    if is_by_month { "district,month,births" } else { "area,from,to,births" },
+    lines.join(" "),
+  )
+}
 
 // A block that the program built, in the model's terms.
 pub fn rows_of(block: Block) -> List<Row> {
@@ -115,8 +207,8 @@ pub fn rows_of(block: Block) -> List<Row> {
     Row {
       side: Int(filed.area.side),
       area: number(filed.area.name),
-      first: filed.period.first,
-      last: filed.period.last,
+      first: calendar.from_program(filed.period.first),
+      last: calendar.from_program(filed.period.last),
       births: filed.births,
     }
   })
