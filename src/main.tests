@@ -1,5 +1,9 @@
-// These tests run the real main on a simulated machine, which has the example in the folder "in".
+// These tests run the real main on a simulated machine, which has the example or a random world in
+// the folder "in".
+import csv
 import server/scenarios { CommandResult, run_command, write_file }
+import ./answers
+import ./worlds { Scale, World }
 
 const registry_areas: [u8] = embed "../example/registry-areas.csv"
 const registry_counts: [u8] = embed "../example/registry-counts.csv"
@@ -106,5 +110,50 @@ test "a damaged file is reported on or refused" (file: u8, position: u16, new_by
     } else {
       expect outcome.exit_code == 0 and outcome.stderr == ""
     }
+  })
+}
+
+fn with_world(world: World, scene: fn()) {
+  files = world.sheets
+  scenarios.run(main, autostart: false, () => {
+    for sheet in [
+      files.registry_areas,
+      files.registry_counts,
+      files.health_areas,
+      files.health_counts,
+    ] {
+      write_file("in/{sheet.name}", sheet.text)
+    }
+
+    if files.borders is some(sheet) { write_file("in/{sheet.name}", sheet.text) }
+    scene()
+  })
+}
+
+fn output_of(command: Str) -> Text {
+  outcome = run_command(command)
+  expect outcome.exit_code == 0 and outcome.stderr == ""
+  outcome.stdout
+}
+
+test "returns prints the model's rows" (seed: u64) with scenarios {
+  world = World(seed, each(Scale.all))
+  with_world(world, () => {
+    expect output_of("returns in") == answers.return_lines(world)
+  })
+}
+
+test "blocks prints the model's rows" (seed: u64) with scenarios {
+  world = World(seed, each(Scale.all))
+  with_world(world, () => {
+    var rows = csv.rows(output_of("blocks in"), ',')
+    _ = rows.remove(0)
+
+    // No rule orders two things that go missing on the same day.
+    for edit row in rows {
+      row[12] = row[12].split_text(" | ").map(each => copy each).sorted().join(" | ")
+    }
+
+    expect rows == answers.block_rows(world)
   })
 }

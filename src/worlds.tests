@@ -249,19 +249,24 @@ pub fn World.excess(self, group: [Row]) -> Int? {
   registry = group.filter(row => row.side == 0)
   health = group.filter(row => row.side == 1)
   if @counted_by(registry) != @counted_by(health) { return none }
-  if group.any(row => row.births is none or @is_unplaced(row)) { return none }
+  if group.any(row => row.births is none or @unplaced_days(row).size > 0) { return none }
   registry.sum(row => row.births else 0) - health.sum(row => row.births else 0)
 }
 
-// Whether the row counts no village, or has a day with none that the table doesn't account for.
-fn World.is_unplaced(self, row: Row) -> Bool {
+// All of a row's days if it counts no village, or else those with none that the table doesn't
+// account for.
+pub fn World.unplaced_days(self, row: Row) -> List<Int> {
   counted = @counted_by([row]).keys()
+  var days = List<Int>()
   for day in row.first..=row.last {
     if counted.any(((_, each)) => each == day) { continue }
-    if counted.any(((village, _)) => @area_on[row.side][village][day] is none) { return true }
+    if counted.is_empty()
+        or counted.any(((village, _)) => @area_on[row.side][village][day] is none) {
+      days.push(day)
+    }
   }
 
-  counted.is_empty()
+  days
 }
 
 pub fn World.follows(self, earlier: [Row], later: [Row]) -> Bool {

@@ -1,0 +1,180 @@
+// What the commands should say about a random world, by the model and the rules in NOTES.md.
+// Like the model, this calls none of the program's logic.
+import ./calendar { date, day_count, month_of }
+import ./worlds { Row, World, area_name, village_count, village_name }
+
+pub const sources: List<Text> = ["registry", "health"]
+const area_nouns: List<Text> = ["registry district", "health area"]
+
+// A block. `excess` is none if it's incomplete.
+pub data Group { number: Int, rows: List<Row>, excess: Int? }
+
+pub fn groups(world: World) -> List<Group> {
+  ordered =
+    world.groups().map(rows => rows.sorted_by(row => order(row))).sorted_by(rows => order(rows[0]))
+  List.filled_by(ordered.size, at => Group {
+    number: at + 1,
+    rows: ordered[at],
+    excess: world.excess(ordered[at]),
+  })
+}
+
+fn order(row: Row) -> (Int, Int, Int) { (row.first, row.side, row.area) }
+
+pub fn Group.first(self) -> Int { @rows[0].first }
+
+pub fn Group.last(self) -> Int {
+  @rows.map(row => row.last).max() else panic("a group has rows")
+}
+
+pub fn Group.births(self, side: Int) -> Int {
+  @rows.sum(row => if row.side == side { row.births else 0 } else { 0 })
+}
+
+pub fn Group.areas(self, side: Int) -> List<Text> {
+  Set.of(@rows.filter(row => row.side == side).map(row => area_name(row.area))).keys().sorted()
+}
+
+pub fn Group.status(self) -> Text {
+  excess = @excess else return "incomplete"
+  if excess < 0 { "shortfall" } else if excess > 0 { "surplus" } else { "equal" }
+}
+
+// How many births a shortfall or a surplus is.
+pub fn Group.difference(self) -> Int { (@excess else panic("the group is complete")).abs() }
+
+pub fn ranked(all: [Group]) -> List<Group> {
+  all
+    .filter(group => group.status() == "shortfall")
+    .sorted_by(group => (-group.difference(), group.number))
+}
+
+// The surpluses that are pointed out under a group, the largest first.
+pub fn leads(world: World, all: [Group], group: Group, is_late: Bool) -> List<Group> {
+  if group.status() != "shortfall" { return [] }
+  all
+    .filter(other => {
+      other.status() == "surplus"
+        and if is_late {
+          world.follows(group.rows, other.rows)
+        } else {
+          world.is_beside(group.rows, other.rows)
+        }
+    })
+    .sorted_by(other => (-other.difference(), other.number))
+}
+
+// A row's line in its file, after the headings.
+pub fn line_of(world: World, row: Row) -> Int {
+  2
+    + (world.rows.filter(each => each.side == row.side).find(row)
+      else panic("it's the world's row"))
+}
+
+pub fn period_words(first: Int, last: Int) -> Text {
+  (opening, closing) = (month_of(first), month_of(last))
+  is_months = first == opening.first and last == closing.last
+  (from, to) = if is_months { (opening.name, closing.name) } else { (date(first), date(last)) }
+  if from == to { from } else { "{from} to {to}" }
+}
+
+pub fn area_words(side: Int, area: Int) -> Text { "{area_nouns[side]} {area_name(area)}" }
+
+pub fn shortened(names: [Text]) -> Text {
+  if names.size > 4 {
+    "{names[..4].join(", ")} and {names.size - 4} more"
+  } else {
+    names.join(", ")
+  }
+}
+
+// A sentence about something that's missing, and the first day that it's about.
+pub data Lack { first: Int, words: Text }
+
+// The days on which each thing is missing.
+type Lacks { days: Map<Text, List<Int?>> = Map() }
+
+fn Lacks.add(edit self, what: Str, day: Int) {
+  @days.get_or_insert_by(what, () => List.filled<Int?>(day_count, none))[day] = 1
+}
+
+fn Lacks.list(self) -> List<Lack> {
+  var found = List<Lack>()
+  for what, days in @days {
+    for (first, last, _) in calendar.runs(days) {
+      found.push(Lack { first, words: "{what} for {period_words(first, last)}" })
+    }
+  }
+
+  found.sorted_by(lack => lack.first)
+}
+
+// All that keeps a group from being compared.
+pub fn missing(world: World, group: Group, is_full: Bool = false) -> List<Lack> {
+  var lacks = Lacks {}
+  for row in group.rows {
+    area = area_words(row.side, row.area)
+    for day in world.unplaced_days(row) { lacks.add("{area} has a return but no villages", day) }
+    if row.births is none {
+      for day in row.first..=row.last { lacks.add("{area} has a blank return", day) }
+    }
+  }
+
+  for side in 0..2 {
+    own = world.counted_by(group.rows.filter(row => row.side == side))
+    for (village, day) in world.counted_by(group.rows).difference(own) {
+      if world.area_on[side][village][day] is some(area) {
+        lacks.add("{area_words(side, area)} has no return", day)
+      } else {
+        names = kept_with(world, village)
+        listed = if is_full { names.join(", ") } else { shortened(names) }
+        lacks.add("no {area_nouns[side]} lists {listed}", day)
+      }
+    }
+  }
+
+  lacks.list()
+}
+
+// The villages that both sources have always kept with this one.
+fn kept_with(world: World, village: Int) -> List<Text> {
+  List
+    .filled_by(village_count, other => other)
+    .filter(other => world.area_on.all(side => side[other] == side[village]))
+    .map(other => village_name(other))
+}
+
+pub fn block_rows(world: World) -> List<List<Text>> {
+  all = groups(world)
+  ranking = ranked(all).map(group => group.number)
+  all.map(group => {
+    row: List<Text> = [
+      "{group.number}",
+      date(group.first()),
+      date(group.last()),
+      group.status(),
+      "{group.births(0)}",
+      "{group.births(1)}",
+      group.excess.map(excess => "{excess}") else "",
+      ranking.find(group.number).map(at => "{at + 1}") else "",
+      group.areas(0).join(" | "),
+      group.areas(1).join(" | "),
+      leads(world, all, group, is_late: true).map(lead => "{lead.number}").join(" | "),
+      leads(world, all, group, is_late: false).map(lead => "{lead.number}").join(" | "),
+      missing(world, group).map(lack => lack.words).sorted().join(" | "),
+    ]
+    row
+  })
+}
+
+pub fn return_lines(world: World) -> Text {
+  var text = "block,source,line,area,from,to,births\n"
+  for group in groups(world) {
+    for row in group.rows {
+      text.add("{group.number},{sources[row.side]},{line_of(world, row)},{area_name(row.area)},")
+      text.add("{date(row.first)},{date(row.last)},{row.births.map(n => "{n}") else ""}\n")
+    }
+  }
+
+  text
+}
