@@ -136,6 +136,25 @@ pub fn missing(world: World, group: Group, is_full: Bool = false) -> List<Lack> 
   lacks.list()
 }
 
+// The returns that are missing for villages and days that neither source counts.
+pub fn unreported(world: World) -> List<Lack> {
+  counted = world.counted_by(world.rows)
+  first = world.rows.map(row => row.first).min() else return []
+  last = world.rows.map(row => row.last).max() else return []
+  var lacks = Lacks {}
+  for side in 0..2 {
+    for village in 0..village_count {
+      for day in first..=last {
+        if not counted.has((village, day)) and world.area_on[side][village][day] is some(area) {
+          lacks.add("{area_words(side, area)} has no return", day)
+        }
+      }
+    }
+  }
+
+  lacks.list()
+}
+
 // The villages that both sources have always kept with this one.
 fn kept_with(world: World, village: Int) -> List<Text> {
   List

@@ -3,6 +3,7 @@
 import csv
 import server/scenarios { CommandResult, run_command, write_file }
 import ./answers
+import ./pages
 import ./worlds { Scale, World }
 
 const registry_areas: [u8] = embed "../example/registry-areas.csv"
@@ -155,5 +156,26 @@ test "blocks prints the model's rows" (seed: u64) with scenarios {
     }
 
     expect rows == answers.block_rows(world)
+  })
+}
+
+test "report prints the model's page" (seed: u64) with scenarios {
+  world = World(seed, each(Scale.all))
+  with_world(world, () => {
+    printed = output_of("report in")
+    expect printed == pages.report(world, printed)
+  })
+}
+
+test "show prints the model's page for each block, and for no other" (seed: u64) with scenarios {
+  world = World(seed, each(Scale.all))
+  all = answers.groups(world)
+  with_world(world, () => {
+    for group in all {
+      printed = output_of("show in {group.number}")
+      expect printed == pages.details(world, group, printed)
+    }
+
+    expect run_command("show in {all.size + 1}").exit_code == 2
   })
 }

@@ -1,5 +1,7 @@
 import ./inputs { Sheets }
+import ./pages
 import ./samples { sample }
+import ./worlds { Scale, World }
 
 fn overview_of(files: Sheets) -> Text {
   given = inputs.read(files)
@@ -74,4 +76,33 @@ test "unlisted villages are counted in the report, and all named in the details"
   all = blocks.build(given)
   expect overview(given, all).contains("no health area lists A, B, C, D and 2 more for 2024-01\n")
   expect details(given, all, 0).contains("no health area lists A, B, C, D, E, F for 2024-01\n")
+}
+
+// These seeds are fixed, so that the rarer lines are compared with the model in every run.
+test "the random worlds' reports have every kind of line, as the model has it" {
+  scale = each(Scale.all)
+  var reports = List<Text>()
+  for seed in 0..200 {
+    world = World(u64(seed), scale)
+    printed = overview_of(world.sheets)
+    expect printed == pages.report(world, printed)
+    reports.push(printed)
+  }
+
+  for words in [
+    "it comes next in",
+    " borders ",
+    "at another time",
+    "next to 1 other shortfall.",
+    "next to 2 other shortfalls.",
+    "has a blank return",
+    "has no return for",
+    "no registry district lists",
+    "no health area lists",
+    "but no villages",
+    "no return either",
+    "No complete block",
+  ] {
+    expect reports.count(text => text.contains(words)) >= 5
+  }
 }

@@ -1,0 +1,223 @@
+// What `report` and `show` should print for a random world, line by line.
+import ./answers { Group, Lack, area_words, period_words, shortened, sources }
+import ./calendar { day_count }
+import ./worlds { World, area_name, village_count, village_name }
+
+// The expected lines. Where the rules leave a choice, this follows what was printed if it may.
+type Page { printed: List<Text>, lines: List<Text> = [] }
+
+fn Page.new(printed: Str) -> Page { Page { printed: printed.lines().map(line => copy line) } }
+
+fn Page.text(self) -> Text { "{@lines.join("\n")}\n" }
+
+fn Page.next(self) -> Text { @printed.get(@lines.size) else "" }
+
+fn Page.add(edit self, line: Str) { @lines.push(line) }
+
+fn Page.begin(edit self, title: Str) {
+  @add("")
+  @add(title)
+}
+
+fn Page.add_one_of(edit self, choices: [Text]) {
+  @add(if choices.has(@next()) { @next() } else { "one of: {choices.join(" / ")}" })
+}
+
+// The padding of a table is left to the examples.
+fn Page.add_row(edit self, cells: [Text]) {
+  words = cells.join(" ")
+  @add(if @next().words().list() == words.words().list() { @next() } else { words })
+}
+
+// Those that begin on the same day may come in any order.
+fn Page.add_lacks(edit self, lacks: [Lack]) {
+  start = @lines.size
+  for lack in lacks {
+    tied = lacks.filter(other => other.first == lack.first).map(other => "   {other.words}")
+    @add_one_of(tied.filter(line => not @lines[start..].has(line)))
+  }
+}
+
+pub fn report(world: World, printed: Str) -> Text {
+  all = answers.groups(world)
+  var page = Page(printed)
+  page.add_row(["Blocks", "Registry", "Health"])
+  for title in ["Shortfall", "Surplus", "Equal", "Incomplete", "Total"] {
+    these = all.filter(group => title == "Total" or group.status() == title.lower_ascii())
+    page.add_row([
+      title,
+      "{these.size}",
+      these.sum(group => group.births(0)).with_commas(),
+      these.sum(group => group.births(1)).with_commas(),
+    ])
+  }
+
+  page.add_shortfalls(world, all)
+
+  incomplete = all.filter(group => group.excess is none)
+  if incomplete.size > 0 { page.begin("Incomplete blocks, not compared") }
+  for group in incomplete {
+    page.add("Block {group.number}: {whereabouts(group)}")
+    page.add_lacks(answers.missing(world, group))
+  }
+
+  unreported = answers.unreported(world)
+  if unreported.size > 0 {
+    page.begin("Missing where the other source has no return either")
+  }
+
+  page.add_lacks(unreported)
+
+  if all.size > 0 {
+    page.begin("All blocks")
+    page.add_row(["Block", "Period", "Registry", "Health", "Result", "Districts / health areas"])
+  }
+
+  for group in all {
+    page.add_row([
+      "{group.number}",
+      period(group),
+      group.births(0).with_commas(),
+      group.births(1).with_commas(),
+      outcome(group),
+      "{areas(group, 0)} / {areas(group, 1)}",
+    ])
+  }
+
+  page.text()
+}
+
+fn Page.add_shortfalls(edit self, world: World, all: [Group]) {
+  ranking = answers.ranked(all)
+  @begin(
+    if ranking.is_empty() {
+      "No complete block has a shortfall."
+    } else {
+      "Shortfalls, largest first"
+    }
+  )
+  late = ranking.map(group => answers.leads(world, all, group, is_late: true))
+  beside = ranking.map(group => answers.leads(world, all, group, is_late: false))
+  for at, group in ranking {
+    short = group.difference()
+    tenths = (2000 * short + group.births(1)) / (2 * group.births(1))
+    size = "{short.with_commas()} birth{plural(short)} short ({tenths / 10}.{tenths % 10}%)"
+    @add("{at + 1}. Block {group.number} is {size}: {totals(group)}")
+    @add("   {whereabouts(group)}")
+
+    for i, lead in late[at] + beside[at] {
+      (question, clues) = if i < late[at].size {
+        ("Late registration?", late_clues(world, group, lead))
+      } else {
+        ("Across a boundary?", boundary_clues(world, group, lead))
+      }
+
+      others = List
+        .filled_by(ranking.size, other => other)
+        .count(other => other != at and (late[other].has(lead) or beside[other].has(lead)))
+      sharing = if others == 0 {
+        ""
+      } else {
+        " It's also next to {others} other shortfall{plural(others)}."
+      }
+
+      surplus = "Block {lead.number} has a surplus of {lead.difference().with_commas()}"
+      @add_one_of(clues.map(clue => "   {question} {surplus}, and {clue}.{sharing}"))
+    }
+  }
+}
+
+// Each true reason to suspect late registration.
+fn late_clues(world: World, short: Group, over: Group) -> List<Text> {
+  next = world.counted_by(over.rows)
+  world.counted_by(short.rows)
+    .keys()
+    .filter(((village, day)) => next.has((village, day + 1)))
+    .map(((village, _)) => "it comes next in {village_name(village)}")
+}
+
+// Each border between the two blocks, or if there's none, each village that has crossed over.
+fn boundary_clues(world: World, short: Group, over: Group) -> List<Text> {
+  var borders = Set<Text>(), moves = Set<Text>()
+  for (here, there) in [(short.rows, over.rows), (over.rows, short.rows)] {
+    beyond = world.counted_by(there)
+    for (village, day) in world.counted_by(here) {
+      name = village_name(village)
+      for other in 0..village_count {
+        is_border = world.borders.has((village, other)) or world.borders.has((other, village))
+        if is_border and beyond.has((other, day)) {
+          borders.add("{name} borders {village_name(other)}")
+        }
+      }
+
+      for row in there {
+        if row.first <= day <= row.last and world.area_on[row.side][village].has(row.area) {
+          moves.add("{name} is in {area_words(row.side, row.area)} at another time")
+        }
+      }
+    }
+  }
+
+  if borders.is_empty() { moves.keys() } else { borders.keys() }
+}
+
+pub fn details(world: World, group: Group, printed: Str) -> Text {
+  var page = Page(printed)
+  page.add("Block {group.number}, {period(group)}: {outcome(group)} ({totals(group)})")
+
+  missing = answers.missing(world, group, is_full: true)
+  if missing.size > 0 { page.begin("Missing") }
+  page.add_lacks(missing)
+
+  counted = world.counted_by(group.rows)
+  var villages = Map<(Int, Int), List<Text>>()
+  for village in 0..village_count {
+    days =
+      List.filled_by<Int?>(day_count, day => if counted.has((village, day)) { 1 } else { none })
+    for (first, last, _) in calendar.runs(days) {
+      villages.get_or_insert((first, last), []).push(village_name(village))
+    }
+  }
+
+  if villages.size > 0 { page.begin("Villages") }
+  for (first, last) in villages.keys().sorted() {
+    page.add("   {period_words(first, last)}: {villages[(first, last)].join(", ")}")
+  }
+
+  page.begin("Returns")
+  page.add_row(["Source", "Area", "Period", "Births", "Line"])
+  for row in group.rows.sorted_by(each => (each.side, each.area, each.first)) {
+    page.add_row([
+      sources[row.side],
+      area_name(row.area),
+      period_words(row.first, row.last),
+      row.births.map(count => count.with_commas()) else "blank",
+      "{answers.line_of(world, row)}",
+    ])
+  }
+
+  page.text()
+}
+
+fn plural(count: Int) -> Str {
+  if count == 1 { "" } else { "s" }
+}
+
+fn period(group: Group) -> Text { period_words(group.first(), group.last()) }
+
+fn areas(group: Group, side: Int) -> Text {
+  if group.areas(side).is_empty() { "(none)" } else { shortened(group.areas(side)) }
+}
+
+fn whereabouts(group: Group) -> Text {
+  "{period(group)}; registry: {areas(group, 0)}; health: {areas(group, 1)}"
+}
+
+fn totals(group: Group) -> Text {
+  "registry {group.births(0).with_commas()}, health {group.births(1).with_commas()}"
+}
+
+fn outcome(group: Group) -> Text {
+  if (group.excess else 0) == 0 { return group.status() }
+  "{group.status()} of {group.difference().with_commas()}"
+}
