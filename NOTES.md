@@ -27,7 +27,8 @@ SPEC.md is a brief, so each of these was decided here.
 
 ## Other rules
 - Blocks are numbered by their first day, and then by their first return, the registry's first and
-  by area name. The order of the rows doesn't matter, but new data can change the numbers.
+  by area name, whatever its case. The order of the rows doesn't matter, but new data can change
+  the numbers.
 - Equal shortfalls are ranked in the order of their blocks.
 - A return of 0 is kept whole like any other, though it could be divided exactly.
 - A blank return holds its block together as a filled one would. An absent row joins nothing.

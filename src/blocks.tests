@@ -1,6 +1,8 @@
+import random
 import ./calendar
 import ./inputs { Sheets }
 import ./samples { sample }
+import ./sheets { Sheet }
 import ./worlds { Row, Scale, World, number, rows_of }
 
 // Each block as its villages and their days, and then its two totals.
@@ -154,4 +156,32 @@ test "the random worlds' files have blanks, months and long listings" {
   for period in [",2024-01,2024-03,", ",2024-01-26,2024-02-22,", ",2023-12-29,2024-01-04,"] {
     expect files.any(each => each.health_counts.text.contains(period))
   }
+}
+
+test "an area's number doesn't depend on which spelling comes first" {
+  districts = each("n,Ash,, N,Elm,, S,Oak,,", "N,Elm,, n,Ash,, S,Oak,,")
+  expect outline(sample(districts, "", "N,2024-01,1 S,2024-01,2"))
+    == ["Ash+Elm 2024-01: 1 v 0", "Oak 2024-01: 2 v 0"]
+}
+
+// The same rows in another order, with some in lower case.
+fn retyped(sheet: Sheet, edit rng: random.Rng) -> Sheet {
+  lines = sheet.text.lines()
+  var rows = lines[1..].map(row => if rng.below(2) == 0 { row.lower_ascii() } else { copy row })
+  rng.shuffle(edit rows)
+  Sheet { name: sheet.name, text: "{lines[0]}\n{rows.join("\n")}" }
+}
+
+test "the rows' order and case don't change the blocks or their numbers" (seed: u64) {
+  files = World(seed, each(Scale.all)).sheets
+  var rng = random.new(seed)
+  other = Sheets {
+    registry_areas: retyped(files.registry_areas, edit rng),
+    registry_counts: retyped(files.registry_counts, edit rng),
+    health_areas: retyped(files.health_areas, edit rng),
+    health_counts: retyped(files.health_counts, edit rng),
+  }
+
+  expect build(inputs.read(other)).map(block => (rows_of(block), block.verdict()))
+    == build(inputs.read(files)).map(block => (rows_of(block), block.verdict()))
 }

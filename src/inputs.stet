@@ -27,8 +27,13 @@ pub fn read(files: Sheets) -> Inputs {
   var returns = counts.read(:registry, files.registry_counts, edit districts)
   returns.append(counts.read(:health, files.health_counts, edit areas))
 
-  // No two returns tie, so the blocks' numbers don't depend on the order of the rows.
-  returns.sort_by(filed => (filed.period.first, Int(filed.area.side), filed.area.name[..]))
+  // No two returns tie, so the blocks' numbers don't depend on the order of the rows. A name's
+  // spelling does, so this goes by its rank.
+  ranks = [districts.ranks(), areas.ranks()]
+  returns.sort_by(filed => {
+    side = Int(filed.area.side)
+    (filed.period.first, side, ranks[side][filed.area.name])
+  })
 
   patches = places.patches(registry, health)
   touching: List<Border> = if files.borders is some(sheet) {
