@@ -26,6 +26,16 @@ test "a spreadsheet's habits are accepted" {
   ) == "Öst 2024-01 3 @3; Öst 2024-02 4 @4"
 }
 
+test "any of four separators will do" {
+  separator = each(",", ";", "\t", "|")
+  expect outcome("area,month,births\nA,2024-01,3".replace(",", separator)) == "A 2024-01 3 @2"
+}
+
+test "a month is ignored beside from and to" {
+  expect outcome("area,month,from,to,births\nA,2023-06,2024-01,2024-02,3")
+    == "A 2024-01 to 2024-02 3 @2"
+}
+
 test "a file needs its columns" {
   expect outcome("") == "c.csv:1: there's no column called area or district"
   expect outcome("area,births") == "c.csv:1: there's no column called from or month"

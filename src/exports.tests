@@ -17,3 +17,14 @@ test "a name can't run as a formula" {
   expect csv.rows(return_rows(all), ',')[1][3] == "'=N"
   expect csv.rows(block_rows(given, all), ',')[1][8] == "'=N"
 }
+
+test "unlisted villages are cut short, and areas aren't" {
+  names = ["A", "B", "C", "D", "E"]
+  districts = names.map(name => "{name},{name},,").join(" ")
+  areas = (names.map(name => "H,{name},,") + names.map(name => "H,New{name},,")).join(" ")
+  registry = names.map(name => "{name},2024-01,1").join(" ")
+  given = inputs.read(sample(districts, areas, registry, "H,2024-01,2024-01,7"))
+  row = csv.rows(block_rows(given, blocks.build(given)), ',')[1]
+  expect row[8] == "A | B | C | D | E"
+  expect row[12] == "no registry district lists NewA, NewB, NewC, NewD and 1 more for 2024-01"
+}

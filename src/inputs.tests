@@ -15,6 +15,8 @@ test "a village's name matches whatever its case" {
   expect patches_of("N,Évora,,", "H,ÉVORA,,") == "Évora"
 }
 
+test "an accent makes another name" { expect patches_of("N,Évora,,", "H,Evora,,") == "Evora Évora" }
+
 test "rows that repeat or continue a listing are one listing" {
   expect patches_of("N,Ash,, N,Elm,2024-01, N,Elm,,2023-12 N,Elm,2020-01,2020-02", "") == "Ash+Elm"
 }
@@ -38,12 +40,9 @@ test "returns are put in order, and take their area's spelling from its table" {
     == "health area north, registry district North, registry district S"
 }
 
-fn borders_of(rows: Str) -> Text {
+fn borders_of(rows: Str, headings: Str = "village,neighbor") -> Text {
   files = sample("N,Ash,, N,Elm,, S,Oak,,", "H,Yew,,")
-  inputs = read(Sheets {
-    ..files,
-    borders: sheet("borders.csv", "village,neighbor", rows),
-  }) catch e {
+  inputs = read(Sheets { ..files, borders: sheet("borders.csv", headings, rows) }) catch e {
     return e.words()
   }
 
@@ -56,4 +55,8 @@ test "one border is kept for each pair of patches" {
 
 test "a border with an unknown village is refused" {
   expect borders_of("Ash,Oak Ash,Oke") == "borders.csv:3: Oke is in neither source's table of areas"
+}
+
+test "neighbor may be spelled with a u" {
+  expect borders_of("Ash,Oak", "village,neighbour") == "Ash-Oak"
 }

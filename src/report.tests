@@ -36,6 +36,17 @@ test "a name can't send the terminal a command" {
   expect not overview_of(sample("", "", "N\u{1b}[2J,2024-01,1")).contains("\u{1b}")
 }
 
+test "nor can it in a shortfall's lines, or in a block's details" {
+  listed = "N\u{1b}[2J,Ash\u{1b}[2J,,"
+  registry = "N\u{1b}[2J,2024-01,1 N\u{1b}[2J,2024-02,3"
+  given = inputs.read(
+    sample(listed, "H,Ash\u{1b}[2J,,", registry, "H,2024-01,2024-01,2 H,2024-02,2024-02,2")
+  )
+  all = blocks.build(given)
+  expect overview(given, all).contains("it comes next in Ash")
+  expect not (overview(given, all) + details(given, all, 0)).contains("\u{1b}")
+}
+
 test "a surplus that two shortfalls could claim says so" {
   files = sample(
     "N,Ash,, S,Elm,,",
