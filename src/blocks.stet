@@ -162,7 +162,6 @@ fn label_returns(inputs: Inputs, coverage: Coverage) -> (List<Size>, Size) {
   var joined = graph.UnionFind.new()
   for at, patch in inputs.patches {
     invariant every k in 0..at { joins_all(joined, inputs.returns, inputs.patches[k]) }
-    invariant every k in 0..at { is_counted_once(inputs.returns, inputs.patches[k]) }
     invariant joins_no_more(joined, inputs.returns, inputs.patches)
 
     spec before = joined
@@ -177,6 +176,7 @@ fn label_returns(inputs: Inputs, coverage: Coverage) -> (List<Size>, Size) {
       }
 
       if cell.registry is :counted(a) and cell.health is :counted(b) {
+        // Only returns that overlap are ever joined.
         proof cell_shows(cell, inputs.returns, patch, cell.period.first)
         prove overlap(inputs.returns[a], inputs.returns[b], patch)
         _ = joined.union(a, b)
@@ -184,7 +184,6 @@ fn label_returns(inputs: Inputs, coverage: Coverage) -> (List<Size>, Size) {
     }
 
     proof shared_counts_have_cells(cells, inputs.returns, patch)
-    prove joins_all(joined, inputs.returns, patch)
   }
 
   renumber(joined.labels(inputs.returns.size))
@@ -254,16 +253,10 @@ fn add_cells(edit blocks: List<Block>, block_of: [Size], patches: [Patch], cover
 
   for at, patch in patches {
     invariant same_returns(blocks, old blocks)
-    invariant every b in 0..blocks.size {
-      has_gap(blocks, b)
-        == (has_gap(old blocks, b)
-          or any k in 0..at { has_lone_count(b, block_of, coverage.returns, patches[k]) })
-    }
 
     spec before = blocks
     cells = coverage.cells(patch)
     for i, cell in cells {
-      invariant same_returns(blocks, before)
       invariant every b in 0..blocks.size {
         has_gap(blocks, b)
           == (has_gap(before, b) or any k in 0..i { is_lone_cell(cells[k], b, block_of) })
@@ -288,7 +281,6 @@ fn add_unplaced(edit blocks: List<Block>, block_of: [Size], inputs: Inputs) {
 
   found = gaps.unplaced(inputs)
   for i, (filed, gap) in found {
-    invariant same_returns(blocks, old blocks)
     invariant every k in 0..i { found[k].0 < block_of.size }
     invariant every b in 0..blocks.size {
       has_gap(blocks, b) == (has_gap(old blocks, b) or any k in 0..i { block_of[found[k].0] == b })

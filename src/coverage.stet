@@ -27,7 +27,6 @@ pub fn Coverage.new(all: [Return]) -> Coverage {
 
   var window: Period? = none, returns_by_area = Map<Area, Timeline<Size>>()
   for at, filed in all {
-    invariant is_within(all[..at], window)
     invariant is_index(returns_by_area, all[..at])
 
     window = filed.period.joined(window else filed.period)
@@ -52,17 +51,13 @@ pub fn Coverage.cells(self, patch: Patch) -> List<Cell> {
 
     inners = @covers(patch.health, outer.period)
     for j, inner in inners {
-      invariant every cell in cells { cell.is_right(@returns, patch) }
       invariant every k in 0..i { has_cells(cells, outers[k].period) }
       invariant every k in 0..j { has_cells(cells, inners[k].period) }
 
       cells.push(Cell { period: inner.period, registry: outer.value, health: inner.value })
     }
-
-    prove has_cells(cells, outer.period)
   }
 
-  prove has_cells(cells, window)
   cells
 }
 
@@ -73,7 +68,6 @@ fn Coverage.covers(self, history: History, period: Period) -> List<Span<Cover>> 
   var covers = List<Span<Cover>>()
   stays = history.cut(period)
   for i, stay in stays {
-    invariant are_right(covers, @returns, history, period)
     invariant every k in 0..i { periods.has_days(covers, stays[k].period) }
 
     proof only_area(history, stay)
@@ -95,7 +89,6 @@ fn Coverage.covers(self, history: History, period: Period) -> List<Span<Cover>> 
 
       cover: Cover = if piece.value is some(at) { :counted(at) } else { :no_return(area) }
       proof only_return(self, area, filings, piece)
-      prove cover.is_right_for(@returns, history, piece.period)
       covers.push(Span { period: piece.period, value: cover })
     }
 

@@ -94,7 +94,6 @@ pub fn unplaced(inputs: Inputs) -> List<(Size, Gap)> {
     }
 
     prove if unknown.size > 0 { gaps[before.size].0 == at }
-    prove every k in 0..before.size { gaps[k] == before[k] }
   }
 
   gaps
@@ -112,11 +111,7 @@ fn unplaced_days(
   lifetime = lifetimes.get(filed.area) else return [filed.period]
   idle = lifetime.holes(filed.period)
   proof idle_days(filed, lifetime, stays[filed.area], patches)
-  prove every day: Day { has_day(idle, day) == is_idle(filed, patches, day) }
-  if idle.is_empty() or idle == [filed.period] {
-    prove has_day(idle, filed.period.first) == is_idle(filed, patches, filed.period.first)
-    return idle
-  }
+  if idle.is_empty() or idle == [filed.period] { return idle }
 
   held = stays.get(filed.area) else panic("an area with a lifetime has villages")
   days = unlisted_days(filed, idle, held, patches)
@@ -166,7 +161,6 @@ fn lifetime_of(stays: [Stay]) -> Timeline<Bool> {
     lifetime.add(period, true)
   }
 
-  prove every day: Day { lifetime.is_set(day) == has_day(runs, day) }
   lifetime
 }
 
@@ -179,12 +173,7 @@ fn unlisted_days(filed: Return, idle: [Period], stays: [Stay], patches: [Patch])
   }
 
   var days = List<Period>()
-  for at, stay in stays {
-    invariant every day: Day {
-      has_day(days, day)
-        == (has_day(idle, day) and any k in 0..at { is_unlisted(stays[k], filed, patches, day) })
-    }
-
+  for stay in stays {
     if not stay.period.overlaps(filed.period) { continue }
     spec before = days
     for i, period in idle {

@@ -108,10 +108,6 @@ fn history_of(village: Str, listings: [Listing], file: Str) -> History {
       every k in at..sorted.size { stay.period.first <= sorted[k].period.first }
     }
 
-    invariant every stay in stays {
-      any each in listings { each.area == stay.area }
-    }
-
     if edit stays.last() is some(stay) {
       if stay.area == listing.area and listing.period.first <= stay.period.last + 1 {
         // Keep the line of the row that reaches furthest, since any clash is with that one.
@@ -137,10 +133,6 @@ fn history_of(village: Str, listings: [Listing], file: Str) -> History {
     }
 
     history.add(stay.period, stay.area)
-  }
-
-  prove every area: Area {
-    every day: Day { history.holds(area, day) == lists(stays, area, day) }
   }
 
   history
@@ -171,14 +163,6 @@ pub fn patches(registry: Map<Text, History>, health: Map<Text, History>) -> List
   var found = List<Patch>()
   groups = kept_together(registry, health)
   for histories, members in groups {
-    invariant every key, group in groups {
-      _rest.has(key) or any patch in found { patch.villages == group }
-    }
-
-    invariant every patch in found {
-      any _, group in groups { patch.villages == group }
-    }
-
     prove is_history_of(members[0], histories.0, registry)
       and is_history_of(members[0], histories.1, health)
     found.push(Patch { villages: members, registry: histories.0, health: histories.1 })

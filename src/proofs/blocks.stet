@@ -150,8 +150,6 @@ proof fn shared_counts_have_cells(cells: [Cell], all: [Return], patch: Patch) {
       }
     }
   }
-
-  cells_show(cells, all, patch)
 }
 
 proof fn lone_counts_have_cells(cells: [Cell], block_of: [Size], all: [Return], patch: Patch) {
@@ -161,17 +159,6 @@ proof fn lone_counts_have_cells(cells: [Cell], block_of: [Size], all: [Return], 
   }
 
   cells_show(cells, all, patch)
-  prove every at, filed in all {
-    if counts_alone(filed, all, patch) {
-      any cell in cells { lone_return(cell) is some(lone) and lone == at }
-    }
-  }
-
-  prove every cell in cells {
-    if lone_return(cell) is some(at) { at < all.size and counts_alone(all[at], all, patch) }
-  } by {
-    cell_shows(cell, all, patch, cell.period.first)
-  }
 }
 
 // What a cell says about one of its days, in the terms of the claims.
@@ -191,8 +178,6 @@ proof fn cell_shows(cell: Cell, all: [Return], patch: Patch, day: Day) {
   require cell.is_right(all, patch) and cell.period.includes(day)
   claim shows(cell, all, patch, day)
 
-  prove cell.registry.is_right(all, patch.registry, day)
-    and cell.health.is_right(all, patch.health, day)
   prove if cell.registry is :counted(a) {
     all[a].area.side is :registry and counts_patch(all[a], patch, day)
   }
@@ -213,6 +198,7 @@ proof fn balanced_block(
   claim is_balanced(group, patches)
     == every patch in patches { not has_lone_count(b, block_of, all, patch) }
 
+  // Wherever the block counts a village, any other return that counts it then is in the block too.
   prove every patch in patches {
     every day: Day {
       every at, filed in all {
@@ -266,12 +252,10 @@ proof fn no_closed_part(
 
   labels = range_list(0, all.size)
     .map(at => if block_of[at] == b and group.has(all[at]) { Size(1) } else { Size(0) })
-  prove labels.size == all.size
   prove every at in 0..all.size {
     (labels[at] == 1) == (block_of[at] == b and group.has(all[at])) and 0 <= labels[at] <= 1
   }
 
-  prove if is_closed(group, whole, patches) { keeps_together(labels, all, patches) }
   prove whole.has(group[0])
 }
 

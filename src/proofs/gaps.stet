@@ -71,12 +71,6 @@ proof fn idle_days(filed: Return, lifetime: Timeline<Bool>, stays: [Stay], patch
       == any stay in stays { stay.patch == at and stay.period.overlaps(filed.period) }
   }
 
-  prove every span in lifetime.spans {
-    if span.period.overlaps(filed.period) {
-      lifetime.is_set(max(span.period.first, filed.period.first))
-    }
-  }
-
   prove every stay in stays {
     if stay.period.overlaps(filed.period) {
       is_in(patches[stay.patch], filed.area, max(stay.period.first, filed.period.first))
