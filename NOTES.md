@@ -45,6 +45,7 @@ SPEC.md is a brief, so each of these was decided here.
 - Names match whatever their case and outer spaces, and print as first spelled. Accents count.
 - Files may be separated by commas, semicolons, tabs or bars. `area` and `district` are the same
   column, and so are `neighbor` and `neighbour`. If a file has `from`, its `month` is ignored.
+- A file that has two columns of one name is refused, even if neither is used.
 - The report gives four names of a long list and counts the rest, as the CSV's `missing` column does
   for villages. `show` gives them all.
 - In the CSV, a name that a spreadsheet would run as a formula gets a leading apostrophe.

@@ -41,9 +41,9 @@ A *shortfall* means that the registry has fewer births than the health service, 
 it has more. The percentage is of the health service's count. In the CSV, `difference` is the
 registry's count less the health service's.
 
-It exits with 0 whatever it finds, with 1 for a mistake in a file, and with 2 for a wrong command
-line or a file that can't be read. Ten years of 600,000 villages, with 3 million weekly returns,
-took about 8 seconds and 1 GB.
+It exits with 0 whatever it finds, with 1 for a mistake in a file, with 2 for a wrong command line
+or a file that can't be read, and with 3 if its output couldn't be written. Ten years of 600,000
+villages, with 3 million weekly returns, took about 8 seconds and 1 GB.
 
 ## The input
 
@@ -74,16 +74,42 @@ in a chain make wide ones.
 Proved, for every input that has been read:
 - Each count is in exactly one block, whole, and the blocks add up to each source's total. So does
   the summary's Total.
-- A block with a blank return, or in which a gap was found, is incomplete and is never ranked.
-  Finding the gaps, such as absent rows and unlisted villages, is only tested.
-- Every other block in which the registry has fewer births is ranked once, by its exact shortfall,
-  largest first.
-- A surplus that's pointed out is the exact surplus of a block that isn't incomplete, and is pointed
-  out only for a ranked block.
+- A block is compared only if both sources count exactly the same villages on the same days in it.
+- A block is incomplete if they don't, as when a row is absent or a village is unlisted, if it has a
+  blank return, or if it has a return that its table gives no place, by the rule in NOTES.md. No
+  other block is incomplete, and an incomplete one is never ranked.
+- The blocks are the smallest. Returns that count the same village on the same day are in one
+  block, no block could be cut in two without parting such returns, and no part of a block could be
+  compared by itself.
+- Every complete block in which the registry has fewer births is ranked once, by its exact
+  shortfall, largest first.
+- A surplus that's pointed out is the exact surplus of a complete block, and is pointed out only for
+  a ranked block.
 
-Only tested, against a day-by-day model on random countries: that the blocks are the smallest
-possible, that a complete block covers the same villages and days in both sources, and that exactly
-the neighboring surpluses are pointed out. Reading the files and printing the results are tested by
-examples, by damaged files, and on a large made-up country.
+src/terms.stet defines what a return counts, for the claims on `build` in src/blocks.stet. Three of
+the steps that prepare the input are proved too:
+- Merging a village's rows keeps it in just the areas that they list, on just those days, and
+  refuses them only if they put it in two areas at once.
+- Grouping the villages that were always kept together loses none, and changes no one's areas.
+- The check for two returns of one area on one day fails if there are any, and only then.
+
+The proofs stop at both ends: they don't cover turning a file's text into rows, matching names,
+passing each step's result to the next, or printing. They cover runs that finish, and don't rule out
+a crash. As it runs, the program checks that no sum overflows and that no timeline gets two values
+for a day, and would stop rather than go on.
+
+Only tested, against a day-by-day model on random countries:
+- That exactly the neighboring surpluses are pointed out, each with a true reason and with the
+  number of other shortfalls that share it.
+- Which returns are named as missing, including those that both sources lack.
+- The blocks' numbers, their lists of villages, the order of equal shortfalls, and the summary's
+  other rows.
+- All else that the four commands print, apart from the tables' padding and the CSV heading of
+  `blocks`, which examples check.
+
+Those countries have five villages and up to four areas in each source. They last eight days, or
+four months of monthly, quarterly and weekly returns, and their tables have blank ends, months and
+repeated rows. Mistakes in the files, long lists and odd names are tested by examples and by damaged
+files, and size by a large made-up country.
 
 NOTES.md has the decisions that were made where SPEC.md is silent.
