@@ -162,6 +162,8 @@ fn label_returns(inputs: Inputs, coverage: Coverage) -> (List<Size>, Size) {
   var joined = graph.UnionFind.new()
   for at, patch in inputs.patches {
     invariant every k in 0..at { joins_all(joined, inputs.returns, inputs.patches[k]) }
+
+    // The sets never grow larger than the overlaps force them to.
     invariant joins_no_more(joined, inputs.returns, inputs.patches)
 
     spec before = joined

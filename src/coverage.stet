@@ -47,6 +47,8 @@ pub fn Coverage.cells(self, patch: Patch) -> List<Cell> {
   outers = @covers(patch.registry, window)
   for i, outer in outers {
     invariant every cell in cells { cell.is_right(@returns, patch) }
+
+    // No day has been skipped so far.
     invariant every k in 0..i { has_cells(cells, outers[k].period) }
 
     inners = @covers(patch.health, outer.period)
@@ -68,6 +70,7 @@ fn Coverage.covers(self, history: History, period: Period) -> List<Span<Cover>> 
   var covers = List<Span<Cover>>()
   stays = history.cut(period)
   for i, stay in stays {
+    // No day has been skipped so far.
     invariant every k in 0..i { periods.has_days(covers, stays[k].period) }
 
     proof only_area(history, stay)

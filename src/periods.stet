@@ -19,11 +19,6 @@ pub spec fn Period.contains(self, other: Period) -> Bool {
 pub fn Period.overlaps(self, other: Period) -> Bool {
   claim result == any day: Day { @includes(day) and other.includes(day) }
 
-  spec later = max(@first, other.first)
-  prove if @first <= other.last and other.first <= @last {
-    @includes(later) and other.includes(later)
-  }
-
   @first <= other.last and other.first <= @last
 }
 
