@@ -1,6 +1,6 @@
 import ./blocks
 import ./inputs { Sheets }
-import ./samples { sample }
+import ./samples { sample, sheet }
 
 // Each block's verdict, or for an incomplete one, what's missing.
 fn verdicts(files: Sheets) -> List<Text> {
@@ -66,4 +66,14 @@ test "a month that both sources miss is in no block, and is still found" {
     inputs.read(sample("N,Ash,,", "H,Ash,,", "N,2024-01,1 N,2024-03,1", "H,2024-01,2024-01,1"))
   expect outside_blocks(given).map(gap => gap.words(given.patches)).join("; ")
     == "registry district N has no return for 2024-02; health area H has no return for 2024-02"
+}
+
+test "a registry column called area doesn't hide a district's missing return" {
+  files = Sheets {
+    ..sample("", "H,Ash,, J,Elm,,", "", "H,2024-01,2024-01,10 J,2024-01,2024-01,50"),
+    registry_areas: sheet("a.csv", "district,area,village,from,to", "N,Coast,Ash,, S,Coast,Elm,,"),
+    registry_counts: sheet("c.csv", "district,area,month,births", "N,Coast,2024-01,10"),
+  }
+
+  expect verdicts(files) == ["0", "registry district S has no return for 2024-01"]
 }
