@@ -1,4 +1,5 @@
 import ./samples { sample, sheet }
+import ./worlds { World }
 
 fn patches_of(districts: Str, areas: Str) -> Text {
   inputs = read(sample(districts, areas)) catch e { return e.words() }
@@ -59,4 +60,43 @@ test "a border with an unknown village is refused" {
 
 test "neighbor may be spelled with a u" {
   expect borders_of("Ash,Oak", "village,neighbour") == "Ash-Oak"
+}
+
+// Every heading that means something in some file.
+const known_headings: List<Text> = [
+  "area", "district", "village", "month", "from", "to", "births", "neighbor",
+]
+
+// The sheet with one more column, if it has none of that name.
+fn widened(narrow: Sheet, heading: Str, position: u8) -> Sheet {
+  var rows = narrow.text.lines().map(line => line.split(',').map(cell => copy cell))
+  is_period = heading == "from" or heading == "to"  // These would change what a row says.
+  if rows[0].has(heading) or (is_period and rows[0].has("month")) { return narrow }
+
+  at = Int(position) % (rows[0].size + 1)
+  for i in 0..rows.size {
+    rows[i].insert(at, if i == 0 { heading } else { "2024-01" })
+  }
+
+  Sheet { name: narrow.name, text: rows.map(row => row.join(",")).join("\n") }
+}
+
+fn headed(file: Sheet, first_heading: Str) -> Sheet {
+  (_, rest) = file.text.cut(',')
+  Sheet { name: file.name, text: "{first_heading},{rest else panic("it has several columns")}" }
+}
+
+test "beside the README's columns, any other is ignored" (seed: u64, position: u8) {
+  heading = known_headings[each(0..known_headings.size)]
+  files = World(seed, :months).sheets
+  wider = Sheets {
+    registry_areas: widened(headed(files.registry_areas, "district"), heading, position),
+    registry_counts: widened(headed(files.registry_counts, "district"), heading, position),
+    health_areas: widened(headed(files.health_areas, "area"), heading, position),
+    health_counts: widened(headed(files.health_counts, "area"), heading, position),
+    borders: files.borders.map(file => widened(file, heading, position)),
+  }
+
+  is_same = read(wider) == read(files)
+  expect is_same
 }
