@@ -43,8 +43,10 @@ SPEC.md is a brief, so each of these was decided here.
   area for the same day, a border with an unknown village, and a total above 2^63 - 1.
 - Rows that repeat or extend a village's time in the same area are accepted.
 - Names match whatever their case and outer spaces, and print as first spelled. Accents count.
-- Files may be separated by commas, semicolons, tabs or bars. `area` and `district` are the same
-  column, and so are `neighbor` and `neighbour`. If a file has `from`, its `month` is ignored.
+- Files may be separated by commas, semicolons, tabs or bars. `neighbor` may be `neighbour`.
+- `area` and `district` may stand in for each other. In a file that has both, the registry's areas
+  are under `district`, and the health service's under `area`.
+- If a file has `from`, its `month` is ignored.
 - A file that has two columns of one name is refused, even if neither is used.
 - The report gives four names of a long list and counts the rest, as the CSV's `missing` column does
   for villages. `show` gives them all.

@@ -7,6 +7,15 @@ pub table Side | area_noun: Str {
   health       | "health area"
 }
 
+// The column that names a source's areas. The other source's heading is only a stand-in, since a
+// file that has both means something else by it, such as a region.
+pub fn Side.area_column(self, rows: Rows) -> Column {
+  match self {
+    :registry => rows.column(["district", "area"])
+    :health => rows.column(["area", "district"])
+  }
+}
+
 // A registration district or a health area. The two sources' names have nothing to do with each
 // other.
 pub data Area { side: Side, name: Text }
@@ -25,7 +34,7 @@ pub fn Return.births_for(self, side: Side) -> Births {
 
 pub fn read(side: Side, sheet: Sheet, edit area_names: Spellings) -> List<Return> {
   var rows = sheet.rows()
-  area = rows.column(["area", "district"])
+  area = side.area_column(rows)
   opening = rows.column(["from", "month"])
   closing = if opening.name == "month" { opening } else { rows.column(["to"]) }
   count = rows.column(["births"])

@@ -42,7 +42,7 @@ pub fn read(
   }
 
   var rows = sheet.rows()
-  area = rows.column(["area", "district"])
+  area = side.area_column(rows)
   village = rows.column(["village"])
   opening = rows.column(["from"])
   closing = rows.column(["to"])
