@@ -68,3 +68,13 @@ test "an area can't report a day twice" {
     "area,from,to,births\nA,2024-01-31,2024-02,1\nB,2024-01,2024-01,1\na,2024-01,2024-01,"
   ) == "c.csv:2: health area A already has a return for 2024-01-31, on line 4"
 }
+
+test "a date under month isn't taken for one day's return" {
+  expect outcome("area,month,births\nA,2024-01-01,30")
+    == `c.csv:2: month is "2024-01-01", which isn't a month like 2024-03`
+}
+
+test "a return that runs to March isn't taken for January's" {
+  expect outcome("area,month,to,births\nA,2024-01,2024-03,30")
+    == "c.csv:1: there's no column called from"
+}
