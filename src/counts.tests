@@ -1,3 +1,5 @@
+import ./calendar
+
 // Each return as "area period births @line", or else the mistake.
 fn outcome(text: Str) -> Text {
   var names = Spellings.new()
@@ -77,4 +79,39 @@ test "a date under month isn't taken for one day's return" {
 test "a return that runs to March isn't taken for January's" {
   expect outcome("area,month,to,births\nA,2024-01,2024-03,30")
     == "c.csv:1: there's no column called from"
+}
+
+// Each of the three columns is left out, or has a day of the calendar, or has that day's month.
+test "a row is read only if it gives a whole month or both ends, and for just those days" (
+  days: [u8; 3],
+) {
+  var headings = "area,births", row = "A,1", named = List<(Int, Int)?>()
+  for at, heading in ["month", "from", "to"] {
+    day = Int(days[at]) % calendar.day_count
+    month = calendar.month_of(day)
+    form = each("absent", "day", "month")
+    if form == "absent" {
+      named.push(none)
+      continue
+    }
+
+    headings.add(",{heading}")
+    row.add(",{if form == "day" { calendar.date(day) } else { month.name }}")
+    named.push(if form == "day" { (day, day) } else { (month.first, month.last) })
+  }
+
+  expected: (Int, Int)? = match (named[0], named[1], named[2]) {
+    (_, some((first, _)), some((_, last))) if first <= last => (first, last)
+    (some((first, last)), none, none) if first < last => (first, last)
+    else => none
+  }
+
+  expect days_read("{headings}\n{row}") == expected
+}
+
+// The first and last day of a file's one return, or none if the file is refused.
+fn days_read(text: Str) -> (Int, Int)? {
+  var names = Spellings.new()
+  returns = read(:health, Sheet { name: "c.csv", text }, edit names) catch _ { return none }
+  (calendar.from_program(returns[0].period.first), calendar.from_program(returns[0].period.last))
 }
