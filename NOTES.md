@@ -46,7 +46,8 @@ SPEC.md is a brief, so each of these was decided here.
 - Files may be separated by commas, semicolons, tabs or bars. `neighbor` may be `neighbour`.
 - `area` and `district` may stand in for each other. In a file that has both, the registry's areas
   are under `district`, and the health service's under `area`.
-- If a file has `from`, its `month` is ignored.
+- If a counts file has `from` or `to`, it needs both, and its `month` is ignored.
+- A date under `month` is refused, even the first of a month, as a spreadsheet may save it.
 - A file that has two columns of one name is refused, even if neither is used.
 - The report gives four names of a long list and counts the rest, as the CSV's `missing` column does
   for villages. `show` gives them all.

@@ -35,14 +35,13 @@ pub fn Return.births_for(self, side: Side) -> Births {
 pub fn read(side: Side, sheet: Sheet, edit area_names: Spellings) -> List<Return> {
   var rows = sheet.rows()
   area = side.area_column(rows)
-  opening = rows.column(["from", "month"])
-  closing = if opening.name == "month" { opening } else { rows.column(["to"]) }
+  dating = dating_of(rows)
   count = rows.column(["births"])
 
   var returns = List<Return>(), total = 0
   while rows.next() {
     name = area_names.settle(rows.filled_cell(area))
-    period = rows.period(rows.days(opening).first, rows.days(closing).last)
+    period = read_period(rows, dating)
     births = read_births(rows, count)
 
     // Every later sum is a part of this one, so none of them can overflow.
@@ -53,6 +52,25 @@ pub fn read(side: Side, sheet: Sheet, edit area_names: Spellings) -> List<Return
 
   refuse_overlaps(sheet.name, returns)
   returns
+}
+
+// The columns that give a return's period.
+type Dating = month(Column) | ends(opening: Column, closing: Column)
+
+// A file that has one end needs the other, since its returns may not be for single months.
+fn dating_of(rows: Rows) -> Dating {
+  if rows.has_column("from") or rows.has_column("to") {
+    :ends(rows.column(["from"]), rows.column(["to"]))
+  } else {
+    :month(rows.column(["from", "month"]))
+  }
+}
+
+fn read_period(rows: Rows, dating: Dating) -> Period {
+  match dating {
+    :month(column) => rows.month(column)
+    :ends(opening, closing) => rows.period(rows.days(opening).first, rows.days(closing).last)
+  }
 }
 
 fn read_births(rows: Rows, column: Column) -> Births? {

@@ -47,6 +47,8 @@ pub fn Rows.mistake(self, message: Str) -> Mistake {
   Mistake { file: @file, line: @line(), message }
 }
 
+pub fn Rows.has_column(self, name: Str) -> Bool { @reader.names.any(each => each == name) }
+
 // The column with the first of these names that the file has.
 pub fn Rows.column(self, names: [Str]) -> Column {
   for name in names {
@@ -75,6 +77,19 @@ pub fn Rows.days(self, column: Column) -> Period {
     "{column.name} is \"{cell}\", which isn't a date like 2024-03-31 or a month like 2024-03"
   )
 
+  days_of(month)
+}
+
+// All the days of a cell's month.
+pub fn Rows.month(self, column: Column) -> Period {
+  cell = @filled_cell(column)
+  month = time.YearMonth.parse(cell)
+    else fail @mistake("{column.name} is \"{cell}\", which isn't a month like 2024-03")
+
+  days_of(month)
+}
+
+fn days_of(month: time.YearMonth) -> Period {
   Period { first: month.first_day().day_number(), last: month.last_day().day_number() }
 }
 
