@@ -100,3 +100,9 @@ test "beside the README's columns, any other is ignored" (seed: u64, position: u
   is_same = read(wider) == read(files)
   expect is_same
 }
+
+test "villages that were founded on different days, before any return, are handled as one" {
+  districts = "N,Ash,1951-03-09, N,Elm,1987-11-20, N,Oak,1990-01,2031-05"
+  given = read(sample(districts, "H,Ash,, H,Elm,, H,Oak,,", "N,2024-01,1"))
+  expect given.patches.map(patch => patch.villages.join("+")) == ["Ash+Elm+Oak"]
+}
