@@ -1,5 +1,5 @@
 import ./samples { sample, sheet }
-import ./worlds { World }
+import ./worlds { Scale, World, number }
 
 fn patches_of(districts: Str, areas: Str) -> Text {
   inputs = read(sample(districts, areas)) catch e { return e.words() }
@@ -105,4 +105,24 @@ test "villages that were founded on different days, before any return, are handl
   districts = "N,Ash,1951-03-09, N,Elm,1987-11-20, N,Oak,1990-01,2031-05"
   given = read(sample(districts, "H,Ash,, H,Elm,, H,Oak,,", "N,2024-01,1"))
   expect given.patches.map(patch => patch.villages.join("+")) == ["Ash+Elm+Oak"]
+}
+
+// The work is the patches times their returns, so there mustn't be more than the returns need.
+test "villages share a patch just if they're together from the first return to the last" (
+  seed: u64,
+) {
+  world = World(seed, each(Scale.all))
+  first = world.rows.map(row => row.first).min() else return
+  last = world.rows.map(row => row.last).max() else return
+  var members = List<(Int, Int)>()
+  for at, patch in read(world.sheets).patches {
+    for village in patch.villages { members.push((at, number(village))) }
+  }
+
+  for (patch, village) in members {
+    for (other_patch, other) in members {
+      expect (patch == other_patch)
+        == world.area_on.all(side => side[village][first..=last] == side[other][first..=last])
+    }
+  }
 }
