@@ -155,11 +155,15 @@ pub fn unreported(world: World) -> List<Lack> {
   lacks.list()
 }
 
-// The villages that both sources have always kept with this one.
+// The villages that both sources keep with this one, from the first return to the last.
 fn kept_with(world: World, village: Int) -> List<Text> {
+  first = world.rows.map(row => row.first).min() else panic("a row counts the village")
+  last = world.rows.map(row => row.last).max() else panic("a row counts the village")
   List
     .filled_by(village_count, other => other)
-    .filter(other => world.area_on.all(side => side[other] == side[village]))
+    .filter(
+      other => world.area_on.all(side => side[other][first..=last] == side[village][first..=last])
+    )
     .map(other => village_name(other))
 }
 

@@ -32,6 +32,15 @@ pub fn Return.births_for(self, side: Side) -> Births {
   if @area.side == side and @births is some(births) { births } else { 0 }
 }
 
+// From the first day of any return to the last, or none if there are no returns.
+pub fn window_of(all: [Return]) -> Period? {
+  claim every filed in all { result is some(window) and window.contains(filed.period) }
+
+  var window: Period? = none
+  for filed in all { window = filed.period.joined(window else filed.period) }
+  window
+}
+
 pub fn read(side: Side, sheet: Sheet, edit area_names: Spellings) -> List<Return> {
   var rows = sheet.rows()
   area = side.area_column(rows)

@@ -25,15 +25,14 @@ pub type Coverage {
 pub fn Coverage.new(all: [Return]) -> Coverage {
   claim result.returns == all
 
-  var window: Period? = none, returns_by_area = Map<Area, Timeline<Size>>()
+  var returns_by_area = Map<Area, Timeline<Size>>()
   for at, filed in all {
     invariant is_index(returns_by_area, all[..at])
 
-    window = filed.period.joined(window else filed.period)
     returns_by_area.get_or_insert(filed.area, Timeline.new()).add(filed.period, at)
   }
 
-  Coverage { returns: proof_only(all), window, returns_by_area }
+  Coverage { returns: proof_only(all), window: counts.window_of(all), returns_by_area }
 }
 
 // A patch's cells in order, with one for every day that's in the window.

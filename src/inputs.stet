@@ -1,7 +1,8 @@
 // Everything that the two agencies supplied, checked and put in order.
 import ./borders { Border }
 import ./counts { Return }
-import ./places { Patch }
+import ./periods { Period }
+import ./places { Membership, Patch }
 import ./sheets { Sheet, Spellings }
 
 pub data Sheets {
@@ -16,6 +17,7 @@ pub type Inputs {
   // Both sources' returns, by their first day. No area has two for one day.
   pub readonly returns: List<Return>,
   pub readonly patches: List<Patch>,
+  pub readonly memberships: List<Membership>,
   pub readonly borders: List<Border>,
 }
 
@@ -35,12 +37,15 @@ pub fn read(files: Sheets) -> Inputs {
     (filed.period.first, side, ranks[side][filed.area.name])
   })
 
-  patches = places.patches(registry, health)
+  window = counts.window_of(returns)
+    else Period { first: periods.first_day, last: periods.last_day }
+  patches = places.patches(registry, health, window)
+  memberships = places.memberships(patches, registry, health)
   touching: List<Border> = if files.borders is some(sheet) {
     borders.read(sheet, patches, edit villages)
   } else {
     []
   }
 
-  Inputs { returns, patches, borders: touching }
+  Inputs { returns, patches, memberships, borders: touching }
 }

@@ -93,11 +93,11 @@ fn neighbors(given: Inputs, all: [Block]) -> Neighbors {
         found.add(spans[i - 1].value, spans[i].value, :follows(village))
       }
     }
+  }
 
-    for area in Set.of((patch.registry.spans + patch.health.spans).map(stay => stay.value)) {
-      there = by_area.get(area) else continue
-      found.add_side_by_side(by_patch[at], there, :moved(village, area))
-    }
+  for member in given.memberships {
+    there = by_area.get(member.area) else continue
+    found.add_side_by_side(by_patch[member.patch], there, :moved(member.village, member.area))
   }
 
   found

@@ -38,6 +38,13 @@ test "a surplus at the same time needs a border or a moved village" {
   ) == "0 to 1 (+4): Ash is in registry district S at another time"
 }
 
+test "a village that moved before any return is named, and not one that's kept with it" {
+  districts = "N,Ash,, S,Elm,,2019-12 N,Elm,2020-01, S,Oak,,"
+  health = "H,2024-01,2024-01,10 J,2024-01,2024-01,10"
+  expect leads_of(sample(districts, "H,Ash,, H,Elm,, J,Oak,,", "N,2024-01,5 S,2024-01,14", health))
+    == "0 to 1 (+4): Elm is in registry district S at another time"
+}
+
 test "the leads match the model's" (seed: u64) {
   world = World(seed, each(Scale.all))
   given = inputs.read(world.sheets)

@@ -100,6 +100,34 @@ pub fn Timeline.add(edit self, period: Period, take value: T) {
   @spans.push(Span { period, value })
 }
 
+// The same timeline, without the days outside a period.
+pub fn Timeline.within<T: Copy>(self, period: Period) -> Timeline<T> {
+  claim every value: T {
+    every day: Day {
+      result.holds(value, day) == (period.includes(day) and @holds(value, day))
+    }
+  }
+
+  var kept = Timeline<T> {}
+  for at, span in @spans {
+    invariant every value: T {
+      every day: Day {
+        kept.holds(value, day)
+          == (period.includes(day) and any k in 0..at {
+            identical(@spans[k].value, value) and @spans[k].period.includes(day)
+          })
+      }
+    }
+
+    if not span.period.overlaps(period) { continue }
+    first = max(span.period.first, period.first)
+    last = min(span.period.last, period.last)
+    kept.add(Period { first, last }, span.value)
+  }
+
+  kept
+}
+
 // Cuts a period wherever the value changes. A piece has none if the timeline has no value then.
 pub fn Timeline.cut<T: Copy + Equal>(self, period: Period) -> List<Span<T?>> {
   // The pieces follow one another from the first day to the last, so no day is lost or repeated.

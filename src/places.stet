@@ -1,13 +1,14 @@
 // Which area each village was in on each day, by each agency's table.
 import ./counts { Area, Side }
-import ./periods { Day, Period, Timeline }
+import ./periods { Day, Period, Span, Timeline }
 import ./sheets { Mistake, Sheet, Spellings }
 
 // The areas of one source that a village has been in.
 pub type History = Timeline<Area>
 
-// Villages that both agencies have always kept together. No count can tell them apart, so they're
-// handled as one, and the work grows with the boundaries and not with the villages.
+// Villages that both agencies keep together from the first return to the last. No count can tell
+// them apart, so they're handled as one, and the work grows with the boundaries and not with the
+// villages. The histories have just those days.
 pub type Patch {
   pub readonly villages: List<Text>,
   pub readonly registry: History,
@@ -143,11 +144,15 @@ spec fn lists(listings: [Listing], area: Area, day: Int) -> Bool {
 }
 
 // The patches, and the villages in each, are in order of name.
-pub fn patches(registry: Map<Text, History>, health: Map<Text, History>) -> List<Patch> {
+pub fn patches(
+  registry: Map<Text, History>,
+  health: Map<Text, History>,
+  window: Period,
+) -> List<Patch> {
   proved require every _, history in registry { is_of(:registry, history) }
   proved require every _, history in health { is_of(:health, history) }
 
-  // Each village of either table is in a patch, and each patch has its villages' own histories.
+  // Each village of either table is in a patch, which has its areas for each day of the window.
   claim every village: Text {
     (registry.has(village) or health.has(village))
       == any patch in result { patch.villages.has(village) }
@@ -155,16 +160,18 @@ pub fn patches(registry: Map<Text, History>, health: Map<Text, History>) -> List
 
   claim every patch in result {
     patch.villages.size > 0 and every village in patch.villages {
-      is_history_of(village, patch.registry, registry)
-        and is_history_of(village, patch.health, health)
+      is_history_of(village, patch.registry, registry, window)
+        and is_history_of(village, patch.health, health, window)
     }
   }
 
   var found = List<Patch>()
-  groups = kept_together(registry, health)
+  groups = kept_together(registry, health, window)
   for histories, members in groups {
-    prove is_history_of(members[0], histories.0, registry)
-      and is_history_of(members[0], histories.1, health)
+    prove is_history_of(members[0], histories.0, registry, window)
+      and is_history_of(members[0], histories.1, health, window)
+    prove every stay in histories.0.spans { histories.0.holds(stay.value, stay.period.first) }
+    prove every stay in histories.1.spans { histories.1.holds(stay.value, stay.period.first) }
     found.push(Patch { villages: members, registry: histories.0, health: histories.1 })
   }
 
@@ -175,6 +182,7 @@ pub fn patches(registry: Map<Text, History>, health: Map<Text, History>) -> List
 fn kept_together(
   registry: Map<Text, History>,
   health: Map<Text, History>,
+  window: Period,
 ) -> Map<(History, History), List<Text>> {
   claim every village: Text {
     (registry.has(village) or health.has(village))
@@ -183,7 +191,8 @@ fn kept_together(
 
   claim every histories, members in result {
     members.size > 0 and every village in members {
-      is_history_of(village, histories.0, registry) and is_history_of(village, histories.1, health)
+      is_history_of(village, histories.0, registry, window)
+        and is_history_of(village, histories.1, health, window)
     }
   }
 
@@ -201,22 +210,64 @@ fn kept_together(
     invariant every histories, members in groups {
       members.size > 0 and every each in members {
         villages.has(each)
-          and is_history_of(each, histories.0, registry)
-          and is_history_of(each, histories.1, health)
+          and is_history_of(each, histories.0, registry, window)
+          and is_history_of(each, histories.1, health, window)
       }
     }
 
-    groups.get_or_insert((history_in(registry, village), history_in(health, village)), [])
-      .push(village)
+    histories = (history_in(registry, village, window), history_in(health, village, window))
+    groups.get_or_insert(histories, []).push(village)
   }
 
   groups
 }
 
-fn history_in(table: Map<Text, History>, village: Text) -> History {
-  table.get(village) else History.new()
+fn history_in(table: Map<Text, History>, village: Text, window: Period) -> History {
+  claim is_history_of(village, result, table, window)
+
+  if table.get(village) is some(own) { own.within(window) } else { History.new() }
 }
 
-spec fn is_history_of(village: Text, history: History, table: Map<Text, History>) -> Bool {
-  if table.get(village) is some(own) { history.spans == own.spans } else { history.spans.size == 0 }
+// Whether a history has the village in just the areas that the table does, on the window's days.
+spec fn is_history_of(
+  village: Text,
+  history: History,
+  table: Map<Text, History>,
+  window: Period,
+) -> Bool {
+  every area: Area {
+    every day: Day {
+      history.holds(area, day)
+        == (window.includes(day) and table.get(village) is some(own) and own.holds(area, day))
+    }
+  }
+}
+
+// A village that's in an area at some time, even outside the window. `patch` is its patch's
+// position.
+pub data Membership { village: Text, patch: Size, area: Area }
+
+// For each patch and each area that any of its villages is ever in, the first such village.
+pub fn memberships(
+  all: [Patch],
+  registry: Map<Text, History>,
+  health: Map<Text, History>,
+) -> List<Membership> {
+  var found = List<Membership>()
+  for at, patch in all {
+    var seen = Set<Area>()
+    for village in patch.villages {
+      for stay in stays_in(registry, village) + stays_in(health, village) {
+        if seen.add(stay.value) {
+          found.push(Membership { village, patch: at, area: stay.value })
+        }
+      }
+    }
+  }
+
+  found
+}
+
+fn stays_in(table: Map<Text, History>, village: Text) -> List<Span<Area>> {
+  table.get(village)?.spans else []
 }

@@ -5,12 +5,14 @@ set -eu
 mkdir in
 
 # Each district has 400 villages, in four health areas. On 16 February 2020, the registry moves a
-# village from district 0 to district 1, which joins the two from that quarter on.
+# village from district 0 to district 1, which joins the two from that quarter on. It lists
+# the other villages from when they were founded, which mustn't add to the work.
 awk 'BEGIN {
   print "district,village,from,to"
   print "D0,V0,,2020-02-15"
   print "D1,V0,2020-02-16,"
-  for (v = 1; v < 200000; v++) printf "D%d,V%d,,\n", int(v / 400), v
+  for (v = 1; v < 200000; v++)
+    printf "D%d,V%d,%d-%02d,\n", int(v / 400), v, 1900 + v % 101, 1 + v % 12
 }' > in/registry-areas.csv
 awk 'BEGIN {
   print "area,village,from,to"
