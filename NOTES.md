@@ -14,6 +14,16 @@ SPEC.md is a brief, so each of these was decided here.
    or end, its table has to date the change that way.
 5. **Can a village be in two areas of one source at once?** No, the input is refused, since that
    most often means two villages with one name. A town that's really split needs a name for each part.
+6. **Should a renamed area be compared if its old name has no return?** It is, by 4, and that can
+   rank a false shortfall. Say that J becomes H on 1 March, and H alone reports the quarter's 30
+   births. They're compared with the registry's 10 for March, and only January and February are
+   incomplete. The alternative is to mark H's block incomplete too, even when its return really is
+   for March alone.
+7. **Should the CSV keep control characters in names?** It does, so that names match the files. But
+   then a name can send commands to a terminal that the CSV is printed on. `report` and `show`
+   replace them, and the CSV could too.
+8. **Should a file whose last line has no line break be refused?** It's read, since many programs
+   write such files. But one that was cut off inside its last count then gives too low a count.
 
 ## Rules that must always hold
 1. No reported total is ever divided. Each count is in exactly one block, whole.
@@ -29,6 +39,8 @@ SPEC.md is a brief, so each of these was decided here.
 - Blocks are numbered by their first day, and then by their first return, the registry's first and
   by area name, whatever its case. The order of the rows doesn't matter, but new data can change
   the numbers.
+- A block's period runs from the first day of any of its returns to the last. It may hold a village
+  for only some of those days, which `show` gives.
 - Equal shortfalls are ranked in the order of their blocks.
 - A return of 0 is kept whole like any other, though it could be divided exactly.
 - A blank return holds its block together as a filled one would. An absent row joins nothing.
@@ -39,10 +51,12 @@ SPEC.md is a brief, so each of these was decided here.
 - Returns that both sources lack are in no block. The report lists them apart, between the first and
   the last day of any return.
 - A surplus is pointed out under every shortfall that it's next to, with how many others share it.
-- The input is refused at its first mistake, with the file and line. That includes two returns of one
-  area for the same day, a border with an unknown village, and a total above 2^63 - 1.
+- The input is refused for one mistake at a time, with the file and line. That includes two returns of
+  one area for the same day, a border with an unknown village, and a total above 2^63 - 1.
 - Rows that repeat or extend a village's time in the same area are accepted.
-- Names match whatever their case and outer spaces, and print as first spelled. Accents count.
+- Names match whatever their case and outer spaces, and print as first spelled. Accents and inner
+  spaces count, and I is the capital of i, even in Turkish.
+- A file that's a link has to lead to one in the same folder. A broken link is a missing file.
 - Files may be separated by commas, semicolons, tabs or bars. `neighbor` may be `neighbour`.
 - `area` and `district` may stand in for each other. In a file that has both, the registry's areas
   are under `district`, and the health service's under `area`.

@@ -43,7 +43,9 @@ registry's count less the health service's.
 
 It exits with 0 whatever it finds, with 1 for a mistake in a file, with 2 for a wrong command line
 or a file that can't be read, and with 3 if its output couldn't be written. Ten years of 600,000
-villages, with 3 million weekly returns, took about 8 seconds and 1 GB.
+villages, with 3 million weekly returns, took about 8 seconds and 1 GB. Villages that move
+or are first listed during those years cost more: with 60,000 that did so on scattered days, a
+country a tenth that size took as much.
 
 ## The input
 
@@ -59,6 +61,7 @@ A folder holds these CSV files, in UTF-8. Other columns are ignored.
 
 - `from` and `to` are dates (2024-03-31) or months (2024-03), and both are included. In an areas
   file, a blank means "since always" or "still". Either counts file may use `month`, or `from` and `to`.
+  A `month` is written as 2024-03, never as a date.
 - A return is missing if its row is absent or its `births` is blank. A 0 is a real count.
 - A village needs the same name or code in every file, and no other village may share it.
 
@@ -86,11 +89,15 @@ Proved, for every input that has been read:
 - A surplus that's pointed out is the exact surplus of a complete block, and is pointed out only for
   a ranked block.
 
-src/terms.stet defines what a return counts, for the claims on `build` in src/blocks.stet. Three of
-the steps that prepare the input are proved too:
+In these rules, a return counts the villages that its table puts in its area, for just the days that
+it does. If an agency counted by other boundaries, a shortfall can be false (NOTES.md, questions 4
+and 6). src/terms.stet has the definitions, for the claims on `build` in src/blocks.stet.
+
+Three of the steps that prepare the input are proved too:
 - Merging a village's rows keeps it in just the areas that they list, on just those days, and
   refuses them only if they put it in two areas at once.
-- Grouping the villages that were always kept together loses none, and changes no one's areas.
+- Grouping the villages that were kept together loses none, and changes no one's areas from the
+  first return to the last.
 - The check for two returns of one area on one day fails if there are any, and only then.
 
 The proofs stop at both ends: they don't cover turning a file's text into rows, matching names,
@@ -109,7 +116,8 @@ Only tested, against a day-by-day model on random countries:
 
 Those countries have five villages and up to four areas in each source. They last eight days, or
 four months of monthly, quarterly and weekly returns, and their tables have blank ends, months and
-repeated rows. Mistakes in the files, long lists and odd names are tested by examples and by damaged
-files, and size by a large made-up country.
+repeated rows. Extra columns, and each way of giving a return's period, are tested on random input
+too. Mistakes in the files, long lists and odd names are tested by examples and by damaged files,
+and size by a large made-up country.
 
 NOTES.md has the decisions that were made where SPEC.md is silent.
