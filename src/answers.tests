@@ -115,6 +115,10 @@ pub fn missing(world: World, group: Group, is_full: Bool = false) -> List<Lack> 
   for row in group.rows {
     area = area_words(row.side, row.area)
     for day in world.unplaced_days(row) { lacks.add("{area} has a return but no villages", day) }
+    for (other, day) in world.doubts(row) {
+      lacks.add("{area} may hold births of {area_name(other)}, whose return is missing", day)
+    }
+
     if row.births is none {
       for day in row.first..=row.last { lacks.add("{area} has a blank return", day) }
     }

@@ -97,9 +97,10 @@ pub fn build(inputs: Inputs) -> List<Block> {
     if not block.lacks_a_return() { is_balanced(block.returns, inputs.patches) }
   }
 
-  // A block is marked incomplete if a return is missing or has no known place, and only then.
+  // A block is marked incomplete if a return is missing, has no known place or is in doubt, and
+  // only then.
   claim every block in result {
-    block.lacks_a_return() == not is_complete(block.returns, inputs.patches)
+    block.lacks_a_return() == not is_complete(block.returns, inputs.returns, inputs.patches)
   }
 
   // Two returns that count the same village on the same day are in the same block.

@@ -115,6 +115,13 @@ test "the blocks, their villages and their verdicts match the model's" (seed: u6
   }
 }
 
+// This goes by the harm, and not by the rule on doubt.
+test "if no birth is lost, no block has a shortfall or a surplus" (seed: u64) {
+  for block in build(inputs.read(World.without_losses(seed, each(Scale.all)).sheets)) {
+    expect block.verdict() is :equal | :incomplete
+  }
+}
+
 // This goes by the meaning of "smallest", and not by how the blocks are found.
 test "no part of a block could be compared by itself" (seed: u64) {
   world = World(seed, each(Scale.all))

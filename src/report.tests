@@ -111,6 +111,7 @@ test "the random worlds' reports have every kind of line, as the model has it" {
     "no registry district lists",
     "no health area lists",
     "but no villages",
+    "may hold births of",
     "no return either",
     "No complete block",
   ] {

@@ -61,9 +61,36 @@ pub spec fn is_indivisible(whole: [Return], patches: [Patch]) -> Bool {
 }
 
 // Whether a group has every return that it needs, so that its two totals can be compared.
-pub spec fn is_complete(group: [Return], patches: [Patch]) -> Bool {
-  is_balanced(group, patches)
-    and every filed in group { filed.births is not none and not is_unplaced(filed, patches) }
+pub spec fn is_complete(group: [Return], all: [Return], patches: [Patch]) -> Bool {
+  is_balanced(group, patches) and every filed in group {
+    filed.births is not none
+      and not is_unplaced(filed, patches)
+      and not is_in_doubt(filed, all, patches)
+  }
+}
+
+// Whether a return may hold births that its table gives to another area.
+pub spec fn is_in_doubt(filed: Return, all: [Return], patches: [Patch]) -> Bool {
+  any patch in patches {
+    may_hold_others(filed, all, patch.registry) or may_hold_others(filed, all, patch.health)
+  }
+}
+
+// Whether a return counts a village with this history, which on another of the return's days is in
+// another area, whose return for that day is absent or blank.
+pub spec fn may_hold_others(filed: Return, all: [Return], history: History) -> Bool {
+  (any day: Day { is_counted(filed, history, day) }) and any day: Day {
+    filed.period.includes(day) and any other: Area {
+      other != filed.area and history.holds(other, day) and not has_total(all, other, day)
+    }
+  }
+}
+
+// Whether an area has a return for this day that isn't blank.
+pub spec fn has_total(all: [Return], area: Area, day: Int) -> Bool {
+  any filed in all {
+    filed.area == area and filed.period.includes(day) and filed.births is not none
+  }
 }
 
 // Whether a return counts births in no known place. Either its area has no villages at all in its

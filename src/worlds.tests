@@ -71,6 +71,32 @@ pub fn World.new(seed: u64, scale: Scale) -> World {
   world
 }
 
+// A world in which no birth is lost: every village has one a day, and both agencies know of it. An
+// area that files also reports those of its villages' births that no other area does.
+pub fn World.without_losses(seed: u64, scale: Scale) -> World {
+  var world = World(seed, scale), rng = random.new(seed)
+  var reported = List.filled_by(2, side => {
+    world.counted_by(world.rows.filter(row => row.side == side and row.births is not none))
+  })
+
+  for at, row in copy world.rows {
+    if row.births is none { continue }
+    counted = world.counted_by([row])
+    var births = counted.size
+    for village in Set.of(counted.keys().map(((each, _)) => each)) {
+      for day in row.first..=row.last {
+        is_listed = world.area_on[row.side][village][day] is not none
+        if is_listed and reported[row.side].add((village, day)) { births += 1 }
+      }
+    }
+
+    world.rows[at].births = births
+  }
+
+  world.sheets = world.written(edit rng)
+  world
+}
+
 fn World.lists(self, village: Int) -> Bool {
   @area_on.any(side => side[village].any(area => area is not none))
 }
@@ -250,6 +276,7 @@ pub fn World.excess(self, group: [Row]) -> Int? {
   health = group.filter(row => row.side == 1)
   if @counted_by(registry) != @counted_by(health) { return none }
   if group.any(row => row.births is none or @unplaced_days(row).size > 0) { return none }
+  if group.any(row => @doubts(row).size > 0) { return none }
   registry.sum(row => row.births else 0) - health.sum(row => row.births else 0)
 }
 
@@ -267,6 +294,30 @@ pub fn World.unplaced_days(self, row: Row) -> List<Int> {
   }
 
   days
+}
+
+// Each day of a row on which a village that it counts is in another area, which has no total for
+// that day. The area comes first.
+pub fn World.doubts(self, row: Row) -> List<(Int, Int)> {
+  var found = List<(Int, Int)>()
+  for areas in @area_on[row.side] {
+    if not areas[row.first..=row.last].has(row.area) { continue }
+    for day in row.first..=row.last {
+      other = areas[day] else continue
+      if other != row.area and not @has_total(row.side, other, day) { found.push((other, day)) }
+    }
+  }
+
+  found
+}
+
+fn World.has_total(self, side: Int, area: Int, day: Int) -> Bool {
+  @rows.any(row => {
+    row.side == side
+      and row.area == area
+      and row.first <= day <= row.last
+      and row.births is not none
+  })
 }
 
 pub fn World.follows(self, earlier: [Row], later: [Row]) -> Bool {
