@@ -14,11 +14,6 @@ SPEC.md is a brief, so each of these was decided here.
    or end, its table has to date the change that way.
 5. **Can a village be in two areas of one source at once?** No, the input is refused, since that
    most often means two villages with one name. A town that's really split needs a name for each part.
-6. **Should a renamed area be compared if its old name has no return?** It is, by 4, and that can
-   rank a false shortfall. Say that J becomes H on 1 March, and H alone reports the quarter's 30
-   births. They're compared with the registry's 10 for March, and only January and February are
-   incomplete. The alternative is to mark H's block incomplete too, even when its return really is
-   for March alone.
 7. **Should the CSV keep control characters in names?** It does, so that names match the files. But
    then a name can send commands to a terminal that the CSV is printed on. `report` and `show`
    replace them, and the CSV could too.
@@ -34,6 +29,9 @@ SPEC.md is a brief, so each of these was decided here.
 6. Every complete block in which the registry has fewer births is ranked, the largest shortfall first.
 7. A surplus is pointed out only if its block is complete and next to the shortfall. That never
    changes a total.
+8. A block is never compared if one of its returns is in doubt. A return is in doubt if a village
+   that it counts is, on another day of its period, in another area of the same source, and that
+   area's return for that day is absent or blank.
 
 ## Other rules
 - Blocks are numbered by their first day, and then by their first return, the registry's first and
@@ -48,6 +46,9 @@ SPEC.md is a brief, so each of these was decided here.
 - A return for an area with no villages is kept, in an incomplete block of its own.
 - If an area has no villages for part of a return's period, the block is incomplete, unless the
   table puts all of its villages in other areas then, as when a district is formed in mid-month.
+- A doubt is listed among its block's missing returns, even if the block lacks others too. There's
+  one line for each pair of areas and each unbroken run of days, however many villages moved.
+- A blank return can be in doubt like a filled one, and then gets both lines.
 - Returns that both sources lack are in no block. The report lists them apart, between the first and
   the last day of any return.
 - A surplus is pointed out under every shortfall that it's next to, with how many others share it.

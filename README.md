@@ -68,9 +68,18 @@ A folder holds these CSV files, in UTF-8. Other columns are ignored.
 ## How blocks are made
 
 Two returns go in one block if they count the same village on the same day. The block is complete
-if it has no blank return, and both sources count exactly the same villages on the same days. So
-periods that seldom end together, such as weeks and months, make long blocks, and areas that overlap
-in a chain make wide ones.
+if none of its returns is blank or in doubt, and both sources count exactly the same villages on the
+same days. So periods that seldom end together, such as weeks and months, make long blocks, and
+areas that overlap in a chain make wide ones.
+
+A return is *in doubt* if a village that it counts is, on another day of its period, in another area
+of the same source, and that area's return for that day is absent or blank. Say that Mill became
+Hill on 1 March, and Hill alone reported the quarter. Its block isn't compared, and says why:
+
+    health area Hill may hold births of Mill, whose return is missing for 2024-01 to 2024-02
+
+If both areas file, even a 0, their table is trusted. A shortfall or a surplus can then be false, if
+the agency counted by other boundaries than its table gives.
 
 ## What's proved, and what's tested
 
@@ -79,8 +88,8 @@ Proved, for every input that has been read:
   the summary's Total.
 - A block is compared only if both sources count exactly the same villages on the same days in it.
 - A block is incomplete if they don't, as when a row is absent or a village is unlisted, if it has a
-  blank return, or if it has a return that its table gives no place, by the rule in NOTES.md. No
-  other block is incomplete, and an incomplete one is never ranked.
+  blank return or one that's in doubt, or if it has a return that its table gives no place, by the
+  rule in NOTES.md. No other block is incomplete, and an incomplete one is never ranked.
 - The blocks are the smallest. Returns that count the same village on the same day are in one
   block, no block could be cut in two without parting such returns, and no part of a block could be
   compared by itself.
@@ -90,8 +99,7 @@ Proved, for every input that has been read:
   a ranked block.
 
 In these rules, a return counts the villages that its table puts in its area, for just the days that
-it does. If an agency counted by other boundaries, a shortfall can be false (NOTES.md, questions 4
-and 6). src/terms.stet has the definitions, for the claims on `build` in src/blocks.stet.
+it does. src/terms.stet has the definitions, for the claims on `build` in src/blocks.stet.
 
 Three of the steps that prepare the input are proved too:
 - Merging a village's rows keeps it in just the areas that they list, on just those days, and
@@ -108,7 +116,10 @@ for a day, and would stop rather than go on.
 Only tested, against a day-by-day model on random countries:
 - That exactly the neighboring surpluses are pointed out, each with a true reason and with the
   number of other shortfalls that share it.
-- Which returns are named as missing, including those that both sources lack.
+- Which returns are named as missing, including those that both sources lack, and the areas and days
+  that are named for a doubt.
+- That no block is short or over if no birth is lost, even when areas report the births of their
+  villages for days that another area left out.
 - The blocks' numbers, their lists of villages, the order of equal shortfalls, and the summary's
   other rows.
 - All else that the four commands print, apart from the tables' padding and the CSV heading of

@@ -10,8 +10,8 @@ import ./inputs { Inputs }
 import ./periods { Day, Period }
 import ./places { Patch }
 import ./terms {
-  counts_patch, has_count, is_balanced, is_closed, is_complete, is_indivisible, is_proper_part,
-  is_unplaced, overlap,
+  counts_patch, has_count, is_balanced, is_closed, is_complete, is_in_doubt, is_indivisible,
+  is_proper_part, is_unplaced, overlap,
 }
 
 part proofs/blocks
@@ -23,7 +23,8 @@ pub data Part { patch: Size, period: Period }
 pub data Block {
   returns: List<Return> = [],
   parts: List<Part> = [],
-  // Where only one source has a row. Blank totals are seen in `returns`.
+  // Where only one source has a row, or a row is unplaced or in doubt. Blank totals are seen in
+  // `returns`.
   gaps: List<Gap> = [],
 }
 
@@ -123,12 +124,14 @@ pub fn build(inputs: Inputs) -> List<Block> {
   (block_of, block_count) = label_returns(inputs, coverage)
   var blocks = gather(inputs.returns, block_of, block_count)
   add_cells(edit blocks, block_of, inputs.patches, coverage)
-  add_unplaced(edit blocks, block_of, inputs)
+  add_gaps(edit blocks, block_of, gaps.unplaced(inputs))
+  add_gaps(edit blocks, block_of, gaps.doubts(inputs, coverage))
 
   prove every b, block in blocks {
     has_gap(blocks, b)
-      == (not is_balanced(block.returns, inputs.patches)
-        or any filed in block.returns { is_unplaced(filed, inputs.patches) })
+      == (not is_balanced(block.returns, inputs.patches) or any filed in block.returns {
+        is_unplaced(filed, inputs.patches) or is_in_doubt(filed, inputs.returns, inputs.patches)
+      })
   } by {
     balanced_block(block.returns, b, inputs.returns, block_of, inputs.patches)
   }
@@ -272,17 +275,16 @@ fn add_cells(edit blocks: List<Block>, block_of: [Size], patches: [Patch], cover
   }
 }
 
-fn add_unplaced(edit blocks: List<Block>, block_of: [Size], inputs: Inputs) {
-  proved require block_of.size == inputs.returns.size
+// Each gap comes with the position of a return, and goes to that return's block.
+fn add_gaps(edit blocks: List<Block>, block_of: [Size], found: [(Size, Gap)]) {
   claim same_returns(blocks, old blocks)
   claim every b in 0..blocks.size {
     has_gap(blocks, b)
-      == (has_gap(old blocks, b) or any at, filed in inputs.returns {
-        block_of[at] == b and is_unplaced(filed, inputs.patches)
+      == (has_gap(old blocks, b) or any at in 0..block_of.size {
+        block_of[at] == b and any each in found { each.0 == at }
       })
   }
 
-  found = gaps.unplaced(inputs)
   for i, (filed, gap) in found {
     invariant every k in 0..i { found[k].0 < block_of.size }
     invariant every b in 0..blocks.size {

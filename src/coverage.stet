@@ -62,7 +62,45 @@ pub fn Coverage.cells(self, patch: Patch) -> List<Cell> {
   cells
 }
 
-fn Coverage.covers(self, history: History, period: Period) -> List<Span<Cover>> {
+// The returns that count a village on the first or last day of a stay in an area. Any other return
+// counts it on all of its days, or on none.
+pub fn Coverage.returns_at_moves(self, history: History) -> Set<Size> {
+  claim every at in result { at < @returns.size }
+  claim every at, filed in @returns {
+    result.has(at) == any stay in history.spans { counts_an_end(filed, history, stay.period) }
+  }
+
+  var found = Set<Size>()
+  for i, stay in history.spans {
+    invariant every at in found { at < @returns.size }
+    invariant every at, filed in @returns {
+      found.has(at) == any k in 0..i { counts_an_end(filed, history, history.spans[k].period) }
+    }
+
+    if @return_on(history, stay.period.first) is some(at) { found.add(at) }
+    if @return_on(history, stay.period.last) is some(at) { found.add(at) }
+  }
+
+  found
+}
+
+pub spec fn counts_an_end(filed: Return, history: History, stay: Period) -> Bool {
+  is_counted(filed, history, stay.first) or is_counted(filed, history, stay.last)
+}
+
+fn Coverage.return_on(self, history: History, day: Day) -> Size? {
+  claim if result is some(at) { at < @returns.size }
+  claim every at, filed in @returns { is_counted(filed, history, day) == (result == at) }
+
+  if @covers(history, Period { first: day, last: day })[0].value is :counted(at) {
+    at
+  } else {
+    none
+  }
+}
+
+// What one source has for a village, from the first day of a period to the last.
+pub fn Coverage.covers(self, history: History, period: Period) -> List<Span<Cover>> {
   claim are_right(result, @returns, history, period)
   claim periods.has_days(result, period)
 
@@ -111,12 +149,15 @@ pub spec fn Cover.is_right_for(self, all: [Return], history: History, period: Pe
   }
 }
 
-// Whether the cover names the one return that counts the village on this day, or else none does.
+// Whether the cover names the one return that counts the village on this day, or else none does
+// and it names the village's area, if it has one.
 pub spec fn Cover.is_right(self, all: [Return], history: History, day: Int) -> Bool {
   match self {
     :counted(named) => named < all.size
       and every at, filed in all { is_counted(filed, history, day) == (at == named) }
-    :no_return(_) | :no_area => every filed in all { not is_counted(filed, history, day) }
+    :no_return(area) => history.holds(area, day)
+      and every filed in all { not is_counted(filed, history, day) }
+    :no_area => not history.is_set(day)
   }
 }
 

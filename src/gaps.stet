@@ -3,8 +3,11 @@ import ./counts { Area, Return, Side }
 import ./coverage { Cover, Coverage }
 import ./inputs { Inputs }
 import ./periods { Day, Period, Timeline, has_day }
-import ./places { Patch }
-import ./terms { counts_patch, ever_counts, is_idle, is_listed, is_unplaced }
+import ./places { History, Patch }
+import ./terms {
+  counts_patch, ever_counts, has_total, is_counted, is_idle, is_in_doubt, is_listed, is_unplaced,
+  is_partly_unreported, may_hold_others,
+}
 import ./wording { Detail }
 
 part proofs/gaps
@@ -15,6 +18,8 @@ pub type Cause =
   // One source's table leaves out villages that the other counts.
   | no_area(side: Side, patch: Size)
   | no_villages(Area)  // The area has a row, and its table doesn't say what that covers.
+  // The area's return may hold births of another area, whose return is absent or blank.
+  | in_doubt(area: Area, other: Area)
 
 pub data Gap { cause: Cause, period: Period }
 
@@ -45,6 +50,8 @@ pub fn Gap.words(self, patches: [Patch], detail: Detail = :brief) -> Text {
     :no_area(side, patch) =>
       "no {side.area_noun} lists {wording.listed(patches[patch].villages, detail)} for {when}"
     :no_villages(area) => "{area.words()} has a return but no villages for {when}"
+    :in_doubt(area, other) =>
+      "{area.words()} may hold births of {other.name}, whose return is missing for {when}"
   }
 }
 
@@ -64,6 +71,87 @@ pub fn outside_blocks(inputs: Inputs) -> List<Gap> {
   }
 
   merged(gaps)
+}
+
+// Returns the days that put a return in doubt, each with its position.
+//
+// The input can't say which boundaries an agency used. So if a village moves during a return's
+// period, and its other area reports nothing, the return may hold its births for those days too.
+pub fn doubts(inputs: Inputs, coverage: Coverage) -> List<(Size, Gap)> {
+  proved require coverage.returns == inputs.returns
+  claim every at, filed in inputs.returns {
+    is_in_doubt(filed, inputs.returns, inputs.patches) == any found in result { found.0 == at }
+  }
+
+  var gaps = List<(Size, Gap)>()
+  for i, patch in inputs.patches {
+    invariant every at, filed in inputs.returns {
+      is_in_doubt(filed, inputs.returns, inputs.patches[..i]) == any found in gaps { found.0 == at }
+    }
+
+    gaps.append(doubts_from(patch.registry, inputs.returns, coverage))
+    gaps.append(doubts_from(patch.health, inputs.returns, coverage))
+  }
+
+  gaps
+}
+
+// The doubts that one village's moves raise.
+fn doubts_from(history: History, all: [Return], coverage: Coverage) -> List<(Size, Gap)> {
+  proved require coverage.returns == all
+  claim every at, filed in all {
+    may_hold_others(filed, all, history) == any found in result { found.0 == at }
+  }
+
+  var gaps = List<(Size, Gap)>()
+  moved = coverage.returns_at_moves(history).keys()
+  for i, at in moved {
+    invariant every k, filed in all {
+      (moved[..i].has(k) and is_partly_unreported(filed, all, history))
+        == any found in gaps { found.0 == k }
+    }
+
+    found = unreported_days(all[at], history, all, coverage).map(gap => (at, gap))
+    gaps.append(found)
+  }
+
+  proof doubt_needs_a_move(all, history)
+  gaps
+}
+
+// The days of a return on which a village is in another area, which has no total for them.
+fn unreported_days(
+  filed: Return,
+  history: History,
+  all: [Return],
+  coverage: Coverage,
+) -> List<Gap> {
+  proved require coverage.returns == all
+  claim (result.size > 0) == is_partly_unreported(filed, all, history)
+
+  var gaps = List<Gap>()
+  covers = coverage.covers(history, filed.period)
+  for i, span in covers {
+    invariant (gaps.size > 0) == any k in 0..i {
+      area_without_total(covers[k].value, all) is some(other) and other != filed.area
+    }
+
+    if area_without_total(span.value, all) is some(other) and other != filed.area {
+      gaps.push(Gap { cause: :in_doubt(filed.area, other), period: span.period })
+    }
+  }
+
+  proof covers_show_totals(covers, all, history, filed.period)
+  gaps
+}
+
+// The area that a village is in, if its return is absent or blank.
+fn area_without_total(cover: Cover, all: [Return]) -> Area? {
+  match cover {
+    :counted(at) => if all[at].births is none { all[at].area } else { none }
+    :no_return(area) => area
+    :no_area => none
+  }
 }
 
 // Returns the days for which a return counts births in no known place, each with its position.

@@ -57,8 +57,10 @@ test "a district that's replaced in the middle of a month needs both returns, an
   districts = "Old,Ash,,2024-01-15 New,Ash,2024-01-16,"
   month = "H,2024-01,2024-01,9"
   expect verdicts(sample(districts, "H,Ash,,", "Old,2024-01,4 New,2024-01,4", month)) == ["-1"]
-  expect verdicts(sample(districts, "H,Ash,,", "Old,2024-01,4", month))
-    == ["registry district New has no return for 2024-01-16 to 2024-01-31"]
+  expect verdicts(sample(districts, "H,Ash,,", "Old,2024-01,4", month)) == [
+    "registry district New has no return for 2024-01-16 to 2024-01-31; "
+      + "registry district Old may hold births of New, whose return is missing for 2024-01-16 to 2024-01-31",
+  ]
 }
 
 test "a month that both sources miss is in no block, and is still found" {

@@ -76,10 +76,14 @@ pub spec fn is_in_doubt(filed: Return, all: [Return], patches: [Patch]) -> Bool 
   }
 }
 
-// Whether a return counts a village with this history, which on another of the return's days is in
-// another area, whose return for that day is absent or blank.
+// Whether a return counts a village with this history, and may hold its births of other days too.
 pub spec fn may_hold_others(filed: Return, all: [Return], history: History) -> Bool {
-  (any day: Day { is_counted(filed, history, day) }) and any day: Day {
+  (any day: Day { is_counted(filed, history, day) }) and is_partly_unreported(filed, all, history)
+}
+
+// Whether, on one of a return's days, a village is in another area that has no total for that day.
+pub spec fn is_partly_unreported(filed: Return, all: [Return], history: History) -> Bool {
+  any day: Day {
     filed.period.includes(day) and any other: Area {
       other != filed.area and history.holds(other, day) and not has_total(all, other, day)
     }

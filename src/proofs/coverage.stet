@@ -44,7 +44,12 @@ proof fn only_return(coverage: Coverage, area: Area, filings: Timeline<Size>, pi
   }
 }
 
-spec fn are_right(covers: [Span<Cover>], all: [Return], history: History, period: Period) -> Bool {
+pub spec fn are_right(
+  covers: [Span<Cover>],
+  all: [Return],
+  history: History,
+  period: Period,
+) -> Bool {
   every span in covers {
     period.contains(span.period) and span.value.is_right_for(all, history, span.period)
   }

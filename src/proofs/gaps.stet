@@ -1,4 +1,4 @@
-// The terms and lemmas by which `unplaced` is proved.
+// The terms and lemmas by which `unplaced` and `doubts` are proved.
 part of gaps
 
 spec fn has_span(patch: Patch, area: Area, period: Period) -> Bool {
@@ -82,4 +82,32 @@ proof fn idle_days(filed: Return, lifetime: Timeline<Bool>, stays: [Stay], patch
 // Whether the tables put a patch in this area on this day.
 spec fn is_in(patch: Patch, area: Area, day: Int) -> Bool {
   patch.registry.holds(area, day) or patch.health.holds(area, day)
+}
+
+// A village that a return counts on one day, and that's elsewhere on another, moves in between.
+proof fn doubt_needs_a_move(all: [Return], history: History) {
+  claim every filed in all {
+    if may_hold_others(filed, all, history) {
+      any stay in history.spans { coverage.counts_an_end(filed, history, stay.period) }
+    }
+  }
+}
+
+proof fn covers_show_totals(
+  covers: [periods.Span<Cover>],
+  all: [Return],
+  history: History,
+  period: Period,
+) {
+  require coverage.are_right(covers, all, history, period) and all.size <= 1 << 48
+  claim every span in covers {
+    every day: Day {
+      if span.period.includes(day) {
+        every area: Area {
+          (area_without_total(span.value, all) == area)
+            == (history.holds(area, day) and not has_total(all, area, day))
+        }
+      }
+    }
+  }
 }
