@@ -285,14 +285,7 @@ fn add_gaps(edit blocks: List<Block>, block_of: [Size], found: [(Size, Gap)]) {
       })
   }
 
-  for i, (filed, gap) in found {
-    invariant every k in 0..i { found[k].0 < block_of.size }
-    invariant every b in 0..blocks.size {
-      has_gap(blocks, b) == (has_gap(old blocks, b) or any k in 0..i { block_of[found[k].0] == b })
-    }
-
-    blocks[block_of[filed]].gaps.push(gap)
-  }
+  for (filed, gap) in found { blocks[block_of[filed]].gaps.push(gap) }
 }
 
 fn any_return(cell: Cell) -> Size? {

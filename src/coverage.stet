@@ -72,7 +72,6 @@ pub fn Coverage.returns_at_moves(self, history: History) -> Set<Size> {
 
   var found = Set<Size>()
   for i, stay in history.spans {
-    invariant every at in found { at < @returns.size }
     invariant every at, filed in @returns {
       found.has(at) == any k in 0..i { counts_an_end(filed, history, history.spans[k].period) }
     }

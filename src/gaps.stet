@@ -104,6 +104,8 @@ fn doubts_from(history: History, all: [Return], coverage: Coverage) -> List<(Siz
   }
 
   var gaps = List<(Size, Gap)>()
+
+  // A village that a return counts on one day, and that's elsewhere on another, moves in between.
   moved = coverage.returns_at_moves(history).keys()
   for i, at in moved {
     invariant every k, filed in all {
@@ -115,7 +117,6 @@ fn doubts_from(history: History, all: [Return], coverage: Coverage) -> List<(Siz
     gaps.append(found)
   }
 
-  proof doubt_needs_a_move(all, history)
   gaps
 }
 

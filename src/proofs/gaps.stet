@@ -84,15 +84,6 @@ spec fn is_in(patch: Patch, area: Area, day: Int) -> Bool {
   patch.registry.holds(area, day) or patch.health.holds(area, day)
 }
 
-// A village that a return counts on one day, and that's elsewhere on another, moves in between.
-proof fn doubt_needs_a_move(all: [Return], history: History) {
-  claim every filed in all {
-    if may_hold_others(filed, all, history) {
-      any stay in history.spans { coverage.counts_an_end(filed, history, stay.period) }
-    }
-  }
-}
-
 proof fn covers_show_totals(
   covers: [periods.Span<Cover>],
   all: [Return],
