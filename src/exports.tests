@@ -18,6 +18,27 @@ test "a name can't run as a formula" {
   expect csv.rows(block_rows(given, all), ',')[1][8] == "'=N"
 }
 
+test "a name can't send the terminal a command" {
+  hill = "Hill\u{1b}[2J"
+  given = inputs.read(
+    sample("North,Ash,,", "{hill},Ash,,", "North,2024-01,10", "{hill},2024-01,2024-01,")
+  )
+  all = blocks.build(given)
+  expect return_rows(all).ends_with("\n1,health,2,Hill\u{fffd}[2J,2024-01-01,2024-01-31,\n")
+  expect block_rows(given, all)
+    .ends_with(",Hill\u{fffd}[2J,,,health area Hill\u{fffd}[2J has a blank return for 2024-01\n")
+}
+
+test "names that differ only in a control character are printed alike, and still don't match" {
+  given = inputs.read(sample("N\u{1},Ash,,", "", "N\u{1},2024-01,1 N\u{2},2024-01,2"))
+  expect return_rows(blocks.build(given)) == """
+    block,source,line,area,from,to,births
+    1,registry,2,N\u{fffd},2024-01-01,2024-01-31,1
+    2,registry,3,N\u{fffd},2024-01-01,2024-01-31,2
+
+    """
+}
+
 test "unlisted villages are cut short, and areas aren't" {
   names = ["A", "B", "C", "D", "E"]
   districts = names.map(name => "{name},{name},,").join(" ")

@@ -94,6 +94,17 @@ test "a mistake in a file exits with 1, and a file that can't be read with 2" wi
   })
 }
 
+test "a name's control characters are escaped in a refusal, even a tab" with scenarios {
+  with_example(() => {
+    write_file("in/borders.csv", "village,neighbor\nAshby,New\tTown\u{1b}[2J\n")
+    expect run_command("report in") == CommandResult {
+      exit_code: 1,
+      stderr: `birth-totals: borders.csv:2: New\x09Town\x1b[2J is in neither source's table of areas`
+        + "\n",
+    }
+  })
+}
+
 // Changes one byte of the example, or cuts a file short there.
 test "a damaged file is reported on or refused" (file: u8, position: u16, new_byte: u8?)
     with scenarios {
