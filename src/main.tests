@@ -3,7 +3,9 @@
 import csv
 import server/scenarios { CommandResult, run_command, write_file }
 import ./answers
+import ./inputs { Sheets }
 import ./pages
+import ./sheets { Sheet }
 import ./worlds { Scale, World }
 
 const registry_areas: [u8] = embed "../example/registry-areas.csv"
@@ -189,4 +191,71 @@ test "show prints the model's page for each block, and for no other" (seed: u64)
 
     expect run_command("show in {all.size + 1}").exit_code == 2
   })
+}
+
+// Unicode's control characters, its line and paragraph separators, and its direction marks.
+const control_ranges: List<(u32, u32)> = [
+  (0, 0x1f),
+  (0x7f, 0x9f),
+  (0x61c, 0x61c),
+  (0x200e, 0x200f),
+  (0x2028, 0x202e),
+  (0x2066, 0x2069),
+]
+
+fn is_control(c: Char) -> Bool { control_ranges.any(((low, high)) => low <= Int(c) <= high) }
+
+// The same file, with a mark inside the name of every area and village.
+fn marked(sheet: Sheet, mark: Char) -> Sheet {
+  lines = sheet.text.lines().map(line => {
+    line.split(',')
+      .map(cell => if cell.get(0) is some('A' | 'V') {
+        "\"{cell[..1]}{mark}{cell[1..]}\""
+      } else {
+        copy cell
+      })
+      .join(",")
+  })
+
+  Sheet { name: sheet.name, text: lines.join("\n") }
+}
+
+// What each command prints for a world with marked names, and last, a refusal that names an area.
+fn marked_outputs(world: World, mark: Char) -> List<Text> {
+  files = world.sheets
+  sheets = Sheets {
+    registry_areas: marked(files.registry_areas, mark),
+    registry_counts: marked(files.registry_counts, mark),
+    health_areas: marked(files.health_areas, mark),
+    health_counts: marked(files.health_counts, mark),
+    borders: files.borders.map(sheet => marked(sheet, mark)),
+  }
+
+  var outputs = List<Text>()
+  with_world(World { ..world, sheets }, () => {
+    for command in ["blocks in", "returns in", "report in", "show in 1"] {
+      outputs.push(output_of(command))
+    }
+
+    twice = Sheet { name: "", text: "area,month,births\nA0,2024-01,1\nA0,2024-01,1" }
+    write_file("in/health-counts.csv", marked(twice, mark).text)
+    outputs.push(run_command("report in").stderr)
+  })
+
+  outputs
+}
+
+test "no command prints a name's control character, or breaks a line at one" (seed: u64, pick: u8)
+    with scenarios {
+  world = World(seed, :days)
+  (low, high) = control_ranges[each(0..control_ranges.size)]
+  mark = Char.of(low + u32(pick) % (high - low + 1)) else panic("the ranges hold characters")
+  printed = marked_outputs(world, mark)
+  replaced = marked_outputs(world, '\u{fffd}')
+  for at, text in printed {
+    expect text.char_list().filter(c => is_control(c))
+      == List.filled(replaced[at].lines().size, Char('\n'))
+  }
+
+  expect printed[0] == replaced[0]
 }
