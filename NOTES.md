@@ -14,9 +14,6 @@ SPEC.md is a brief, so each of these was decided here.
    or end, its table has to date the change that way.
 5. **Can a village be in two areas of one source at once?** No, the input is refused, since that
    most often means two villages with one name. A town that's really split needs a name for each part.
-7. **Should the CSV keep control characters in names?** It does, so that names match the files. But
-   then a name can send commands to a terminal that the CSV is printed on. `report` and `show`
-   replace them, and the CSV could too.
 8. **Should a file whose last line has no line break be refused?** It's read, since many programs
    write such files. But one that was cut off inside its last count then gives too low a count.
 
@@ -32,6 +29,7 @@ SPEC.md is a brief, so each of these was decided here.
 8. A block is never compared if one of its returns is in doubt. A return is in doubt if a village
    that it counts is, on another day of its period, in another area of the same source, and that
    area's return for that day is absent or blank.
+9. No name from a file reaches the output of any command with a control character in it.
 
 ## Other rules
 - Blocks are numbered by their first day, and then by their first return, the registry's first and
@@ -67,3 +65,6 @@ SPEC.md is a brief, so each of these was decided here.
 - The report gives four names of a long list and counts the rest, as the CSV's `missing` column does
   for villages. `show` gives them all.
 - In the CSV, a name that a spreadsheet would run as a formula gets a leading apostrophe.
+- All four commands print U+FFFD for a control character, a line separator or a direction mark in a
+  name, except that the padded tables leave out the three invisible marks. Error messages escape
+  them, as in `\x1b`. Names are matched as the files have them, so two may print alike.

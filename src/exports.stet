@@ -1,5 +1,6 @@
 // CSV for a spreadsheet or another program.
 import csv
+import printf
 import ./blocks { Block }
 import ./findings
 import ./inputs { Inputs }
@@ -25,7 +26,7 @@ pub fn block_rows(given: Inputs, all: [Block]) -> Text {
 
     period = block.period()
     found: [Lead] = nearby.get(at) else []
-    out.write_row([
+    add_row(edit out, [
       "{at + 1}",
       "{periods.date(period.first)}",
       "{periods.date(period.last)}",
@@ -50,7 +51,7 @@ pub fn return_rows(all: [Block]) -> Text {
   var out = writer("block,source,line,area,from,to,births")
   for at, block in all {
     for filed in block.returns {
-      out.write_row([
+      add_row(edit out, [
         "{at + 1}",
         filed.area.side.name,
         "{filed.line}",
@@ -70,6 +71,11 @@ fn writer(headings: Str) -> csv.Writer {
   var out = csv.Writer.for_people(',', line_ending: :lf)
   out.write_row(headings.split(',').map(heading => copy heading))
   out
+}
+
+// Names come from the files, and the CSV may be printed on a terminal.
+fn add_row(edit out: csv.Writer, cells: [Text]) {
+  out.write_row(cells.map(cell => printf.replace_control_chars(cell)))
 }
 
 fn number_or_blank(number: Int?) -> Text { number.map(n => "{n}") else "" }

@@ -63,8 +63,10 @@ fn run(command: Command) -> Text {
   }
 }
 
+// A message may quote a file, and `unquoted_line` escapes every control character but a tab.
 fn complain(exit_code: u8, message: Str) -> u8 {
-  io.report(exit_code, "{system.unquoted_line("{program}: {message}")}")
+  line = "{program}: {message.replace("\t", `\x09`)}"
+  io.report(exit_code, "{system.unquoted_line(line)}")
 }
 
 fn main() -> u8 {
