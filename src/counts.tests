@@ -43,7 +43,13 @@ test "a file needs its columns" {
   expect outcome("area,births") == "c.csv:1: there's no column called from or month"
   expect outcome("area,from,births") == "c.csv:1: there's no column called to"
   expect outcome("area,month") == "c.csv:1: there's no column called births"
-  expect outcome("area,month,births,Births").starts_with("c.csv:1: ")
+  expect outcome("area,month,births,Births") == "c.csv:1: two columns are called births"
+}
+
+test "a column may be there twice only if it isn't read" {
+  expect outcome("area,month,births,note,Note\nA,2024-01,3,late,checked") == "A 2024-01 3 @2"
+  expect outcome("area,month,month,from,to,births\nA,x,y,2024-01,2024-01,3") == "A 2024-01 3 @2"
+  expect outcome("\ndistrict,month,births, District") == "c.csv:2: two columns are called district"
 }
 
 test "a bad row is refused with its line" {
@@ -53,7 +59,8 @@ test "a bad row is refused with its line" {
   expect outcome(head + "A,2024-02,2024-01-31,1") == "c.csv:2: the period ends before it begins"
   expect outcome(head + "A,2023-02-29,2024-01,1")
     == `c.csv:2: from is "2023-02-29", which isn't a date like 2024-03-31 or a month like 2024-03`
-  expect outcome(head + "A,2024-01,2024-01").starts_with("c.csv:2: ")
+  expect outcome(head + each("A,2024-01,2024-01", "A,2024-01,2024-01,1,200", ","))
+    == "c.csv:2: a row has a different number of cells than the header"
 
   bad = each("-1", "1.5", "1 200", "NA", "9223372036854775808")
   expect outcome(head + "A,2024-01,2024-01,{bad}")

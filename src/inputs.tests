@@ -62,6 +62,13 @@ test "neighbor may be spelled with a u" {
   expect borders_of("Ash,Oak", "village,neighbour") == "Ash-Oak"
 }
 
+test "a table may have two columns called code" {
+  files = sample("North,Ash,,", "Hill,Ash,,", "North,2024-01,10", "Hill,2024-01,2024-01,12")
+  coded = sheet("registry-areas.csv", "code,district,code,village,from,to", "7,North,701,Ash,,")
+  is_same = read(Sheets { ..files, registry_areas: coded }) == read(files)
+  expect is_same
+}
+
 // Every heading that means something in some file.
 const known_headings: List<Text> = [
   "area", "district", "village", "month", "from", "to", "births", "neighbor",
