@@ -76,10 +76,19 @@ const known_headings: List<Text> = [
 
 // The sheet with one more column, if it has none of that name.
 fn widened(narrow: Sheet, heading: Str, position: u8) -> Sheet {
-  var rows = narrow.text.lines().map(line => line.split(',').map(cell => copy cell))
-  is_period = heading == "from" or heading == "to"  // These would change what a row says.
-  if rows[0].has(heading) or (is_period and rows[0].has("month")) { return narrow }
+  if has_heading(narrow, heading) or would_redate(narrow, heading) { return narrow }
+  with_column(narrow, heading, position)
+}
 
+fn has_heading(file: Sheet, heading: Str) -> Bool { file.text.lines()[0].split(',').has(heading) }
+
+// Whether this column would change what a row says.
+fn would_redate(file: Sheet, heading: Str) -> Bool {
+  (heading == "from" or heading == "to") and has_heading(file, "month")
+}
+
+fn with_column(narrow: Sheet, heading: Str, position: u8) -> Sheet {
+  var rows = narrow.text.lines().map(line => line.split(',').map(cell => copy cell))
   at = Int(position) % (rows[0].size + 1)
   for i in 0..rows.size {
     rows[i].insert(at, if i == 0 { heading } else { "2024-01" })
@@ -106,6 +115,49 @@ test "beside the README's columns, any other is ignored" (seed: u64, position: u
 
   is_same = read(wider) == read(files)
   expect is_same
+}
+
+// Each copy is a position, and whether its heading is in capitals.
+test "a repeated column is refused by name if it's read, and otherwise ignored" (
+  seed: u64,
+  pick: u8,
+  copies: [(u8, Bool); 3],
+) {
+  heading = (known_headings + ["code"])[Int(pick) % (known_headings.size + 1)]
+  files = World(seed, :months).sheets
+  var all = [
+    headed(files.registry_areas, "district"),
+    headed(files.registry_counts, "district"),
+    headed(files.health_areas, "area"),
+    headed(files.health_counts, "area"),
+    files.borders else panic("a world has borders"),
+  ]
+
+  edit file = all[each(0..5)]
+  if would_redate(file, heading) { return }
+  refusal: Text? = if has_heading(file, heading) {
+    "{file.name}:1: two columns are called {heading}"
+  } else {
+    none
+  }
+
+  for (position, is_upper) in copies[..each(1..=3)] {
+    file = with_column(file, if is_upper { heading.upper_ascii() } else { heading }, position)
+  }
+
+  given = read(Sheets {
+    registry_areas: all[0],
+    registry_counts: all[1],
+    health_areas: all[2],
+    health_counts: all[3],
+    borders: all[4],
+  }) catch e {
+    expect refusal == e.words()
+    return
+  }
+
+  is_same = given == read(files)
+  expect refusal is none and is_same
 }
 
 test "villages that were founded on different days, before any return, are handled as one" {
