@@ -61,7 +61,8 @@ SPEC.md is a brief, so each of these was decided here.
   are under `district`, and the health service's under `area`.
 - If a counts file has `from` or `to`, it needs both, and its `month` is ignored.
 - A date under `month` is refused, even the first of a month, as a spreadsheet may save it.
-- A file that has two columns of one name is refused, even if neither is used.
+- A column that's read from a file can't be there twice, in any case of letters, and the refusal
+  names it. One that isn't read may repeat, such as `month` beside `from` and `to`.
 - The report gives four names of a long list and counts the rest, as the CSV's `missing` column does
   for villages. `show` gives them all.
 - In the CSV, a name that a spreadsheet would run as a formula gets a leading apostrophe.

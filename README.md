@@ -49,7 +49,7 @@ country a tenth that size took as much.
 
 ## The input
 
-A folder holds these CSV files, in UTF-8. Other columns are ignored.
+A folder holds these CSV files, in UTF-8. Other columns are ignored, even if their names repeat.
 
 | File | Columns | A row says that |
 |-|-|-|
@@ -127,8 +127,8 @@ Only tested, against a day-by-day model on random countries:
 
 Those countries have five villages and up to four areas in each source. They last eight days, or
 four months of monthly, quarterly and weekly returns, and their tables have blank ends, months and
-repeated rows. Extra columns, each way of giving a return's period, and that no command prints a
-name's control characters, are tested on random input too. Mistakes in the files, long lists and odd
-names are tested by examples and by damaged files, and size by a large made-up country.
+repeated rows. Random input also tests extra and repeated columns, each way of giving a return's
+period, and that no command prints a name's control characters. Mistakes in the files, long lists
+and odd names are tested by examples and by damaged files, and size by a large made-up country.
 
 NOTES.md has the decisions that were made where SPEC.md is silent.

@@ -11,33 +11,39 @@ pub fn Mistake.words(self) -> Text { "{@file}:{@line}: {@message}" }
 
 pub data Sheet { name: Text, text: Text }
 
-pub type Rows { file: Str, reader: csv.Reader }
+pub type Rows { file: Str, reader: csv.Reader, headings: List<Text> = [] }
 
 pub data Column { name: Text, at: Size }
 
+// The headings are read here, since `csv.named_reader` refuses any that's repeated.
 pub fn Sheet.rows(self) -> Rows {
-  reader = with_headings(@text) catch e {
-    fail Mistake { file: @name, line: e.line, message: "{e.kind.message()}" }
+  var rows = Rows { file: @name, reader: csv.reader(@text, csv.guess_separator(@text)) }
+  if rows.read_row() {
+    rows.headings = rows.reader.row.map(name => unicode.name_key(name))
+    rows.reader.max_cells = rows.headings.size
   }
 
-  Rows { file: @name, reader }
-}
-
-fn with_headings(text: Str) -> csv.Reader {
-  var reader = csv.named_reader(text, csv.guess_separator(text))
-  reader.rename_columns(name => unicode.name_key(name))
-  reader
+  rows
 }
 
 // Moves to the next row that has anything in it, since spreadsheets often save empty ones.
 pub fn Rows.next(edit self) -> Bool {
-  loop {
-    has_row = @reader.next() catch e {
-      fail Mistake { file: @file, line: e.line, message: "{e.kind.message()}" }
+  while @read_row() {
+    if @reader.row.size != @headings.size {
+      fail @mistake("{csv.ErrorKind.wrong_cell_count.message()}")
     }
 
-    if not has_row { return false }
     if @reader.row.any(cell => not unicode.trim(cell).is_empty()) { return true }
+  }
+
+  false
+}
+
+fn Rows.read_row(edit self) -> Bool {
+  @reader.next() catch e {
+    // The only limit on cells is the number of headings.
+    kind: csv.ErrorKind = if e.kind is :too_many_cells { :wrong_cell_count } else { e.kind }
+    fail Mistake { file: @file, line: e.line, message: "{kind.message()}" }
   }
 }
 
@@ -47,12 +53,14 @@ pub fn Rows.mistake(self, message: Str) -> Mistake {
   Mistake { file: @file, line: @line(), message }
 }
 
-pub fn Rows.has_column(self, name: Str) -> Bool { @reader.names.any(each => each == name) }
+pub fn Rows.has_column(self, name: Str) -> Bool { @headings.any(each => each == name) }
 
-// The column with the first of these names that the file has.
+// The column with the first of these names that the file has. It mustn't be there twice.
 pub fn Rows.column(self, names: [Str]) -> Column {
   for name in names {
-    if @reader.names.find_where(each => each == name) is some(at) { return Column { name, at } }
+    at = @headings.find_where(each => each == name) else continue
+    if @headings.count(each => each == name) > 1 { fail @mistake("two columns are called {name}") }
+    return Column { name, at }
   }
 
   fail @mistake("there's no column called {names.join(" or ")}")
