@@ -1,21 +1,7 @@
 # Notes
 
 ## Open questions about the spec
-SPEC.md is a brief, so each of these was decided here.
-
-1. **Which way is a shortfall?** The registry having fewer births than the health service. The
-   reverse is a surplus.
-2. **Which places are neighbors?** The agencies' tables don't say. Two blocks count as neighbors if
-   a village of one has at another time been in an area of the other, or if the optional
-   borders.csv says that two of their villages touch.
-3. **How late is late?** Only a surplus in the very next block of a village is pointed out.
-4. **What does a return cover if a boundary moves during its period?** Each village for just the
-   days that it was in the area. If an agency really counts by the boundaries at the period's start
-   or end, its table has to date the change that way.
-5. **Can a village be in two areas of one source at once?** No, the input is refused, since that
-   most often means two villages with one name. A town that's really split needs a name for each part.
-8. **Should a file whose last line has no line break be refused?** It's read, since many programs
-   write such files. But one that was cut off inside its last count then gives too low a count.
+None.
 
 ## Rules that must always hold
 1. No reported total is ever divided. Each count is in exactly one block, whole.
@@ -32,6 +18,16 @@ SPEC.md is a brief, so each of these was decided here.
 9. No name from a file reaches the output of any command with a control character in it.
 
 ## Other rules
+- A shortfall is the registry having fewer births than the health service. The reverse is a surplus.
+- Two blocks are neighbors if a village of one has at another time been in an area of the other, or
+  if the optional borders.csv says that two of their villages touch.
+- Only a surplus in the very next block of a village is pointed out as late registration.
+- If a boundary moves during a return's period, the return counts each village for just the days
+  that it was in the area. If an agency really counts by the boundaries at the period's start or
+  end, its table has to date the change that way.
+- A village can't be in two areas of one source at once. The input is refused, since that most often
+  means two villages with one name. A town that's really split needs a name for each part.
+- A file whose last line has no line break is read, since many programs write such files.
 - Blocks are numbered by their first day, and then by their first return, the registry's first and
   by area name, whatever its case. The order of the rows doesn't matter, but new data can change
   the numbers.

@@ -64,6 +64,8 @@ A folder holds these CSV files, in UTF-8. Other columns are ignored, even if the
   A `month` is written as 2024-03, never as a date.
 - A return is missing if its row is absent or its `births` is blank. A 0 is a real count.
 - A village needs the same name or code in every file, and no other village may share it.
+- Check that each file arrived whole. One that was cut off inside its last count can't be told from
+  a whole one, so a final 120 would be read as 12.
 
 ## How blocks are made
 
@@ -131,4 +133,4 @@ repeated rows. Random input also tests extra and repeated columns, each way of g
 period, and that no command prints a name's control characters. Mistakes in the files, long lists
 and odd names are tested by examples and by damaged files, and size by a large made-up country.
 
-NOTES.md has the decisions that were made where SPEC.md is silent.
+NOTES.md has the rules that apply where SPEC.md is silent.
