@@ -120,8 +120,8 @@ Only tested, against a day-by-day model on random countries:
   number of other shortfalls that share it.
 - Which returns are named as missing, including those that both sources lack, and the areas and days
   that are named for a doubt.
-- That no block is short or over if no birth is lost, even when areas report the births of their
-  villages for days that another area left out.
+- That no block is short or over if every area counts by its table, except that it may also report
+  its villages' births for days that their other area left out.
 - The blocks' numbers, their lists of villages, the order of equal shortfalls, and the summary's
   other rows.
 - All else that the four commands print, apart from the tables' padding and the CSV heading of
