@@ -16,6 +16,12 @@ None.
    that it counts is, on another day of its period, in another area of the same source, and that
    area's return for that day is absent or blank.
 9. No name from a file reaches the output of any command with a control character in it.
+10. However each return's births fell among its days, and whatever the missing returns hold, a
+    source's true total for a place and span lies in its range. So a least shortfall is never
+    overstated.
+11. Each return that meets a span is in exactly one place, whole. Over a span that holds every
+    return, the low ends add up to each source's total.
+12. An incomplete place is never ranked.
 
 ## Other rules
 - A shortfall is the registry having fewer births than the health service. The reverse is a surplus.
@@ -62,6 +68,14 @@ None.
 - The report gives four names of a long list and counts the rest, as the CSV's `missing` column does
   for villages. `show` gives them all.
 - In the CSV, a name that a spreadsheet would run as a formula gets a leading apostrophe.
-- All four commands print U+FFFD for a control character, a line separator or a direction mark in a
+- All the commands print U+FFFD for a control character, a line separator or a direction mark in a
   name, except that the padded tables leave out the three invisible marks. Error messages escape
   them, as in `\x1b`. Names are matched as the files have them, so two may print alike.
+- `span` and `places` check FROM and TO before they read any file. A month means its first day as
+  FROM, and its last as TO.
+- A place's first district is the first of its names in any case of letters, though its list puts
+  capitals first, as the report's lists do. The same goes for health areas.
+- An area that has a return in the span, and no village then, is a place by itself. It's incomplete
+  only if that return is blank, or "has a return but no villages" on a day of the span.
+- A place's reasons are cut to the span, and then ordered by their first days. Unlisted villages
+  share a line if both tables keep them together throughout the returns and the span, and between.
