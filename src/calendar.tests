@@ -17,6 +17,8 @@ pub const day_count = 182
 // The program counts days from 1970.
 pub fn from_program(day: Int) -> Int { day - 19_662 }
 
+pub fn to_program(day: Int) -> Int { day + 19_662 }
+
 pub fn month_of(day: Int) -> Month {
   months.first_where(month => day <= month.last) else panic("the day is in the calendar")
 }

@@ -21,7 +21,8 @@ pub type Inputs {
   pub readonly borders: List<Border>,
 }
 
-pub fn read(files: Sheets) -> Inputs {
+// The patches cover the days of the returns. To ask about any other days, give them as `span`.
+pub fn read(files: Sheets, span: Period? = none) -> Inputs {
   var villages = Spellings.new(), districts = Spellings.new(), areas = Spellings.new()
   registry = places.read(:registry, files.registry_areas, edit districts, edit villages)
   health = places.read(:health, files.health_areas, edit areas, edit villages)
@@ -37,9 +38,7 @@ pub fn read(files: Sheets) -> Inputs {
     (filed.period.first, side, ranks[side][filed.area.name])
   })
 
-  window = counts.window_of(returns)
-    else Period { first: periods.first_day, last: periods.last_day }
-  patches = places.patches(registry, health, window)
+  patches = places.patches(registry, health, window_for(returns, span))
   memberships = places.memberships(patches, registry, health)
   touching: List<Border> = if files.borders is some(sheet) {
     borders.read(sheet, patches, edit villages)
@@ -48,4 +47,14 @@ pub fn read(files: Sheets) -> Inputs {
   }
 
   Inputs { returns, patches, memberships, borders: touching }
+}
+
+// The days for which the tables are needed. A return that's partly in the span needs all of its
+// own.
+fn window_for(returns: [Return], span: Period?) -> Period {
+  match (counts.window_of(returns), span) {
+    (some(filed), some(asked)) => filed.joined(asked)
+    (some(only), none) | (none, some(only)) => only
+    (none, none) => Period { first: periods.first_day, last: periods.last_day }
+  }
 }

@@ -6,9 +6,9 @@ import ./sheets { Mistake, Sheet, Spellings }
 // The areas of one source that a village has been in.
 pub type History = Timeline<Area>
 
-// Villages that both agencies keep together from the first return to the last. No count can tell
-// them apart, so they're handled as one, and the work grows with the boundaries and not with the
-// villages. The histories have just those days.
+// Villages that both agencies keep together from the first return to the last, or further if a span
+// reaches further. No count can tell them apart, so they're handled as one, and the work grows with
+// the boundaries and not with the villages. The histories have just those days.
 pub type Patch {
   pub readonly villages: List<Text>,
   pub readonly registry: History,
@@ -26,6 +26,13 @@ pub fn Patch.history(self, side: Side) -> read History {
     :registry => @registry
     :health => @health
   }
+}
+
+// The areas of either source that hold the patch on some day of a period. One may be there twice.
+pub fn Patch.areas_in(self, period: Period) -> List<Area> {
+  (@registry.spans + @health.spans)
+    .filter(stay => stay.period.overlaps(period))
+    .map(stay => stay.value)
 }
 
 // One row of an areas file.

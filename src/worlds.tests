@@ -3,6 +3,7 @@
 import random
 import ./blocks { Block }
 import ./calendar { date, day_count, month_of, months }
+import ./counts { Return }
 import ./inputs { Sheets }
 import ./samples { sample, sheet }
 import ./sheets { Sheet }
@@ -228,16 +229,16 @@ fn World.counts_sheet(self, side: Int, name: Str, edit rng: random.Rng) -> Sheet
 }
 
 // A block that the program built, in the model's terms.
-pub fn rows_of(block: Block) -> List<Row> {
-  block.returns.map(filed => {
-    Row {
-      side: Int(filed.area.side),
-      area: number(filed.area.name),
-      first: calendar.from_program(filed.period.first),
-      last: calendar.from_program(filed.period.last),
-      births: filed.births,
-    }
-  })
+pub fn rows_of(block: Block) -> List<Row> { block.returns.map(filed => row_of(filed)) }
+
+pub fn row_of(filed: Return) -> Row {
+  Row {
+    side: Int(filed.area.side),
+    area: number(filed.area.name),
+    first: calendar.from_program(filed.period.first),
+    last: calendar.from_program(filed.period.last),
+    births: filed.births,
+  }
 }
 
 // The villages and days that these rows count.
