@@ -4,7 +4,7 @@ import ./calendar { date, day_count, month_of }
 import ./worlds { Row, World, area_name, village_count, village_name }
 
 pub const sources: List<Text> = ["registry", "health"]
-const area_nouns: List<Text> = ["registry district", "health area"]
+pub const area_nouns: List<Text> = ["registry district", "health area"]
 
 // A block. `excess` is none if it's incomplete.
 pub data Group { number: Int, rows: List<Row>, excess: Int? }
@@ -92,13 +92,13 @@ pub fn shortened(names: [Text]) -> Text {
 pub data Lack { first: Int, words: Text }
 
 // The days on which each thing is missing.
-type Lacks { days: Map<Text, List<Int?>> = Map() }
+pub data Lacks { days: Map<Text, List<Int?>> = Map() }
 
-fn Lacks.add(edit self, what: Str, day: Int) {
+pub fn Lacks.add(edit self, what: Str, day: Int) {
   @days.get_or_insert_by(what, () => List.filled<Int?>(day_count, none))[day] = 1
 }
 
-fn Lacks.list(self) -> List<Lack> {
+pub fn Lacks.list(self) -> List<Lack> {
   var found = List<Lack>()
   for what, days in @days {
     for (first, last, _) in calendar.runs(days) {
@@ -163,6 +163,10 @@ pub fn unreported(world: World) -> List<Lack> {
 fn kept_with(world: World, village: Int) -> List<Text> {
   first = world.rows.map(row => row.first).min() else panic("a row counts the village")
   last = world.rows.map(row => row.last).max() else panic("a row counts the village")
+  kept_between(world, village, first, last)
+}
+
+pub fn kept_between(world: World, village: Int, first: Int, last: Int) -> List<Text> {
   List
     .filled_by(village_count, other => other)
     .filter(

@@ -7,6 +7,13 @@ pub table Side | area_noun: Str {
   health       | "health area"
 }
 
+pub fn Side.other(self) -> Side {
+  match self {
+    :registry => :health
+    :health => :registry
+  }
+}
+
 // The column that names a source's areas. The other source's heading is only a stand-in, since a
 // file that has both means something else by it, such as a region.
 pub fn Side.area_column(self, rows: Rows) -> Column {

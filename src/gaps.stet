@@ -21,6 +21,16 @@ pub type Cause =
   // The area's return may hold births of another area, whose return is absent or blank.
   | in_doubt(area: Area, other: Area)
 
+// Whether this may hide births from a source's returns for a place. A return with no villages could
+// be for anywhere, so nothing says what either source should have counted.
+pub fn Cause.concerns(self, side: Side) -> Bool {
+  match self {
+    :left_blank(area) | :no_return(area) | :in_doubt(area, _) => area.side == side
+    :no_area(lacking, _) => lacking == side
+    :no_villages(_) => true
+  }
+}
+
 pub data Gap { cause: Cause, period: Period }
 
 // Why a source doesn't count a patch, or none if it does.
@@ -242,15 +252,7 @@ fn lifetimes_of(stays: Map<Area, List<Stay>>) -> Map<Area, Timeline<Bool>> {
 fn lifetime_of(stays: [Stay]) -> Timeline<Bool> {
   claim is_lifetime(result, stays)
 
-  var lifetime = Timeline<Bool>.new()
-  runs = periods.merged(stays.map(stay => stay.period))
-  for at, period in runs {
-    invariant lifetime.spans.size == at and every k in 0..at { lifetime.spans[k].period == runs[k] }
-
-    lifetime.add(period, true)
-  }
-
-  lifetime
+  periods.timeline_of_days(stays.map(stay => stay.period))
 }
 
 // The idle days on which some village that the return counts is in no area of its source.

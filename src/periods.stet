@@ -27,6 +27,12 @@ pub fn Period.joined(self, other: Period) -> Period {
   Period { first: min(@first, other.first), last: max(@last, other.last) }
 }
 
+// The days that are in both, if there are any.
+pub fn Period.shared_with(self, other: Period) -> Period? {
+  if not @overlaps(other) { return none }
+  Period { first: max(@first, other.first), last: min(@last, other.last) }
+}
+
 pub fn date(day: Day) -> time.Date { time.Date.from_day_number(day) }
 
 // Whole months are written as months, as in "2024-03" or "2024-01 to 2024-03".
@@ -91,6 +97,21 @@ pub fn Timeline.new() -> Timeline<T> { Timeline {} }
 pub fn Timeline.of<T: Copy>(spans: [Span<T>]) -> Timeline<T> {
   var timeline = Timeline<T> {}
   for span in spans.sorted_by(each => each.period.first) { timeline.add(span.period, span.value) }
+  timeline
+}
+
+// A timeline that's set on just the days of these periods.
+pub fn timeline_of_days(periods: [Period]) -> Timeline<Bool> {
+  claim every day: Day { result.is_set(day) == has_day(periods, day) }
+
+  var timeline = Timeline<Bool>.new()
+  runs = merged(periods)
+  for at, period in runs {
+    invariant timeline.spans.size == at and every k in 0..at { timeline.spans[k].period == runs[k] }
+
+    timeline.add(period, true)
+  }
+
   timeline
 }
 

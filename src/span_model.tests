@@ -1,6 +1,7 @@
 // A slow model of a random world's places over a span. It's written from the rules in README.md,
 // looks at one village and day at a time, and calls none of the program's logic.
 import random
+import ./answers { Lack, Lacks, area_nouns, area_words, shortened }
 import ./calendar { day_count, month_of }
 import ./periods { Period }
 import ./worlds { Row, Scale, World, village_count }
@@ -25,7 +26,13 @@ pub fn Days.period(self) -> Period {
 }
 
 // A place. Each area is a side and a number, and they're in order.
-pub data Region { areas: List<(Int, Int)>, rows: List<Row> }
+pub data Region {
+  areas: List<(Int, Int)>,
+  rows: List<Row>,
+  lacks: List<Lack>,
+  // For each side, whether it has no high end.
+  is_open: [Bool; 2],
+}
 
 // Each village in turn takes over all the groups that have any of its areas.
 pub fn regions(world: World, span: Days) -> List<Region> {
@@ -44,8 +51,57 @@ pub fn regions(world: World, span: Days) -> List<Region> {
     groups = groups.filter(each => not each.has_any(own)) + [own]
   }
 
-  groups.map(group => Region {
-    areas: group.keys().sorted(),
-    rows: meeting.filter(row => group.has((row.side, row.area))),
+  groups.map(group => {
+    rows = meeting.filter(row => group.has((row.side, row.area)))
+    region_of(world, span, group.keys().sorted(), rows)
   })
+}
+
+fn region_of(world: World, span: Days, areas: [(Int, Int)], rows: [Row]) -> Region {
+  var lacks = Lacks {}, is_open = [false, false]
+  for row in rows {
+    area = area_words(row.side, row.area)
+    for day in world.unplaced_days(row).filter(each => span.first <= each <= span.last) {
+      lacks.add("{area} has a return but no villages", day)
+      is_open = [true, true]
+    }
+  }
+
+  for day in span.first..=span.last {
+    for (side, area) in areas {
+      filed = rows.first_where(
+        row => (row.side, row.area) == (side, area) and row.first <= day <= row.last
+      )
+      if filed is some(row) and row.births is none {
+        lacks.add("{area_words(side, area)} has a blank return", day)
+        is_open[side] = true
+      }
+
+      for village in 0..village_count {
+        if world.area_on[side][village][day] != area { continue }
+        if filed is none {
+          lacks.add("{area_words(side, area)} has no return", day)
+          is_open[side] = true
+        }
+
+        if world.area_on[1 - side][village][day] is none {
+          lacks.add("no {area_nouns[1 - side]} lists {kept_with(world, span, village)}", day)
+          is_open[1 - side] = true
+        }
+      }
+    }
+  }
+
+  Region { areas, rows, lacks: lacks.list(), is_open }
+}
+
+// The villages that share a line with this one.
+fn kept_with(world: World, span: Days, village: Int) -> Text {
+  var first = span.first, last = span.last
+  for row in world.rows {
+    first = min(first, row.first)
+    last = max(last, row.last)
+  }
+
+  shortened(answers.kept_between(world, village, first, last))
 }

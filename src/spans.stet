@@ -4,15 +4,21 @@
 // different days, since a return can't say on which of its days its births fell.
 import graph
 import ./counts { Area, Return, Side }
+import ./gaps { Gap }
 import ./inputs { Inputs }
 import ./periods { Period }
+import ./span_gaps
 
 pub data Place {
   span: Period,
   areas: List<Area>,
   // The areas' returns that meet the span, whole.
   returns: List<Return>,
+  // All that's missing on the span's days, including blank totals.
+  gaps: List<Gap>,
 }
+
+pub fn Place.missing(self) -> List<Gap> { gaps.merged(@gaps) }
 
 // In order of name.
 pub fn Place.area_names(self, side: Side) -> List<Text> {
@@ -25,10 +31,16 @@ pub fn build(inputs: Inputs, span: Period) -> List<Place> {
   held = inputs.patches.map(patch => patch.areas_in(span))
   place_of = label_areas(areas_of(held, meeting), held)
   returns = meeting.group_by(filed => place_of[filed.area])
+  missing = span_gaps.find(inputs, span).group_by(found => place_of[found.area])
 
   var places = List<Place>()
   for label, areas in place_of.keys().group_by(area => place_of[area]) {
-    places.push(Place { span, areas, returns: returns.get(label) else [] })
+    places.push(Place {
+      span,
+      areas,
+      returns: returns.get(label) else [],
+      gaps: (missing.get(label) else []).map(found => found.gap),
+    })
   }
 
   places

@@ -1,3 +1,5 @@
+import ./blocks
+import ./calendar
 import ./inputs { Sheets }
 import ./samples { sample }
 import ./span_model { Days }
@@ -40,14 +42,53 @@ test "an area with neither is in no place" {
   expect outline(sample("N,Ash,2024-02,", "", "N,2024-02,1"), january).is_empty()
 }
 
+fn reasons(files: Sheets, span: Days) -> List<Text> {
+  given = inputs.read(files, span.period())
+  build(given, span.period())
+    .flat_map(place => place.missing())
+    .map(gap => gap.words(given.patches))
+}
+
+test "a return is missing even if the other source has none either" {
+  expect reasons(sample("N,Ash,,", "H,Ash,,", "N,2024-01,1", "H,2024-01,2024-01,1"), both_months)
+    == ["registry district N has no return for 2024-02", "health area H has no return for 2024-02"]
+}
+
+test "a village that neither table lists isn't missing" {
+  files = sample("N,Ash,2024-02,", "H,Ash,2024-02,", "N,2024-02,1", "H,2024-02,2024-02,1")
+  expect reasons(files, both_months).is_empty()
+}
+
+test "a return with no villages is judged on all of its days, and then cut to the span" {
+  // Ash leaves the health service's table, and so leaves H's return with no known place.
+  files = sample("N,Ash,,2024-01", "H,Ash,,2024-01", "N,2024-01,1", "H,2024-01,2024-03,9")
+  expect reasons(files, january).is_empty()
+  expect reasons(files, february) == ["health area H has a return but no villages for 2024-02"]
+}
+
+test "reasons that begin on one day are in a block's order, and a doubt isn't one" {
+  files = sample(
+    "N,Ash,, S,Elm,, S,Fir,, E,Oak,, W,Yew,,",
+    "H,Ash,, H,Elm,, H,Ivy,, H,Oak,, K,Yew,,2024-01-15 H,Yew,2024-01-16,",
+    "S,2024-01, W,2024-01,1",
+    "H,2024-01,2024-01,5 K,2024-01-01,2024-01-15,",
+  )
+
+  given = inputs.read(files)
+  block_reasons = blocks.build(given)[0].missing().map(gap => gap.words(given.patches))
+  expect block_reasons.size == 7 and block_reasons[6].contains("may hold births of")
+  expect reasons(files, january) == block_reasons[..6]
+}
+
 fn Place.numbered_areas(self) -> List<(Int, Int)> {
   @areas.map(area => (Int(area.side), number(area.name))).sorted()
 }
 
-test "the places and their returns match the model's" (seed: u64) {
+test "the places, their returns and their reasons match the model's" (seed: u64) {
   scale = each(Scale.all)
   (world, span) = (World(seed, scale), Days(seed, scale))
-  built = places_in(world.sheets, span)
+  given = inputs.read(world.sheets, span.period())
+  built = build(given, span.period())
   regions = span_model.regions(world, span)
   expect built.size == regions.size
   for region in regions {
@@ -55,5 +96,11 @@ test "the places and their returns match the model's" (seed: u64) {
       else panic("a place is missing")
     expect place.returns.size == region.rows.size
     expect Set.of(place.returns.map(filed => row_of(filed))) == Set.of(region.rows)
+
+    missing = place.missing()
+    expect missing.map(gap => calendar.from_program(gap.period.first))
+      == region.lacks.map(lack => lack.first)
+    expect missing.map(gap => gap.words(given.patches)).sorted()
+      == region.lacks.map(lack => lack.words).sorted()
   }
 }
