@@ -22,6 +22,10 @@ pub fn Period.overlaps(self, other: Period) -> Bool {
   @first <= other.last and other.first <= @last
 }
 
+pub fn Period.is_within(self, other: Period) -> Bool {
+  other.first <= @first and @last <= other.last
+}
+
 // The shortest period that holds both.
 pub fn Period.joined(self, other: Period) -> Period {
   Period { first: min(@first, other.first), last: max(@last, other.last) }

@@ -27,6 +27,7 @@ pub fn Days.period(self) -> Period {
 
 // A place. Each area is a side and a number, and they're in order.
 pub data Region {
+  span: Days,
   areas: List<(Int, Int)>,
   rows: List<Row>,
   lacks: List<Lack>,
@@ -92,7 +93,7 @@ fn region_of(world: World, span: Days, areas: [(Int, Int)], rows: [Row]) -> Regi
     }
   }
 
-  Region { areas, rows, lacks: lacks.list(), is_open }
+  Region { span, areas, rows, lacks: lacks.list(), is_open }
 }
 
 // The villages that share a line with this one.
@@ -104,4 +105,27 @@ fn kept_with(world: World, span: Days, village: Int) -> Text {
   }
 
   shortened(answers.kept_between(world, village, first, last))
+}
+
+pub fn Region.low(self, side: Int) -> Int {
+  @rows
+    .filter(row => row.side == side and @span.first <= row.first and row.last <= @span.last)
+    .sum(row => row.births else 0)
+}
+
+pub fn Region.high(self, side: Int) -> Int? {
+  if @is_open[side] { return none }
+  @rows.filter(row => row.side == side).sum(row => row.births else panic("no row is blank"))
+}
+
+pub fn Region.least_shortfall(self) -> Int? {
+  short = @low(1) - try @high(0)
+  if short > 0 { short } else { none }
+}
+
+pub fn Region.status(self) -> Text {
+  ends = [@low(0), @high(0) else return "incomplete", @low(1), @high(1) else return "incomplete"]
+  if @least_shortfall() is not none { return "shortfall" }
+  if ends[0] > ends[3] { return "surplus" }
+  if ends.all(end => end == ends[0]) { "equal" } else { "unclear" }
 }

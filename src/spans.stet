@@ -7,6 +7,7 @@ import ./counts { Area, Return, Side }
 import ./gaps { Gap }
 import ./inputs { Inputs }
 import ./periods { Period }
+import ./ranges { Range, Ranges }
 import ./span_gaps
 
 pub data Place {
@@ -16,6 +17,22 @@ pub data Place {
   returns: List<Return>,
   // All that's missing on the span's days, including blank totals.
   gaps: List<Gap>,
+}
+
+// A return that's partly in the span may have had all of its births there, or none of them.
+pub fn Place.range(self, side: Side) -> Range {
+  low = @returns.sum(filed => if filed.period.is_within(@span) {
+    filed.births_for(side)
+  } else {
+    0
+  })
+
+  if @gaps.any(gap => gap.cause.concerns(side)) { return Range { low, high: none } }
+  Range { low, high: @returns.sum(filed => filed.births_for(side)) }
+}
+
+pub fn Place.ranges(self) -> Ranges {
+  Ranges { registry: @range(:registry), health: @range(:health) }
 }
 
 pub fn Place.missing(self) -> List<Gap> { gaps.merged(@gaps) }

@@ -1,9 +1,10 @@
+import random
 import ./blocks
-import ./calendar
+import ./calendar { day_count }
 import ./inputs { Sheets }
 import ./samples { sample }
 import ./span_model { Days }
-import ./worlds { Scale, World, number, row_of }
+import ./worlds { Scale, World, number, row_of, village_count }
 
 const january = Days { first: 61, last: 91 }
 const february = Days { first: 92, last: 120 }
@@ -84,7 +85,7 @@ fn Place.numbered_areas(self) -> List<(Int, Int)> {
   @areas.map(area => (Int(area.side), number(area.name))).sorted()
 }
 
-test "the places, their returns and their reasons match the model's" (seed: u64) {
+test "the places, with their returns, reasons and ranges, match the model's" (seed: u64) {
   scale = each(Scale.all)
   (world, span) = (World(seed, scale), Days(seed, scale))
   given = inputs.read(world.sheets, span.period())
@@ -102,5 +103,58 @@ test "the places, their returns and their reasons match the model's" (seed: u64)
       == region.lacks.map(lack => lack.first)
     expect missing.map(gap => gap.words(given.patches)).sorted()
       == region.lacks.map(lack => lack.words).sorted()
+
+    for side in Side.all {
+      expect place.range(side) == Range { low: region.low(Int(side)), high: region.high(Int(side)) }
+    }
+
+    expect place.ranges().least_shortfall() == region.least_shortfall()
+    expect place.ranges().status().name == region.status()
+  }
+}
+
+// This goes by the harm, and not by the rules for the ends. Births are rare, so that a range which
+// is wrong by a day's births doesn't hide behind its other returns.
+test "wherever the births fell, a place's true total is in both ranges" (seed: u64) {
+  scale = each(Scale.all)
+  var rng = random.new(seed)
+  odds = each(2, 40)
+  births = List.filled_by(village_count, _ => {
+    List.filled_by(day_count, _ => if rng.below(odds) == 0 { 1 + rng.below(9) } else { 0 })
+  })
+
+  (world, span) = (World.with_births(seed, scale, births), Days(seed, scale))
+  for place in places_in(world.sheets, span) {
+    var total = 0
+    for village in 0..village_count {
+      for day in span.first..=span.last {
+        if place.numbered_areas().any(((side, area)) => world.area_on[side][village][day] == area) {
+          total += births[village][day]
+        }
+      }
+    }
+
+    for side in Side.all {
+      range = place.range(side)
+      expect range.low <= total and total <= (range.high else total)
+    }
+  }
+}
+
+// Here an area may also report births that its table gives to another, which left them out.
+test "if no birth is lost, no place has a least shortfall or a surplus" (seed: u64) {
+  scale = each(Scale.all)
+  for place in places_in(World.without_losses(seed, scale).sheets, Days(seed, scale)) {
+    expect place.ranges().least_shortfall() is none and place.ranges().status() is not :surplus
+  }
+}
+
+test "over a span that holds every return, the low ends add up to each source's total" (seed: u64) {
+  scale = each(Scale.all)
+  world = World(seed, scale)
+  all = places_in(world.sheets, Days { first: scale.first - each(0, 9), last: scale.last })
+  for side in Side.all {
+    expect all.sum(place => place.range(side).low)
+      == world.rows.sum(row => if row.side == Int(side) { row.births else 0 } else { 0 })
   }
 }

@@ -98,6 +98,19 @@ pub fn World.without_losses(seed: u64, scale: Scale) -> World {
   world
 }
 
+// A world in which each area that files counts just its table's part of `births[village][day]`.
+pub fn World.with_births(seed: u64, scale: Scale, births: [List<Int>]) -> World {
+  var world = World(seed, scale), rng = random.new(seed)
+  for at, row in copy world.rows {
+    if row.births is none { continue }
+    world.rows[at].births =
+      world.counted_by([row]).keys().sum(((village, day)) => births[village][day])
+  }
+
+  world.sheets = world.written(edit rng)
+  world
+}
+
 fn World.lists(self, village: Int) -> Bool {
   @area_on.any(side => side[village].any(area => area is not none))
 }
