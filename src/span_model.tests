@@ -129,3 +129,19 @@ pub fn Region.status(self) -> Text {
   if ends[0] > ends[3] { return "surplus" }
   if ends.all(end => end == ends[0]) { "equal" } else { "unclear" }
 }
+
+// Each place with its rank, in the order that they're listed.
+pub fn in_order(world: World, span: Days) -> List<(Int?, Region)> {
+  by_name = regions(world, span).sorted_by(region => region.areas[0])
+  var listed = List<(Int?, Region)>()
+  short = by_name.filter(region => region.status() == "shortfall")
+  for at, region in short.sorted_by(each => (each.high(0) else 0) - each.low(1)) {
+    listed.push((at + 1, region))
+  }
+
+  for region in by_name {
+    if region.status() != "shortfall" { listed.push((none, region)) }
+  }
+
+  listed
+}
