@@ -6,6 +6,9 @@ import ./findings
 import ./inputs { Inputs }
 import ./leads { Lead }
 import ./periods
+import ./spans { Place }
+import ./standings
+import ./wording
 
 // One row for each block. An incomplete one has no difference, so that nobody can sort by it.
 pub fn block_rows(given: Inputs, all: [Block]) -> Text {
@@ -61,6 +64,33 @@ pub fn return_rows(all: [Block]) -> Text {
         number_or_blank(filed.births),
       ])
     }
+  }
+
+  out.take_text()
+}
+
+// One row for each place, the ranked ones first.
+pub fn place_rows(given: Inputs, all: [Place]) -> Text {
+  var out = writer(
+    "rank,status,registry_districts,health_areas,registry_low,registry_high,health_low,health_high,least_shortfall,least_percent,missing"
+  )
+  for standing in standings.rank(all) {
+    place = all[standing.place]
+    both = place.ranges()
+    least = both.least_shortfall()
+    add_row(edit out, [
+      number_or_blank(standing.rank),
+      both.status().name,
+      place.area_names(:registry).join(" | "),
+      place.area_names(:health).join(" | "),
+      "{both.registry.low}",
+      number_or_blank(both.registry.high),
+      "{both.health.low}",
+      number_or_blank(both.health.high),
+      number_or_blank(least),
+      least.map(births => wording.percent(births, both.health.low)) else "",
+      place.missing().map(gap => gap.words(given.patches)).join(" | "),
+    ])
   }
 
   out.take_text()

@@ -11,6 +11,18 @@ test "each return is listed with its line, and a blank stays blank" {
     """
 }
 
+test "a place's names can't run as a formula, and only its unlisted villages are cut short" {
+  names = ["A", "B", "C", "D", "E"]
+  districts = names.map(name => "={name},{name},,").join(" ")
+  areas = (names.map(name => "H,{name},,") + names.map(name => "H,New{name},,")).join(" ")
+  registry = names.map(name => "={name},2024-01,1000").join(" ")
+  span = periods.parse("2024-01") else panic("that's a month")
+  given = inputs.read(sample(districts, areas, registry, "H,2024-01,2024-01,7"), span)
+  row = csv.rows(place_rows(given, spans.build(given, span)), ',')[1]
+  expect row[2] == "'=A | =B | =C | =D | =E" and row[4] == "5000"
+  expect row[10] == "no registry district lists NewA, NewB, NewC, NewD and 1 more for 2024-01"
+}
+
 test "a name can't run as a formula" {
   given = inputs.read(sample("", "", "=N,2024-01,3"))
   all = blocks.build(given)

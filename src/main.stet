@@ -2,11 +2,13 @@
 import cli
 import io
 import system
-import ./blocks
+import ./blocks { Block }
 import ./exports
 import ./inputs { Inputs, Sheets }
+import ./periods { Period }
 import ./report
 import ./sheets { Mistake, Sheet }
+import ./spans { Place }
 
 // Compares the registry's and the health service's birth counts, in the smallest blocks of place
 // and time that divide no count. FOLDER holds these CSV files, with these columns:
@@ -17,10 +19,11 @@ import ./sheets { Mistake, Sheet }
 //   health-areas.csv     area, village, from, to
 //   borders.csv          village, neighbor (optional)
 type Command =
-  | report(folder: cli.File)                    // rank the shortfalls, and list what's missing
-  | show(folder: cli.File, block: BlockNumber)  // list one block's villages and returns
-  | blocks(folder: cli.File)                    // print every block, as CSV
-  | returns(folder: cli.File)                   // print every count with its block, as CSV
+  | report(folder: cli.File)                        // rank the shortfalls, and list what's missing
+  | show(folder: cli.File, block: BlockNumber)      // list one block's villages and returns
+  | blocks(folder: cli.File)                        // print every block, as CSV
+  | returns(folder: cli.File)                       // print every count with its block, as CSV
+  | places(folder: cli.File, from: Text, to: Text)  // compare each place over a span, as CSV
 
 Command is cli.Cli
 
@@ -28,38 +31,74 @@ type BlockNumber = Int where it >= 1
 
 data NoSuchBlock { number: Int, count: Int }
 
+type BadSpan = not_a_period(operand: Text, text: Text) | backwards
+
+fn BadSpan.words(self) -> Text {
+  match self {
+    :not_a_period(operand, text) => "{operand} is \"{text}\", which {periods.not_a_period}"
+    :backwards => "FROM is after TO"
+  }
+}
+
 const program = "birth-totals"
 
 fn read_sheet(folder: Path, name: Str) -> Sheet {
   Sheet { name, text: io.read_text("{folder}/{name}") }
 }
 
-fn read_inputs(folder: Path) -> Inputs {
+fn read_inputs(folder: Path, span: Period?) -> Inputs {
   borders = some(read_sheet(folder, "borders.csv")) catch io.Error { reason: :missing, .. } { none }
-  inputs.read(Sheets {
-    registry_areas: read_sheet(folder, "registry-areas.csv"),
-    registry_counts: read_sheet(folder, "registry-counts.csv"),
-    health_areas: read_sheet(folder, "health-areas.csv"),
-    health_counts: read_sheet(folder, "health-counts.csv"),
-    borders,
-  })
+  inputs.read(
+    Sheets {
+      registry_areas: read_sheet(folder, "registry-areas.csv"),
+      registry_counts: read_sheet(folder, "registry-counts.csv"),
+      health_areas: read_sheet(folder, "health-areas.csv"),
+      health_counts: read_sheet(folder, "health-counts.csv"),
+      borders,
+    },
+    span,
+  )
+}
+
+fn read_span(from: Str, to: Str) -> Period {
+  opening = periods.parse(from) else fail BadSpan.not_a_period("FROM", from)
+  closing = periods.parse(to) else fail BadSpan.not_a_period("TO", to)
+  if closing.last < opening.first { fail BadSpan.backwards }
+  Period { first: opening.first, last: closing.last }
+}
+
+fn read_blocks(folder: Path) -> (Inputs, List<Block>) {
+  given = read_inputs(folder, none)
+  all = blocks.build(given)
+  (given, all)
+}
+
+fn read_places(folder: Path, span: Period) -> (Inputs, List<Place>) {
+  given = read_inputs(folder, span)
+  all = spans.build(given, span)
+  (given, all)
 }
 
 fn run(command: Command) -> Text {
-  given = match command {
-    :report(folder) | :show(folder, _) | :blocks(folder) | :returns(folder) =>
-      read_inputs(folder.path())
-  }
-
-  all = blocks.build(given)
   match command {
-    :report(_) => report.overview(given, all)
-    :show(_, number) => {
+    :report(folder) => {
+      (given, all) = read_blocks(folder.path())
+      report.overview(given, all)
+    }
+    :show(folder, number) => {
+      (given, all) = read_blocks(folder.path())
       if number > all.size { fail NoSuchBlock { number, count: all.size } }
       report.details(given, all, number - 1)
     }
-    :blocks(_) => exports.block_rows(given, all)
-    :returns(_) => exports.return_rows(all)
+    :blocks(folder) => {
+      (given, all) = read_blocks(folder.path())
+      exports.block_rows(given, all)
+    }
+    :returns(folder) => exports.return_rows(read_blocks(folder.path()).1)
+    :places(folder, from, to) => {
+      (given, all) = read_places(folder.path(), read_span(from, to))
+      exports.place_rows(given, all)
+    }
   }
 }
 
@@ -78,6 +117,7 @@ fn main() -> u8 {
         2,
         "there's no block {asked.number}: the input has {asked.count.with_noun("block")}",
       )
+      BadSpan(bad) => complain(2, bad.words())
       io.Error(failure) => complain(2, failure.unquoted())
     }
   }

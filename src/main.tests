@@ -5,7 +5,9 @@ import server/scenarios { CommandResult, run_command, write_file }
 import ./answers
 import ./inputs { Sheets }
 import ./pages
+import ./samples { sample }
 import ./sheets { Sheet }
+import ./span_model { Days }
 import ./worlds { Scale, World }
 
 const registry_areas: [u8] = embed "../example/registry-areas.csv"
@@ -127,8 +129,9 @@ test "a damaged file is reported on or refused" (file: u8, position: u16, new_by
   })
 }
 
-fn with_world(world: World, scene: fn()) {
-  files = world.sheets
+fn with_world(world: World, scene: fn()) { with_files(world.sheets, scene) }
+
+fn with_files(files: Sheets, scene: fn()) {
   scenarios.run(main, autostart: false, () => {
     for sheet in [
       files.registry_areas,
@@ -193,6 +196,95 @@ test "show prints the model's page for each block, and for no other" (seed: u64)
   })
 }
 
+test "places prints the model's rows" (seed: u64, uses_months: Bool) with scenarios {
+  scale = each(Scale.all)
+  (world, span) = (World(seed, scale), Days(seed, scale))
+  with_world(world, () => {
+    var rows = csv.rows(output_of("places in {span.operands(uses_months)}"), ',')
+    _ = rows.remove(0)
+    for edit row in rows {
+      row[10] = row[10].split_text(" | ").map(each => copy each).sorted().join(" | ")
+    }
+
+    expect rows == span_model.place_rows(world, span)
+  })
+}
+
+const place_headings = "rank,status,registry_districts,health_areas,registry_low,registry_high,health_low,health_high,least_shortfall,least_percent,missing"
+
+test "a move joins two places only if the span has days on both sides of it" with scenarios {
+  files = sample(
+    "North,Ash,, North,Elm,,2024-01 South,Elm,2024-02, South,Fir,,",
+    "Hill,Ash,, Hill,Elm,,2024-01 Vale,Elm,2024-02, Vale,Fir,,",
+    "North,2024-01,20 North,2024-02,10 North,2024-03,11 South,2024-01,10 South,2024-02,18 South,2024-03,17",
+    "Hill,2024-01,2024-01,23 Hill,2024-02,2024-03,19 Vale,2024-01,2024-01,10 Vale,2024-02,2024-03,40",
+  )
+
+  with_files(files, () => {
+    expect output_of("places in 2024-01 2024-03") == """
+      {place_headings}
+      1,shortfall,North | South,Hill | Vale,86,86,92,92,6,6.5,
+
+      """
+    expect output_of("places in 2024-02 2024-03") == """
+      {place_headings}
+      1,shortfall,South,Vale,35,35,40,40,5,12.5,
+      ,surplus,North,Hill,21,21,19,19,,,
+
+      """
+  })
+}
+
+test "each kind of gap takes away the high ends that it should" with scenarios {
+  files = sample(
+    "Central,Ash,, East,Elm,, North,Fir,, South,Oak,, West,Yew,,",
+    "Hill,Ash,, Lake,Elm,, Mere,Fir,, Mere,Ivy,2024-03, Vale,Oak,,2024-02 Dale,Yew,,",
+    "Central,2024-02,5 East,2024-02,6 East,2024-03,6 North,2024-02,7 North,2024-03,7"
+      + " South,2024-02,8 South,2024-03,8 West,2024-01, West,2024-02,9 West,2024-03,9",
+    "Hill,2024-02,2024-03,30 Lake,2024-02,2024-02,16 Lake,2024-03,2024-05, Mere,2024-02,2024-03,25"
+      + " Vale,2024-02,2024-02,20 Dale,2024-02,2024-03,19 Ghost,2024-02,2024-02,4",
+  )
+
+  with_files(files, () => {
+    expect output_of("places in 2024-02 2024-03") == """
+      {place_headings}
+      1,shortfall,West,Dale,18,18,19,19,1,5.3,
+      ,incomplete,Central,Hill,5,,30,30,,,registry district Central has no return for 2024-03
+      ,incomplete,East,Lake,12,12,16,,4,25.0,health area Lake has a blank return for 2024-03
+      ,incomplete,North,Mere,14,,25,25,,,no registry district lists Ivy for 2024-03
+      ,incomplete,South,Vale,16,16,20,,4,20.0,no health area lists Oak for 2024-03
+      ,incomplete,,Ghost,0,,4,,,,health area Ghost has a return but no villages for 2024-02
+
+      """
+  })
+}
+
+test "a bad span exits with 2, before any file is read" with scenarios {
+  with_example(() => {
+    start = "places {each("in", "out")}"
+    refusal = "which isn't a date like 2024-03-31 or a month like 2024-03"
+    for (operands, message) in [
+      ("2024-03 2024-02", "FROM is after TO"),
+      ("2024-03-02 2024-03-01", "FROM is after TO"),
+      ("2024 2024-12", "FROM is \"2024\", {refusal}"),
+      ("2024-01 2024-02-30", "TO is \"2024-02-30\", {refusal}"),
+      ("2024-01 2024-13", "TO is \"2024-13\", {refusal}"),
+    ] {
+      expect run_command("{start} {operands}")
+        == CommandResult { exit_code: 2, stderr: "birth-totals: {message}\n" }
+    }
+
+    expect run_command("{start} 2024-01").exit_code == 2
+  })
+}
+
+test "a month as FROM or TO may hold the other's date" with scenarios {
+  with_example(() => {
+    expect output_of("places in 2024-03-15 2024-03") == output_of("places in 2024-03-15 2024-03-31")
+    expect output_of("places in 2024-03 2024-03-01") == output_of("places in 2024-03-01 2024-03-01")
+  })
+}
+
 // Unicode's control characters, its line and paragraph separators, and its direction marks.
 const control_ranges: List<(u32, u32)> = [
   (0, 0x1f),
@@ -233,7 +325,13 @@ fn marked_outputs(world: World, mark: Char) -> List<Text> {
 
   var outputs = List<Text>()
   with_world(World { ..world, sheets }, () => {
-    for command in ["blocks in", "returns in", "report in", "show in 1"] {
+    for command in [
+      "blocks in",
+      "returns in",
+      "report in",
+      "show in 1",
+      "places in 2024-02 2024-03",
+    ] {
       outputs.push(output_of(command))
     }
 

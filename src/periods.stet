@@ -39,6 +39,22 @@ pub fn Period.shared_with(self, other: Period) -> Period? {
 
 pub fn date(day: Day) -> time.Date { time.Date.from_day_number(day) }
 
+// Reads a date, as one day, or a month, as all of its days.
+pub fn parse(text: Str) -> Period? {
+  if time.Date.parse(text) is some(day) {
+    return Period { first: day.day_number(), last: day.day_number() }
+  }
+
+  days_of(try time.YearMonth.parse(text))
+}
+
+// What's said of a text that `parse` refuses.
+pub const not_a_period = "isn't a date like 2024-03-31 or a month like 2024-03"
+
+pub fn days_of(month: time.YearMonth) -> Period {
+  Period { first: month.first_day().day_number(), last: month.last_day().day_number() }
+}
+
 // Whole months are written as months, as in "2024-03" or "2024-01 to 2024-03".
 pub fn Period.words(self) -> Text {
   start = date(@first)

@@ -144,15 +144,10 @@ fn tally_row(title: Str, tally: Tally) -> List<Text> {
 
 fn shortfall_entry(rank: Int, shortfall: Shortfall, all: [Block]) -> Text {
   block = all[shortfall.block]
-  size = "{shortfall.births.with_noun("birth")} short ({percent(shortfall.births, block.births(:health))})"
+  percent = wording.percent(shortfall.births, block.births(:health))
+  size = "{shortfall.births.with_noun("birth")} short ({percent}%)"
   line("{rank}. Block {shortfall.block + 1} is {size}: {totals(block)}")
     + line("   {whereabouts(block)}")
-}
-
-fn percent(part: Int, whole: Int) -> Text {
-  tenths =
-    part.mul_div(1000, whole, :half_up) else panic("a shortfall is a part of the health total")
-  "{tenths / 10}.{tenths % 10}%"
 }
 
 fn totals(block: Block) -> Text {

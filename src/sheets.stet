@@ -77,15 +77,8 @@ pub fn Rows.filled_cell(self, column: Column) -> Str {
 // A cell's date, as one day, or its month, as all of that month's days.
 pub fn Rows.days(self, column: Column) -> Period {
   cell = @filled_cell(column)
-  if time.Date.parse(cell) is some(date) {
-    return Period { first: date.day_number(), last: date.day_number() }
-  }
-
-  month = time.YearMonth.parse(cell) else fail @mistake(
-    "{column.name} is \"{cell}\", which isn't a date like 2024-03-31 or a month like 2024-03"
-  )
-
-  days_of(month)
+  periods.parse(cell)
+    else fail @mistake("{column.name} is \"{cell}\", which {periods.not_a_period}")
 }
 
 // All the days of a cell's month.
@@ -94,11 +87,7 @@ pub fn Rows.month(self, column: Column) -> Period {
   month = time.YearMonth.parse(cell)
     else fail @mistake("{column.name} is \"{cell}\", which isn't a month like 2024-03")
 
-  days_of(month)
-}
-
-fn days_of(month: time.YearMonth) -> Period {
-  Period { first: month.first_day().day_number(), last: month.last_day().day_number() }
+  periods.days_of(month)
 }
 
 pub fn Rows.period(self, first: Day, last: Day) -> Period {

@@ -2,9 +2,9 @@
 // looks at one village and day at a time, and calls none of the program's logic.
 import random
 import ./answers { Lack, Lacks, area_nouns, area_words, shortened }
-import ./calendar { day_count, month_of }
+import ./calendar { date, day_count, month_of }
 import ./periods { Period }
-import ./worlds { Row, Scale, World, village_count }
+import ./worlds { Row, Scale, World, area_name, village_count }
 
 // Both ends are included.
 pub data Days { first: Int, last: Int }
@@ -23,6 +23,14 @@ pub fn Days.new(seed: u64, scale: Scale) -> Days {
 
 pub fn Days.period(self) -> Period {
   Period { first: calendar.to_program(@first), last: calendar.to_program(@last) }
+}
+
+// FROM and TO. An end is given as its month if it may be and `uses_months` is true.
+pub fn Days.operands(self, uses_months: Bool) -> Text {
+  (opening, closing) = (month_of(@first), month_of(@last))
+  from = if uses_months and @first == opening.first { opening.name } else { date(@first) }
+  to = if uses_months and @last == closing.last { closing.name } else { date(@last) }
+  "{from} {to}"
 }
 
 // A place. Each area is a side and a number, and they're in order.
@@ -145,3 +153,34 @@ pub fn in_order(world: World, span: Days) -> List<(Int?, Region)> {
 
   listed
 }
+
+pub fn Region.names(self, side: Int) -> List<Text> {
+  @areas.filter(area => area.0 == side).map(area => area_name(area.1))
+}
+
+pub fn Region.percent(self) -> Text? {
+  tenths = (2000 * (try @least_shortfall()) + @low(1)) / (2 * @low(1))
+  "{tenths / 10}.{tenths % 10}"
+}
+
+// The rows of `places`, except that each place's reasons are in order of their words.
+pub fn place_rows(world: World, span: Days) -> List<List<Text>> {
+  in_order(world, span).map(((rank, region)) => {
+    row: List<Text> = [
+      cell(rank),
+      region.status(),
+      region.names(0).join(" | "),
+      region.names(1).join(" | "),
+      cell(region.low(0)),
+      cell(region.high(0)),
+      cell(region.low(1)),
+      cell(region.high(1)),
+      cell(region.least_shortfall()),
+      region.percent() else "",
+      region.lacks.map(lack => lack.words).sorted().join(" | "),
+    ]
+    row
+  })
+}
+
+fn cell(number: Int?) -> Text { number.map(n => "{n}") else "" }

@@ -1,4 +1,4 @@
-// Lists of names for people to read. A block can hold a whole country's.
+// Percentages and lists of names, for people to read. A block can hold a whole country's names.
 
 pub type Detail = brief | full
 
@@ -12,3 +12,12 @@ pub fn listed(names: [Text], detail: Detail) -> Text {
 
 expect listed(["A", "B", "C", "D"], :brief) == "A, B, C, D"
 expect listed(["A", "B", "C", "D", "E"], :brief) == "A, B, C, D and 1 more"
+
+// To one decimal place, and without the sign.
+pub fn percent(part: Int, whole: Int) -> Text {
+  tenths =
+    part.mul_div(1000, whole, :half_up) else panic("a shortfall is a part of the health total")
+  "{tenths / 10}.{tenths % 10}"
+}
+
+expect percent(5, 16) == "31.3"
