@@ -23,7 +23,8 @@ type Command =
   | show(folder: cli.File, block: BlockNumber)      // list one block's villages and returns
   | blocks(folder: cli.File)                        // print every block, as CSV
   | returns(folder: cli.File)                       // print every count with its block, as CSV
-  | places(folder: cli.File, from: Text, to: Text)  // compare each place over a span, as CSV
+  | span(folder: cli.File, from: Text, to: Text)    // compare each place over these dates or months
+  | places(folder: cli.File, from: Text, to: Text)  // print the same places, as CSV
 
 Command is cli.Cli
 
@@ -95,6 +96,11 @@ fn run(command: Command) -> Text {
       exports.block_rows(given, all)
     }
     :returns(folder) => exports.return_rows(read_blocks(folder.path()).1)
+    :span(folder, from, to) => {
+      span = read_span(from, to)
+      (given, all) = read_places(folder.path(), span)
+      report.span_overview(given, span, all)
+    }
     :places(folder, from, to) => {
       (given, all) = read_places(folder.path(), read_span(from, to))
       exports.place_rows(given, all)

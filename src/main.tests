@@ -210,6 +210,15 @@ test "places prints the model's rows" (seed: u64, uses_months: Bool) with scenar
   })
 }
 
+test "span prints the model's page" (seed: u64, uses_months: Bool) with scenarios {
+  scale = each(Scale.all)
+  (world, span) = (World(seed, scale), Days(seed, scale))
+  with_world(world, () => {
+    printed = output_of("span in {span.operands(uses_months)}")
+    expect printed == pages.span(world, span, printed)
+  })
+}
+
 const place_headings = "rank,status,registry_districts,health_areas,registry_low,registry_high,health_low,health_high,least_shortfall,least_percent,missing"
 
 test "a move joins two places only if the span has days on both sides of it" with scenarios {
@@ -259,9 +268,95 @@ test "each kind of gap takes away the high ends that it should" with scenarios {
   })
 }
 
+test "a span lists the ranked places, and then the others with their reasons" with scenarios {
+  files = sample(
+    "North,Ash,, North,Elm,, East,Fir,, West,Oak,,",
+    "Hill,Ash,, Lake,Elm,, Vale,Fir,, Mere,Oak,,",
+    "North,2024-01,25 North,2024-02,35 North,2024-03,30 North,2024-04,33 East,2024-01,14"
+      + " East,2024-02,14 East,2024-03,14 West,2024-01,10 West,2024-02,22 West,2024-03,18",
+    "Hill,2024-01,2024-03,60 Lake,2024-01,2024-02,40 Lake,2024-03,2024-04,30"
+      + " Vale,2024-01,2024-01,24 Vale,2024-02,2024-02,26 Mere,2024-01,2024-01,14"
+      + " Mere,2024-02,2024-02,13 Mere,2024-03,2024-03,13",
+  )
+
+  with_files(files, () => {
+    expect output_of("span in 2024-01 2024-03") == """
+      2024-01 to 2024-03: registry 182, health 190 or more
+      1. North / Hill, Lake: at least 10 short (10.0%); registry 90, health 100 to 130
+      East / Vale: incomplete, at least 8 short (16.0%); registry 42, health 50 or more
+         health area Vale has no return for 2024-03
+      West / Mere: surplus; registry 50, health 40
+
+      """
+  })
+}
+
+test "periods from the 26th to the 25th give a range, and equal shortfalls go by name"
+    with scenarios {
+  files = sample(
+    "South,Ash,, North,Elm,, West,Fir,, Central,Oak,, East,Yew,,",
+    "Hill,Ash,, Lake,Elm,, Vale,Fir,, Mere,Oak,, Dale,Yew,,",
+    "South,2024-01,500 South,2024-02,500 North,2024-01,5 North,2024-02,6 West,2024-01,4"
+      + " West,2024-02,5 Central,2024-01,10 Central,2024-02,10 East,2024-01,7 East,2024-02,13",
+    "Hill,2023-12-26,2024-01-25,1100 Hill,2024-01-26,2024-02-25,1200"
+      + " Hill,2024-02-26,2024-03-25,1150 Lake,2024-01,2024-02,16 Vale,2024-01,2024-02,14"
+      + " Mere,2023-12-26,2024-01-25,18 Mere,2024-01-26,2024-02-25,20"
+      + " Mere,2024-02-26,2024-03-25,19 Dale,2024-01,2024-01,10 Dale,2024-02,2024-02,10",
+  )
+
+  with_files(files, () => {
+    expect output_of("span in 2024-01 2024-02") == """
+      2024-01 to 2024-02: registry 1,060, health 1,270 to 3,557
+      1. South / Hill: at least 200 short (16.7%); registry 1,000, health 1,200 to 3,450
+      2. North / Lake: at least 5 short (31.3%); registry 11, health 16
+      3. West / Vale: at least 5 short (35.7%); registry 9, health 14
+      Central / Mere: unclear; registry 20, health 20 to 57
+      East / Dale: equal; registry 20, health 20
+
+      """
+  })
+}
+
+test "a span may cut through a month, and doubt plays no part in it" with scenarios {
+  files = sample(
+    "North,Ash,,",
+    "Mill,Ash,,2024-02 Hill,Ash,2024-03,",
+    "North,2024-01,10 North,2024-02,10 North,2024-03,10 North,2024-04,12",
+    "Hill,2024-01,2024-03,30 Hill,2024-04,2024-04,11",
+  )
+
+  with_files(files, () => {
+    expect output_of("span in 2024-03 2024-04-15") == """
+      2024-03-01 to 2024-04-15: registry 10 to 22, health 0 to 41
+      North / Hill: unclear; registry 10 to 22, health 0 to 41
+
+      """
+  })
+}
+
+test "a span may reach beyond the returns" with scenarios {
+  files = sample(
+    "North,Ash,,2024-03 South,Ash,2024-04,",
+    "Hill,Ash,,",
+    "North,2024-01,20 North,2024-02,19",
+    "Hill,2024-01,2024-01,24",
+  )
+
+  with_files(files, () => {
+    expect output_of("span in 2024-01 2024-06") == """
+      2024-01 to 2024-06: registry 39 or more, health 24 or more
+      North, South / Hill: incomplete; registry 39 or more, health 24 or more
+         health area Hill has no return for 2024-02 to 2024-06
+         registry district North has no return for 2024-03
+         registry district South has no return for 2024-04 to 2024-06
+
+      """
+  })
+}
+
 test "a bad span exits with 2, before any file is read" with scenarios {
   with_example(() => {
-    start = "places {each("in", "out")}"
+    start = "{each("span", "places")} {each("in", "out")}"
     refusal = "which isn't a date like 2024-03-31 or a month like 2024-03"
     for (operands, message) in [
       ("2024-03 2024-02", "FROM is after TO"),
@@ -330,6 +425,7 @@ fn marked_outputs(world: World, mark: Char) -> List<Text> {
       "returns in",
       "report in",
       "show in 1",
+      "span in 2024-02 2024-03",
       "places in 2024-02 2024-03",
     ] {
       outputs.push(output_of(command))

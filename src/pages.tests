@@ -1,6 +1,7 @@
-// What `report` and `show` should print for a random world, line by line.
+// What `report`, `show` and `span` should print for a random world, line by line.
 import ./answers { Group, Lack, area_words, period_words, shortened, sources }
 import ./calendar { day_count }
+import ./span_model { Days, Region }
 import ./worlds { World, area_name, village_count, village_name }
 
 // The expected lines. Where the rules leave a choice, this follows what was printed if it may.
@@ -197,6 +198,48 @@ pub fn details(world: World, group: Group, printed: Str) -> Text {
   }
 
   page.text()
+}
+
+pub fn span(world: World, days: Days, printed: Str) -> Text {
+  listed = span_model.in_order(world, days)
+  var page = Page(printed)
+  page.add("{period_words(days.first, days.last)}: {ranges(listed.map(each => each.1))}")
+  for (rank, region) in listed {
+    var said = List<Text>()
+    if rank is none { said.push(region.status()) }
+    if region.least_shortfall() is some(least) and region.percent() is some(percent) {
+      said.push("at least {least.with_commas()} short ({percent}%)")
+    }
+
+    names = [0, 1].map(side => {
+      if region.names(side).is_empty() { "(none)" } else { shortened(region.names(side)) }
+    })
+
+    start = rank.map(number => "{number}. ") else ""
+    page.add("{start}{names.join(" / ")}: {said.join(", ")}; {ranges([region])}")
+    page.add_lacks(region.lacks)
+  }
+
+  page.text()
+}
+
+// Each source's range in these places together.
+fn ranges(regions: [Region]) -> Text {
+  [0, 1]
+    .map(side => {
+      low = regions.sum(region => region.low(side))
+      highs = regions.filter_map(region => region.high(side))
+      ending = if highs.size < regions.size {
+        " or more"
+      } else if highs.sum() > low {
+        " to {highs.sum().with_commas()}"
+      } else {
+        ""
+      }
+
+      "{sources[side]} {low.with_commas()}{ending}"
+    })
+    .join(", ")
 }
 
 fn plural(count: Int) -> Str {

@@ -3,7 +3,32 @@
 // `high` is none if something's missing, so that there may have been any number more.
 pub data Range { low: Int = 0, high: Int? = 0 }
 
+fn Range.plus(self, other: Range) -> Range {
+  high: Int? = if @high is some(own) and other.high is some(more) { own + more } else { none }
+  Range { low: @low + other.low, high }
+}
+
+pub fn Range.words(self) -> Text {
+  low = @low.with_commas()
+  high = @high else return "{low} or more"
+  if high == @low { low } else { "{low} to {high.with_commas()}" }
+}
+
 pub data Ranges { registry: Range = Range {}, health: Range = Range {} }
+
+pub fn total(all: [Ranges]) -> Ranges {
+  var sum = Ranges {}
+  for each in all {
+    sum = Ranges {
+      registry: sum.registry.plus(each.registry),
+      health: sum.health.plus(each.health),
+    }
+  }
+
+  sum
+}
+
+pub fn Ranges.words(self) -> Text { "registry {@registry.words()}, health {@health.words()}" }
 
 pub type Status = incomplete | shortfall | surplus | equal | unclear
 

@@ -7,6 +7,10 @@ import ./findings { Shortfall, Tally }
 import ./gaps { Gap }
 import ./inputs { Inputs }
 import ./leads { Lead }
+import ./periods { Period }
+import ./ranges { Ranges }
+import ./spans { Place }
+import ./standings
 import ./wording { Detail }
 
 pub fn overview(given: Inputs, all: [Block]) -> Text {
@@ -158,8 +162,9 @@ fn whereabouts(block: Block) -> Text {
   "{block.period().words()}; registry: {areas(block, :registry)}; health: {areas(block, :health)}"
 }
 
-fn areas(block: Block, side: Side) -> Text {
-  names = block.area_names(side)
+fn areas(block: Block, side: Side) -> Text { area_list(block.area_names(side)) }
+
+fn area_list(names: [Text]) -> Text {
   if names.is_empty() { "(none)" } else { wording.listed(names, :brief) }
 }
 
@@ -188,4 +193,27 @@ fn block_table(all: [Block]) -> Text {
   }
 
   unicode.format_table(rows, [:right, :left, :right, :right])
+}
+
+// The sums of all the ranges, and then each place, the ranked ones first.
+pub fn span_overview(given: Inputs, span: Period, all: [Place]) -> Text {
+  compared = all.map(place => place.ranges())
+  var text = line("{span.words()}: {ranges.total(compared).words()}")
+  for standing in standings.rank(all) {
+    place = all[standing.place]
+    both = compared[standing.place]
+    rank = standing.rank.map(number => "{number}. ") else ""
+    names = "{area_list(place.area_names(:registry))} / {area_list(place.area_names(:health))}"
+    text.add(line("{rank}{names}: {place_outcome(both)}; {both.words()}"))
+    text.add(gap_lines(place.missing(), given))
+  }
+
+  text
+}
+
+fn place_outcome(both: Ranges) -> Text {
+  status = both.status()
+  least = both.least_shortfall() else return status.name
+  size = "at least {least.with_commas()} short ({wording.percent(least, both.health.low)}%)"
+  if status is :shortfall { size } else { "{status.name}, {size}" }
 }

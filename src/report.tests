@@ -1,6 +1,7 @@
 import ./inputs { Sheets }
 import ./pages
 import ./samples { sample }
+import ./span_model { Days }
 import ./worlds { Scale, World }
 
 fn overview_of(files: Sheets) -> Text {
@@ -116,5 +117,70 @@ test "the random worlds' reports have every kind of line, as the model has it" {
     "No complete block",
   ] {
     expect reports.count(text => text.contains(words)) >= 5
+  }
+}
+
+fn span_of(files: Sheets, span: Period) -> Text {
+  given = inputs.read(files, span)
+  span_overview(given, span, spans.build(given, span))
+}
+
+const january = Days { first: 61, last: 91 }
+
+test "a span with no places has just its sums" {
+  expect span_of(sample("N,Ash,2024-02,", "", "N,2024-02,1"), january.period())
+    == "2024-01: registry 0, health 0\n"
+}
+
+test "a span may be the whole calendar" {
+  files = sample("N,Ash,,", "H,Ash,2024-01,2024-01", "N,2024-01,1", "H,2024-01,2024-01,2")
+  expect span_of(files, Period { first: periods.first_day, last: periods.last_day }) == """
+    0000-01 to 9999-12: registry 1 or more, health 2 or more
+    N / H: incomplete; registry 1 or more, health 2 or more
+       registry district N has no return for 0000-01 to 2023-12
+       no health area lists Ash for 0000-01 to 2023-12
+       registry district N has no return for 2024-02 to 9999-12
+       no health area lists Ash for 2024-02 to 9999-12
+
+    """
+}
+
+test "a span gives the largest count exactly, and cuts a long list of areas short" {
+  names = ["A", "B", "C", "D", "E", "F"]
+  districts = names.map(name => "{name},{name},,").join(" ")
+  areas = names.map(name => "H,{name},,").join(" ")
+  registry = names.map(name => "{name},2024-01,0").join(" ")
+  files = sample(districts, areas, registry, "H,2024-01,2024-01,9223372036854775807")
+  expect span_of(files, january.period())
+    .contains("\n1. A, B, C, D and 2 more / H: at least 9,223,372,036,854,775,807 short (100.0%);")
+}
+
+// These seeds are fixed too.
+test "the random worlds' spans have every kind of line, as the model has it" {
+  scale = each(Scale.all)
+  var reports = List<Text>()
+  for seed in 0..400 {
+    (world, span) = (World(u64(seed), scale), Days(u64(seed), scale))
+    printed = span_of(world.sheets, span.period())
+    expect printed == pages.span(world, span, printed)
+    reports.push(printed)
+  }
+
+  for words in [
+    "\n2. ",
+    ": incomplete;",
+    ": incomplete, at least",
+    ": surplus",
+    ": equal",
+    ": unclear",
+    "(none) /",
+    "/ (none)",
+    "has a blank return",
+    "has no return for",
+    "no registry district lists",
+    "no health area lists",
+    "but no villages",
+  ] {
+    expect reports.count(text => text.contains(words)) >= 3
   }
 }
