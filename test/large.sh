@@ -60,3 +60,21 @@ test "$(awk -F, 'NR > 1 { sum += $7 } END { print NR - 1, sum }' out)" = "139999
 
 "$PROGRAM" show in 10001 > out
 expect_line '^Block 10001, 2020-01 to 2020-03: equal (registry 240, health 240)$'
+
+# The late births are short in their quarter, and are made up within the year.
+"$PROGRAM" span in 2016-01 2016-03 > out
+expect_line '^1\. D7 / H28, H29, H30, H31: at least 25 short (20\.8%); registry 95, health 120$'
+"$PROGRAM" span in 2016-01 2016-12 > out
+expect_line '^2016-01 to 2016-12: registry 240,000, health 240,000$'
+test "$(grep -c ': equal; registry 480, health 480$' out)" = 500
+
+"$PROGRAM" places in 2015-01 2024-12 > out
+expect_line '^,equal,D0 | D1,H0 | H1 | H2 | H3 | H4 | H5 | H6 | H7,9600,9600,9600,9600,,,$'
+expect_line '^,incomplete,D9,.*,4760,,4800,4800,,,registry district D9 has no return for 2017-05$'
+test "$(awk -F, 'NR > 1 { r += $5; h += $7 } END { print NR - 1, r, h }' out)" \
+  = "499 2399960 2400000"
+
+# This span holds the days when the villages were founded, so hardly any two are kept together.
+"$PROGRAM" span in 1900-01 2099-12 > out
+expect_line '^1900-01 to 2099-12: registry 2,399,960 or more, health 2,400,000 or more$'
+expect_line '^   no registry district lists V199999 for 1900-01 to 1919-07$'
