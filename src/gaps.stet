@@ -5,8 +5,8 @@ import ./inputs { Inputs }
 import ./periods { Day, Period, Timeline, has_day }
 import ./places { History, Patch }
 import ./terms {
-  counts_patch, ever_counts, has_total, is_counted, is_idle, is_in_doubt, is_listed, is_unplaced,
-  is_partly_unreported, may_hold_others,
+  counts_patch, ever_counts, has_total, is_counted, is_idle, is_in, is_in_doubt, is_listed,
+  is_unplaced, is_partly_unreported, may_hold_others,
 }
 import ./wording { Detail }
 

@@ -2,6 +2,7 @@
 import ./counts { Area, Side }
 import ./periods { Day, Period, Span, Timeline }
 import ./sheets { Mistake, Sheet, Spellings }
+import ./terms { is_in_during }
 
 // The areas of one source that a village has been in.
 pub type History = Timeline<Area>
@@ -30,6 +31,8 @@ pub fn Patch.history(self, side: Side) -> read History {
 
 // The areas of either source that hold the patch on some day of a period. One may be there twice.
 pub fn Patch.areas_in(self, period: Period) -> List<Area> {
+  claim every area: Area { result.has(area) == is_in_during(self, area, period) }
+
   (@registry.spans + @health.spans)
     .filter(stay => stay.period.overlaps(period))
     .map(stay => stay.value)

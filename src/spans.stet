@@ -7,8 +7,12 @@ import ./counts { Area, Return, Side }
 import ./gaps { Gap }
 import ./inputs { Inputs }
 import ./periods { Period }
+import ./places { Patch }
 import ./ranges { Range, Ranges }
-import ./span_gaps
+import ./span_gaps { AreaGap }
+import ./terms { is_active, is_in_during, shares_no_village }
+
+part proofs/spans
 
 pub data Place {
   span: Period,
@@ -44,43 +48,193 @@ pub fn Place.area_names(self, side: Side) -> List<Text> {
 
 // The inputs have to have been read for this span.
 pub fn build(inputs: Inputs, span: Period) -> List<Place> {
-  meeting = inputs.returns.filter(filed => filed.period.overlaps(span))
-  held = inputs.patches.map(patch => patch.areas_in(span))
-  place_of = label_areas(areas_of(held, meeting), held)
-  returns = meeting.group_by(filed => place_of[filed.area])
-  missing = span_gaps.find(inputs, span).group_by(found => place_of[found.area])
+  // Each area with a village or a return on a day of the span is in exactly one place.
+  claim every area: Area {
+    is_active(area, inputs.returns, inputs.patches, span)
+      == any place in result { place.areas.has(area) }
+  }
 
-  var places = List<Place>()
-  for label, areas in place_of.keys().group_by(area => place_of[area]) {
-    places.push(Place {
-      span,
-      areas,
-      returns: returns.get(label) else [],
-      gaps: (missing.get(label) else []).map(found => found.gap),
-    })
+  claim every j in 0..result.size {
+    every i in 0..j {
+      every area in result[i].areas { not result[j].areas.has(area) }
+    }
+  }
+
+  // Two areas that hold the same village are in one place.
+  claim every place in result { shares_no_village(place.areas, inputs.patches, span) }
+
+  // Nothing else joins them: no place is empty, or could be cut without parting two such areas.
+  claim every place in result {
+    place.areas.size > 0 and every group: List<Area> {
+      if shares_no_village(group, inputs.patches, span) {
+        every area in place.areas { group.has(area) == group.has(place.areas[0]) }
+      }
+    }
+  }
+
+  // A place has just its areas' returns that meet the span, whole.
+  claim every place in result {
+    place.span == span and place.returns == returns_of(place.areas, inputs.returns, span)
+  }
+
+  meeting = inputs.returns.filter(filed => filed.period.overlaps(span))
+  place_of = label_areas(inputs.patches, meeting, span)
+  places = gather(place_of, meeting, span_gaps.find(inputs, span), span)
+  prove every place in places {
+    place.returns == returns_of(place.areas, inputs.returns, span)
+  } by {
+    filters_combine(place.areas, inputs.returns, span)
   }
 
   places
 }
 
-// Each area that holds a village or has a return, once. `held` has the areas of each patch.
-fn areas_of(held: [List<Area>], returns: [Return]) -> Set<Area> {
-  var areas = Set<Area>()
-  for each in held { areas.extend(each) }
-  for filed in returns { areas.add(filed.area) }
-  areas
-}
-
-// Gives two areas the same label if a chain of shared villages joins them.
-fn label_areas(areas: Set<Area>, held: [List<Area>]) -> Map<Area, Size> {
-  var numbers = Map<Area, Size>()
-  for area in areas { numbers[area] = numbers.size }
-
-  var joined = graph.UnionFind.new()
-  for sharing in held {
-    for area in sharing { _ = joined.union(numbers[sharing[0]], numbers[area]) }
+// Makes a place for each label, with its areas' returns and gaps.
+fn gather(
+  place_of: Map<Area, Size>,
+  meeting: [Return],
+  missing: [AreaGap],
+  span: Period,
+) -> List<Place> {
+  claim every area: Area {
+    place_of.has(area) == any place in result { place.areas.has(area) }
   }
 
+  claim every place in result { is_gathered(place, place_of, meeting) and place.span == span }
+  claim every j in 0..result.size {
+    every i in 0..j {
+      place_of.get(result[i].areas[0]) != place_of.get(result[j].areas[0])
+    }
+  }
+
+  returns_by_label = meeting.group_by(filed => place_of.get(filed.area))
+  gaps_by_label = missing.group_by(found => place_of.get(found.area))
+  groups = place_of.keys().group_by(area => place_of.get(area)).entry_list()
+  var places = List<Place>()
+  for at, group in groups {
+    invariant places.size == at and every k in 0..at { places[k].areas == groups[k].value }
+    invariant every place in places { is_gathered(place, place_of, meeting) and place.span == span }
+
+    place = Place {
+      span,
+      areas: group.value,
+      returns: returns_by_label.get(group.key) else [],
+      gaps: (gaps_by_label.get(group.key) else []).map(found => found.gap),
+    }
+
+    prove every area: Area { place.areas.has(area) == (place_of.get(area) == group.key) }
+    proof filter_same(
+      meeting,
+      filed => place_of.get(filed.area) == group.key,
+      filed => place.areas.has(filed.area),
+    )
+    places.push(place)
+  }
+
+  places
+}
+
+spec fn returns_of(areas: [Area], all: [Return], span: Period) -> [Return] {
+  all.filter(filed => filed.period.overlaps(span) and areas.has(filed.area))
+}
+
+// Labels each area that holds a village or has one of these returns. Two get the same label if a
+// chain of shared villages joins them.
+fn label_areas(patches: [Patch], meeting: [Return], span: Period) -> Map<Area, Size> {
+  claim every area: Area {
+    result.has(area)
+      == ((any patch in patches { is_in_during(patch, area, span) })
+        or any filed in meeting { filed.area == area })
+  }
+
+  claim keeps_together(result, patches, span)
+  claim is_finest(result, patches, span)
+
+  held = patches.map(patch => patch.areas_in(span))
+  numbers = number_areas(held, meeting)
+  joined = join(held, numbers)
   labels = joined.labels(numbers.size)
-  Map.of(areas.keys(), area => (area, labels[numbers[area]]))
+  var label_of = Map<Area, Size>()
+  for area, number in numbers { label_of[area] = labels[number] }
+
+  prove every area, label in label_of {
+    numbers.get(area) is some(number) and label == joined.smallest_in_set(number)
+  }
+
+  prove every at, patch in patches {
+    every area: Area {
+      if is_in_during(patch, area, span) {
+        held[at].has(area) and label_of.get(area) == label_of.get(held[at][0])
+      }
+    }
+  }
+
+  prove every group: List<Area> {
+    if shares_no_village(group, patches, span) { parts_none(group, held) }
+  }
+
+  prove every one, a in label_of {
+    every other, b in label_of {
+      if a == b { are_joined(joined, one, other, numbers) }
+    }
+  }
+
+  label_of
+}
+
+// Numbers the areas from 0. `held` has those of each patch.
+fn number_areas(held: [List<Area>], meeting: [Return]) -> Map<Area, Size> {
+  claim every area: Area {
+    result.has(area)
+      == ((any sharing in held { sharing.has(area) })
+        or any filed in meeting { filed.area == area })
+  }
+
+  claim is_numbering(result)
+
+  var numbers = Map<Area, Size>()
+  for sharing in held {
+    invariant is_numbering(numbers)
+
+    for area in sharing {
+      invariant is_numbering(numbers)
+
+      _ = numbers.get_or_insert(area, numbers.size)
+    }
+  }
+
+  for filed in meeting {
+    invariant is_numbering(numbers)
+
+    _ = numbers.get_or_insert(filed.area, numbers.size)
+  }
+
+  numbers
+}
+
+// Joins the numbers of each patch's areas.
+fn join(held: [List<Area>], numbers: Map<Area, Size>) -> graph.UnionFind {
+  proved require is_numbering(numbers)
+  proved require every sharing in held {
+    every area in sharing { numbers.has(area) }
+  }
+
+  claim every sharing in held { joins_all(result, sharing, numbers) }
+  claim joins_no_more(result, held, numbers)
+
+  var joined = graph.UnionFind.new()
+  for at, sharing in held {
+    invariant every k in 0..at { joins_all(joined, held[k], numbers) }
+    invariant joins_no_more(joined, held, numbers)
+
+    for i, area in sharing {
+      invariant every k in 0..at { joins_all(joined, held[k], numbers) }
+      invariant joins_no_more(joined, held, numbers)
+      invariant every k in 0..i { are_joined(joined, sharing[0], sharing[k], numbers) }
+
+      _ = joined.union(numbers[sharing[0]], numbers[area])
+    }
+  }
+
+  joined
 }

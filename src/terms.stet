@@ -2,7 +2,7 @@
 // use only the tables and the returns, and nothing that the program works out from them. A patch
 // stands for each of its villages.
 import ./counts { Area, Return, Side }
-import ./periods { Day }
+import ./periods { Day, Period }
 import ./places { History, Patch }
 
 // Whether a return is for this day, and for the area that a village with this history was in then.
@@ -120,5 +120,33 @@ pub spec fn is_listed(patch: Patch, side: Side, day: Int) -> Bool {
   match side {
     :registry => patch.registry.is_set(day)
     :health => patch.health.is_set(day)
+  }
+}
+
+// Whether the tables put a patch in this area on this day.
+pub spec fn is_in(patch: Patch, area: Area, day: Int) -> Bool {
+  patch.registry.holds(area, day) or patch.health.holds(area, day)
+}
+
+pub spec fn is_in_during(patch: Patch, area: Area, span: Period) -> Bool {
+  any day: Day { span.includes(day) and is_in(patch, area, day) }
+}
+
+// Whether an area has a village or a return on a day of the span.
+pub spec fn is_active(area: Area, all: [Return], patches: [Patch], span: Period) -> Bool {
+  (any patch in patches { is_in_during(patch, area, span) })
+    or any filed in all { filed.area == area and filed.period.overlaps(span) }
+}
+
+// Whether a group has each area that holds a village of one of its own during the span.
+pub spec fn shares_no_village(group: [Area], patches: [Patch], span: Period) -> Bool {
+  every patch in patches {
+    every one: Area {
+      every other: Area {
+        if is_in_during(patch, one, span) and is_in_during(patch, other, span) {
+          group.has(one) == group.has(other)
+        }
+      }
+    }
   }
 }

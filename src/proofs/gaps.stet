@@ -79,11 +79,6 @@ proof fn idle_days(filed: Return, lifetime: Timeline<Bool>, stays: [Stay], patch
   }
 }
 
-// Whether the tables put a patch in this area on this day.
-spec fn is_in(patch: Patch, area: Area, day: Int) -> Bool {
-  patch.registry.holds(area, day) or patch.health.holds(area, day)
-}
-
 proof fn covers_show_totals(
   covers: [periods.Span<Cover>],
   all: [Return],

@@ -1,0 +1,87 @@
+// The terms and lemmas by which `build` is proved.
+part of spans
+
+// Whether each area has a number of its own, below their count.
+spec fn is_numbering(numbers: Map<Area, Size>) -> Bool {
+  every area, number in numbers {
+    number < numbers.size and every other, same in numbers { same != number or other == area }
+  }
+}
+
+spec fn are_joined(
+  sets: graph.UnionFind,
+  one: Area,
+  other: Area,
+  numbers: Map<Area, Size>,
+) -> Bool {
+  numbers.get(one) is some(a)
+    and numbers.get(other) is some(b)
+    and sets.smallest_in_set(a) == sets.smallest_in_set(b)
+}
+
+spec fn joins_all(sets: graph.UnionFind, sharing: [Area], numbers: Map<Area, Size>) -> Bool {
+  every area in sharing { are_joined(sets, sharing[0], area, numbers) }
+}
+
+// Whether a group has all or none of each patch's areas.
+spec fn parts_none(group: [Area], held: [List<Area>]) -> Bool {
+  every sharing in held {
+    every area in sharing { group.has(area) == group.has(sharing[0]) }
+  }
+}
+
+// Whether any such group also has all or none of each set.
+spec fn joins_no_more(sets: graph.UnionFind, held: [List<Area>], numbers: Map<Area, Size>) -> Bool {
+  every group: List<Area> {
+    if parts_none(group, held) {
+      every one: Area {
+        every other: Area {
+          if are_joined(sets, one, other, numbers) { group.has(one) == group.has(other) }
+        }
+      }
+    }
+  }
+}
+
+// Whether areas that hold the same village have the same label.
+spec fn keeps_together(labels: Map<Area, Size>, patches: [Patch], span: Period) -> Bool {
+  every patch in patches {
+    every one: Area {
+      every other: Area {
+        if is_in_during(patch, one, span) and is_in_during(patch, other, span) {
+          labels.get(one) == labels.get(other)
+        }
+      }
+    }
+  }
+}
+
+// Whether any group that keeps such areas together also keeps those with the same label.
+spec fn is_finest(labels: Map<Area, Size>, patches: [Patch], span: Period) -> Bool {
+  every group: List<Area> {
+    if shares_no_village(group, patches, span) {
+      every one, a in labels {
+        every other, b in labels {
+          if a == b { group.has(one) == group.has(other) }
+        }
+      }
+    }
+  }
+}
+
+// Whether a place has just the areas with one label, and just their returns.
+spec fn is_gathered(place: Place, labels: Map<Area, Size>, meeting: [Return]) -> Bool {
+  place.areas.size > 0
+    and labels.has(place.areas[0])
+    and (every area: Area {
+      place.areas.has(area) == (labels.get(area) == labels.get(place.areas[0]))
+    })
+    and place.returns == meeting.filter(filed => place.areas.has(filed.area))
+}
+
+proof fn filters_combine(areas: [Area], all: [Return], span: Period) {
+  claim all.filter(filed => filed.period.overlaps(span)).filter(filed => areas.has(filed.area))
+    == returns_of(areas, all, span)
+
+  if all.size > 0 { filters_combine(areas, all[..all.size - 1], span) }
+}
