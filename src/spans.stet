@@ -3,6 +3,7 @@
 // Two areas that hold the same village during the span are in one place, even if they hold it on
 // different days, since a return can't say on which of its days its births fell.
 import graph
+import ./blocks { reported }
 import ./counts { Area, Return, Side }
 import ./gaps { Gap }
 import ./inputs { Inputs }
@@ -25,6 +26,10 @@ pub data Place {
 
 // A return that's partly in the span may have had all of its births there, or none of them.
 pub fn Place.range(self, side: Side) -> Range {
+  claim result.low == reported_inside(@returns, side, @span)
+  claim (result.high is none) == @lacks_births(side)
+  claim if result.high is some(high) { high == reported(@returns, side) }
+
   low = @returns.sum(filed => if filed.period.is_within(@span) {
     filed.births_for(side)
   } else {
@@ -33,6 +38,19 @@ pub fn Place.range(self, side: Side) -> Range {
 
   if @gaps.any(gap => gap.cause.concerns(side)) { return Range { low, high: none } }
   Range { low, high: @returns.sum(filed => filed.births_for(side)) }
+}
+
+// All the births that a source reported in those of these returns that are wholly in the span.
+pub spec fn reported_inside(all: [Return], side: Side, span: Period) -> Int {
+  all.sum(filed => births_inside(filed, side, span))
+}
+
+spec fn births_inside(filed: Return, side: Side, span: Period) -> Int {
+  if filed.area.side == side and span.contains(filed.period) { filed.births else 0 } else { 0 }
+}
+
+pub spec fn Place.lacks_births(self, side: Side) -> Bool {
+  any gap in @gaps { gap.cause.concerns(side) }
 }
 
 pub fn Place.ranges(self) -> Ranges {
@@ -54,11 +72,7 @@ pub fn build(inputs: Inputs, span: Period) -> List<Place> {
       == any place in result { place.areas.has(area) }
   }
 
-  claim every j in 0..result.size {
-    every i in 0..j {
-      every area in result[i].areas { not result[j].areas.has(area) }
-    }
-  }
+  claim are_apart(result)
 
   // Two areas that hold the same village are in one place.
   claim every place in result { shares_no_village(place.areas, inputs.patches, span) }
@@ -77,6 +91,14 @@ pub fn build(inputs: Inputs, span: Period) -> List<Place> {
     place.span == span and place.returns == returns_of(place.areas, inputs.returns, span)
   }
 
+  // Over a span that holds every return, the low ends add up to each source's total.
+  claim if every filed in inputs.returns { span.contains(filed.period) } {
+    every side: Side {
+      result.sum(place => reported_inside(place.returns, side, span))
+        == reported(inputs.returns, side)
+    }
+  }
+
   meeting = inputs.returns.filter(filed => filed.period.overlaps(span))
   place_of = label_areas(inputs.patches, meeting, span)
   places = gather(place_of, meeting, span_gaps.find(inputs, span), span)
@@ -84,6 +106,16 @@ pub fn build(inputs: Inputs, span: Period) -> List<Place> {
     place.returns == returns_of(place.areas, inputs.returns, span)
   } by {
     filters_combine(place.areas, inputs.returns, span)
+  }
+
+  prove if every filed in inputs.returns { span.contains(filed.period) } {
+    every side: Side {
+      places.sum(place => reported_inside(place.returns, side, span))
+        == reported(inputs.returns, side)
+    }
+  } by {
+    low_ends_add_up(places, inputs.returns, :registry, span)
+    low_ends_add_up(places, inputs.returns, :health, span)
   }
 
   places
@@ -132,6 +164,15 @@ fn gather(
   }
 
   places
+}
+
+// Whether no area is in two places.
+spec fn are_apart(places: [Place]) -> Bool {
+  every j in 0..places.size {
+    every i in 0..j {
+      every area in places[i].areas { not places[j].areas.has(area) }
+    }
+  }
 }
 
 spec fn returns_of(areas: [Area], all: [Return], span: Period) -> [Return] {

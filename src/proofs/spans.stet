@@ -85,3 +85,52 @@ proof fn filters_combine(areas: [Area], all: [Return], span: Period) {
 
   if all.size > 0 { filters_combine(areas, all[..all.size - 1], span) }
 }
+
+// Each return's births are added once, by the one place that has its area.
+proof fn low_ends_add_up(places: [Place], all: [Return], side: Side, span: Period) {
+  require are_apart(places)
+  require every place in places { place.returns == returns_of(place.areas, all, span) }
+  require every filed in all {
+    span.contains(filed.period) and any place in places { place.areas.has(filed.area) }
+  }
+
+  claim places.sum(place => reported_inside(place.returns, side, span)) == reported(all, side)
+
+  prove every place in places {
+    reported_inside(place.returns, side, span)
+      == all.sum(filed => share(place, filed.area, births_inside(filed, side, span)))
+  } by {
+    filter_sum(
+      all,
+      filed => filed.period.overlaps(span) and place.areas.has(filed.area),
+      filed => births_inside(filed, side, span),
+    )
+  }
+
+  prove every filed in all {
+    places.sum(place => share(place, filed.area, births_inside(filed, side, span)))
+      == births_inside(filed, side, span)
+  } by {
+    one_share(places, filed.area, births_inside(filed, side, span))
+  }
+
+  sum_by_rows_or_columns(
+    places,
+    all,
+    (place, filed) => share(place, filed.area, births_inside(filed, side, span)),
+    place => reported_inside(place.returns, side, span),
+    filed => births_inside(filed, side, span),
+  )
+}
+
+spec fn share(place: Place, area: Area, births: Int) -> Int {
+  if place.areas.has(area) { births } else { 0 }
+}
+
+proof fn one_share(places: [Place], area: Area, births: Int) {
+  require are_apart(places)
+  claim places.sum(place => share(place, area, births))
+    == if any place in places { place.areas.has(area) } { births } else { 0 }
+
+  if places.size > 0 { one_share(places[..places.size - 1], area, births) }
+}
