@@ -6,7 +6,7 @@ import ./periods { Day, Period, Timeline, has_day }
 import ./places { History, Patch }
 import ./terms {
   counts_patch, ever_counts, has_total, is_counted, is_idle, is_in, is_in_doubt, is_listed,
-  is_unplaced, is_partly_unreported, may_hold_others,
+  is_unplaced, is_unplaced_on, is_partly_unreported, may_hold_others,
 }
 import ./wording { Detail }
 
@@ -174,11 +174,27 @@ pub fn unplaced(inputs: Inputs) -> List<(Size, Gap)> {
     is_unplaced(filed, inputs.patches) == any found in result { found.0 == at }
   }
 
+  claim every found in result {
+    found.0 < inputs.returns.size and found.1.cause is :no_villages(_)
+  }
+
+  claim every at, filed in inputs.returns {
+    every day: Day {
+      is_unplaced_on(filed, inputs.patches, day) == has_gap_on(result, at, day)
+    }
+  }
+
   stays = stays_by_area(inputs.patches)
   lifetimes = lifetimes_of(stays)
   var gaps = List<(Size, Gap)>()
   for at, filed in inputs.returns {
-    invariant every found in gaps { found.0 < at }
+    invariant every found in gaps { found.0 < at and found.1.cause is :no_villages(_) }
+    invariant every k in 0..at {
+      every day: Day {
+        is_unplaced_on(inputs.returns[k], inputs.patches, day) == has_gap_on(gaps, k, day)
+      }
+    }
+
     invariant every k in 0..at {
       is_unplaced(inputs.returns[k], inputs.patches) == any found in gaps { found.0 == k }
     }
@@ -187,7 +203,16 @@ pub fn unplaced(inputs: Inputs) -> List<(Size, Gap)> {
     unknown = unplaced_days(filed, lifetimes, stays, inputs.patches)
     for i, period in unknown {
       invariant gaps.size == before.size + i and gaps[..before.size] == before
-      invariant every k in before.size..gaps.size { gaps[k].0 == at }
+      invariant every k in before.size..gaps.size {
+        gaps[k].0 == at and gaps[k].1.cause is :no_villages(_)
+      }
+
+      invariant every k: Int {
+        every day: Day {
+          has_gap_on(gaps, k, day)
+            == (has_gap_on(before, k, day) or (k == at and has_day(unknown[..i], day)))
+        }
+      }
 
       gaps.push((at, Gap { cause: :no_villages(filed.area), period }))
     }
@@ -198,6 +223,11 @@ pub fn unplaced(inputs: Inputs) -> List<(Size, Gap)> {
   gaps
 }
 
+// Whether one of these gaps is for this day, and for the return at this position.
+pub spec fn has_gap_on(gaps: [(Size, Gap)], at: Int, day: Int) -> Bool {
+  any found in gaps { found.0 == at and found.1.period.includes(day) }
+}
+
 fn unplaced_days(
   filed: Return,
   lifetimes: Map<Area, Timeline<Bool>>,
@@ -206,6 +236,7 @@ fn unplaced_days(
 ) -> List<Period> {
   proved require has_all_stays(stays, patches, patches.size) and are_lifetimes(lifetimes, stays)
   claim (result.size > 0) == is_unplaced(filed, patches)
+  claim every day: Day { has_day(result, day) == is_unplaced_on(filed, patches, day) }
 
   lifetime = lifetimes.get(filed.area) else return [filed.period]
   idle = lifetime.holes(filed.period)

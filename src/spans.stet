@@ -11,7 +11,7 @@ import ./periods { Period }
 import ./places { Patch }
 import ./ranges { Range, Ranges }
 import ./span_gaps { AreaGap }
-import ./terms { is_active, is_in_during, shares_no_village }
+import ./terms { is_active, is_in_during, leaves_open, shares_no_village }
 
 part proofs/spans
 
@@ -91,6 +91,15 @@ pub fn build(inputs: Inputs, span: Period) -> List<Place> {
     place.span == span and place.returns == returns_of(place.areas, inputs.returns, span)
   }
 
+  // A source has no high end for the reasons that the rules give, and only then.
+  claim every place in result {
+    every side: Side {
+      place.lacks_births(side) == any area in place.areas {
+        leaves_open(area, side, inputs.returns, inputs.patches, span)
+      }
+    }
+  }
+
   // Over a span that holds every return, the low ends add up to each source's total.
   claim if every filed in inputs.returns { span.contains(filed.period) } {
     every side: Side {
@@ -139,6 +148,8 @@ fn gather(
     }
   }
 
+  claim every place in result { has_its_gaps(place, missing) }
+
   returns_by_label = meeting.group_by(filed => place_of.get(filed.area))
   gaps_by_label = missing.group_by(found => place_of.get(found.area))
   groups = place_of.keys().group_by(area => place_of.get(area)).entry_list()
@@ -146,6 +157,7 @@ fn gather(
   for at, group in groups {
     invariant places.size == at and every k in 0..at { places[k].areas == groups[k].value }
     invariant every place in places { is_gathered(place, place_of, meeting) and place.span == span }
+    invariant every place in places { has_its_gaps(place, missing) }
 
     place = Place {
       span,
@@ -160,6 +172,7 @@ fn gather(
       filed => place_of.get(filed.area) == group.key,
       filed => place.areas.has(filed.area),
     )
+    prove has_its_gaps(place, missing)
     places.push(place)
   }
 

@@ -107,6 +107,14 @@ pub spec fn is_unplaced(filed: Return, patches: [Patch]) -> Bool {
   }
 }
 
+// Whether this is one of the days that make it so.
+pub spec fn is_unplaced_on(filed: Return, patches: [Patch], day: Int) -> Bool {
+  is_idle(filed, patches, day)
+    and ((every patch in patches { not ever_counts(filed, patch) }) or any patch in patches {
+      ever_counts(filed, patch) and not is_listed(patch, filed.area.side, day)
+    })
+}
+
 pub spec fn ever_counts(filed: Return, patch: Patch) -> Bool {
   any day: Day { counts_patch(filed, patch, day) }
 }
@@ -148,5 +156,47 @@ pub spec fn shares_no_village(group: [Area], patches: [Patch], span: Period) -> 
         }
       }
     }
+  }
+}
+
+// Whether, on a day of the span, this area leaves a source with no high end.
+pub spec fn leaves_open(
+  area: Area,
+  side: Side,
+  all: [Return],
+  patches: [Patch],
+  span: Period,
+) -> Bool {
+  (area.side == side and has_blank(all, area, span))
+    or (any patch in patches { lacks_a_row(patch, area, side, all, span) })
+    or has_unplaced(all, area, patches, span)
+}
+
+pub spec fn has_blank(all: [Return], area: Area, span: Period) -> Bool {
+  any filed in all {
+    filed.area == area and filed.births is none and filed.period.overlaps(span)
+  }
+}
+
+// Whether, on a day of the span when a patch is in this area, a source doesn't list the patch, or
+// the area is that source's and has no return.
+pub spec fn lacks_a_row(patch: Patch, area: Area, side: Side, all: [Return], span: Period) -> Bool {
+  any day: Day {
+    span.includes(day)
+      and is_in(patch, area, day)
+      and (not is_listed(patch, side, day) or (area.side == side and not has_row(all, area, day)))
+  }
+}
+
+// Whether an area has a return for this day, even a blank one.
+pub spec fn has_row(all: [Return], area: Area, day: Int) -> Bool {
+  any filed in all { filed.area == area and filed.period.includes(day) }
+}
+
+// Whether an area "has a return but no villages" for a day of the span.
+pub spec fn has_unplaced(all: [Return], area: Area, patches: [Patch], span: Period) -> Bool {
+  any filed in all {
+    filed.area == area
+      and any day: Day { span.includes(day) and is_unplaced_on(filed, patches, day) }
   }
 }

@@ -79,6 +79,12 @@ spec fn is_gathered(place: Place, labels: Map<Area, Size>, meeting: [Return]) ->
     and place.returns == meeting.filter(filed => place.areas.has(filed.area))
 }
 
+spec fn has_its_gaps(place: Place, missing: [AreaGap]) -> Bool {
+  every side: Side {
+    place.lacks_births(side) == any area in place.areas { span_gaps.has_gap(missing, area, side) }
+  }
+}
+
 proof fn filters_combine(areas: [Area], all: [Return], span: Period) {
   claim all.filter(filed => filed.period.overlaps(span)).filter(filed => areas.has(filed.area))
     == returns_of(areas, all, span)
