@@ -188,7 +188,7 @@ spec fn are_apart(places: [Place]) -> Bool {
   }
 }
 
-spec fn returns_of(areas: [Area], all: [Return], span: Period) -> [Return] {
+pub spec fn returns_of(areas: [Area], all: [Return], span: Period) -> [Return] {
   all.filter(filed => filed.period.overlaps(span) and areas.has(filed.area))
 }
 
