@@ -21,6 +21,9 @@ pub fn Range.words(self) -> Text {
 pub data Ranges { registry: Range = Range {}, health: Range = Range {} }
 
 pub fn total(all: [Ranges]) -> Ranges {
+  claim result.registry.low == all.sum(each => each.registry.low)
+  claim result.health.low == all.sum(each => each.health.low)
+
   var sum = Ranges {}
   for each in all {
     sum = Ranges {

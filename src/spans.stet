@@ -54,6 +54,8 @@ pub spec fn Place.lacks_births(self, side: Side) -> Bool {
 }
 
 pub fn Place.ranges(self) -> Ranges {
+  claim result.registry == @range(:registry) and result.health == @range(:health)
+
   Ranges { registry: @range(:registry), health: @range(:health) }
 }
 

@@ -1,5 +1,6 @@
 // The order in which places are listed, and their ranks.
 import unicode
+import ./blocks
 import ./spans { Place }
 
 // `place` is a position in the list of places, and the first rank is 1.
@@ -7,6 +8,25 @@ pub data Standing { place: Size, rank: Int? }
 
 // The largest least shortfall comes first. Ties go by name, and then so do the places with no rank.
 pub fn rank(all: [Place]) -> List<Standing> {
+  // Each place is listed once.
+  claim result.size == all.size and every at in 0..all.size {
+    any standing in result { standing.place == at }
+  }
+
+  // Just the complete places that are sure to be short are ranked, so an incomplete one never is.
+  claim every i, standing in result {
+    standing.place < all.size
+      and if is_short(all[standing.place]) { standing.rank == i + 1 } else { standing.rank is none }
+  }
+
+  // They come first, and the largest least shortfall first of all.
+  claim every i in 1..result.size {
+    if result[i].rank is not none {
+      result[i - 1].rank is not none
+        and margin(all[result[i - 1].place]) >= margin(all[result[i].place])
+    }
+  }
+
   shortfalls = all.map(place => ranked_shortfall(place))
   names = all.map(place => first_name(place))
   order = List.filled_by(all.size, at => at).sorted_by(at => (-(shortfalls[at] else 0), names[at]))
@@ -16,8 +36,24 @@ pub fn rank(all: [Place]) -> List<Standing> {
   })
 }
 
+spec fn is_short(place: Place) -> Bool {
+  not place.lacks_births(:registry) and not place.lacks_births(:health) and margin(place) > 0
+}
+
+// The health service's low end, less all that the registry reported.
+spec fn margin(place: Place) -> Int {
+  spans.reported_inside(place.returns, :health, place.span)
+    - blocks.reported(place.returns, :registry)
+}
+
 // An incomplete place may have a least shortfall too, but isn't ranked by it.
 fn ranked_shortfall(place: Place) -> Int? {
+  claim if is_short(place) {
+    result is some(births) and births == margin(place)
+  } else {
+    result is none
+  }
+
   both = place.ranges()
   if both.status() is :shortfall { both.least_shortfall() } else { none }
 }
