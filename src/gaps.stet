@@ -189,11 +189,6 @@ pub fn unplaced(inputs: Inputs) -> List<(Size, Gap)> {
   var gaps = List<(Size, Gap)>()
   for at, filed in inputs.returns {
     invariant every found in gaps { found.0 < at and found.1.cause is :no_villages(_) }
-    invariant every k in 0..at {
-      every day: Day {
-        is_unplaced_on(inputs.returns[k], inputs.patches, day) == has_gap_on(gaps, k, day)
-      }
-    }
 
     invariant every k in 0..at {
       is_unplaced(inputs.returns[k], inputs.patches) == any found in gaps { found.0 == k }

@@ -35,13 +35,7 @@ fn blanks(all: [Return], span: Period) -> List<AreaGap> {
   }
 
   var found = List<AreaGap>()
-  for at, filed in all {
-    invariant every area: Area {
-      every side: Side {
-        has_gap(found, area, side) == (area.side == side and has_blank(all[..at], area, span))
-      }
-    }
-
+  for filed in all {
     if filed.births is none and filed.period.shared_with(span) is some(period) {
       found.push(AreaGap { area: filed.area, gap: Gap { cause: :left_blank(filed.area), period } })
     }
@@ -64,17 +58,7 @@ fn absences(inputs: Inputs, span: Period) -> List<AreaGap> {
 
   filed = DaysFiled(inputs.returns)
   var found = List<AreaGap>()
-  for at, patch in inputs.patches {
-    invariant every area: Area {
-      every side: Side {
-        has_gap(found, area, side) == (any k in 0..at {
-          lacks_a_row(inputs.patches[k], area, side, inputs.returns, span)
-        })
-      }
-    }
-
-    found.append(absences_of(patch, at, span, filed))
-  }
+  for at, patch in inputs.patches { found.append(absences_of(patch, at, span, filed)) }
 
   found
 }

@@ -229,12 +229,6 @@ fn label_areas(patches: [Patch], meeting: [Return], span: Period) -> Map<Area, S
     if shares_no_village(group, patches, span) { parts_none(group, held) }
   }
 
-  prove every one, a in label_of {
-    every other, b in label_of {
-      if a == b { are_joined(joined, one, other, numbers) }
-    }
-  }
-
   label_of
 }
 
@@ -250,20 +244,10 @@ fn number_areas(held: [List<Area>], meeting: [Return]) -> Map<Area, Size> {
 
   var numbers = Map<Area, Size>()
   for sharing in held {
-    invariant is_numbering(numbers)
-
-    for area in sharing {
-      invariant is_numbering(numbers)
-
-      _ = numbers.get_or_insert(area, numbers.size)
-    }
+    for area in sharing { _ = numbers.get_or_insert(area, numbers.size) }
   }
 
-  for filed in meeting {
-    invariant is_numbering(numbers)
-
-    _ = numbers.get_or_insert(filed.area, numbers.size)
-  }
+  for filed in meeting { _ = numbers.get_or_insert(filed.area, numbers.size) }
 
   numbers
 }
@@ -280,7 +264,6 @@ fn join(held: [List<Area>], numbers: Map<Area, Size>) -> graph.UnionFind {
 
   var joined = graph.UnionFind.new()
   for at, sharing in held {
-    invariant every k in 0..at { joins_all(joined, held[k], numbers) }
     invariant joins_no_more(joined, held, numbers)
 
     for i, area in sharing {

@@ -110,11 +110,6 @@ proof fn add_by_birth(group: [Return], births: [Birth], side: Side, period: Peri
   claim group.sum(filed => counted_inside(filed, births, side, period))
     == births.sum(birth => times_counted(birth, group, side, period))
 
-  prove every filed in group {
-    counted_inside(filed, births, side, period)
-      == births.sum(birth => tally(filed, birth, side, period))
-  }
-
   sum_by_rows_or_columns(
     group,
     births,
@@ -152,7 +147,6 @@ proof fn is_above_low_end(place: Place, all: [Return], side: Side, births: [Birt
     <= true_total(births, place.areas, place.span)
 
   span = place.span
-  none_repeat(place.areas, all, span)
   add_by_birth(place.returns, births, side, span)
   prove every birth in births {
     times_counted(birth, place.returns, side, span) <= Int(is_born_in(birth, place.areas, span))
@@ -162,13 +156,6 @@ proof fn is_above_low_end(place: Place, all: [Return], side: Side, births: [Birt
 
   prove spans.reported_inside(place.returns, side, span)
     <= place.returns.sum(filed => counted_inside(filed, births, side, span))
-}
-
-proof fn none_repeat(areas: [Area], all: [Return], span: Period) {
-  require has_no_repeat(all)
-  claim has_no_repeat(spans.returns_of(areas, all, span))
-
-  if all.size > 0 { none_repeat(areas, all[..all.size - 1], span) }
 }
 
 proof fn is_below_high_end(
@@ -188,21 +175,16 @@ proof fn is_below_high_end(
   span = place.span
   always = Period { first: periods.first_day, last: periods.last_day }
   if every area in place.areas { not leaves_open(area, side, all, patches, span) } {
-    none_repeat(place.areas, all, span)
     add_by_birth(place.returns, births, side, always)
     prove every birth in births {
       Int(is_born_in(birth, place.areas, span)) <= times_counted(birth, place.returns, side, always)
     } by {
-      counted_once(birth, place.returns, side, always)
       is_counted_in(birth, place.areas, all, patches, side, span)
     }
 
     prove every filed in place.returns {
       if filed.area.side == side { filed.births is not none }
     }
-
-    prove blocks.reported(place.returns, side)
-      == place.returns.sum(filed => counted_inside(filed, births, side, always))
   }
 }
 
@@ -225,9 +207,9 @@ proof fn is_counted_in(
   }
 
   if is_born_in(birth, areas, span) {
-    prove every area in areas { not lacks_a_row(birth.patch, area, side, all, span) }
     prove is_listed(birth.patch, side, birth.day)
-    prove any area: Area { area.side == side and is_in(birth.patch, area, birth.day) }
+
+    // Whichever source's area put the birth in the place, the other's shares its village.
     prove every area: Area {
       if is_in(birth.patch, area, birth.day) {
         is_in_during(birth.patch, area, span) and areas.has(area)

@@ -102,17 +102,6 @@ proof fn low_ends_add_up(places: [Place], all: [Return], side: Side, span: Perio
 
   claim places.sum(place => reported_inside(place.returns, side, span)) == reported(all, side)
 
-  prove every place in places {
-    reported_inside(place.returns, side, span)
-      == all.sum(filed => share(place, filed.area, births_inside(filed, side, span)))
-  } by {
-    filter_sum(
-      all,
-      filed => filed.period.overlaps(span) and place.areas.has(filed.area),
-      filed => births_inside(filed, side, span),
-    )
-  }
-
   prove every filed in all {
     places.sum(place => share(place, filed.area, births_inside(filed, side, span)))
       == births_inside(filed, side, span)
