@@ -73,9 +73,10 @@ None.
   them, as in `\x1b`. Names are matched as the files have them, so two may print alike.
 - `span` and `places` check FROM and TO before they read any file. A month means its first day as
   FROM, and its last as TO.
-- A place's first district is the first of its names in any case of letters, though its list puts
-  capitals first, as the report's lists do. The same goes for health areas.
+- A place's first district is the first in the alphabet, whatever its case, though its list of names
+  puts capitals first, as the report's lists do. The same goes for health areas.
 - An area that has a return in the span, and no village then, is a place by itself. It's incomplete
   only if that return is blank, or "has a return but no villages" on a day of the span.
 - A place's reasons are cut to the span, and then ordered by their first days. Unlisted villages
-  share a line if both tables keep them together throughout the returns and the span, and between.
+  share a line if both tables keep them together from the first day of the span or of any return
+  to the last.

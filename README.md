@@ -3,7 +3,8 @@
 `birth-totals` compares a national registry's birth counts with the health service's, although the
 two count by different areas and periods. It builds the smallest blocks of place and time that both
 cover completely, ranks the blocks where the registry falls short, and points out neighboring
-surpluses that may hold the missing births. It never divides a total by estimate.
+surpluses that may hold the missing births. It can also compare each place over a year, or any
+other span, by exact ranges. It never divides a total by estimate.
 
 ## Running it
 
@@ -13,6 +14,9 @@ surpluses that may hold the missing births. It never divides a total by estimate
     out/birth-totals show example 2      # the villages and returns of block 2
     out/birth-totals blocks example      # every block, as CSV
     out/birth-totals returns example     # every count with its block, as CSV
+
+    out/birth-totals span example 2024-01 2024-06     # each place's least shortfall over a span
+    out/birth-totals places example 2024-01 2024-06   # the same places, as CSV
 
 The report on the folder example/ begins:
 
@@ -45,7 +49,8 @@ It exits with 0 whatever it finds, with 1 for a mistake in a file, with 2 for a 
 or a file that can't be read, and with 3 if its output couldn't be written. Ten years of 600,000
 villages, with 3 million weekly returns, took about 8 seconds and 1 GB. Villages that move
 or are first listed during those years cost more: with 60,000 that did so on scattered days, a
-country a tenth that size took as much.
+country a tenth that size took as much. `span` and `places` took no longer than `report`, and as
+much memory, or 1.8 GB for a span that held the scattered days when all those villages were founded.
 
 ## The input
 
@@ -83,6 +88,56 @@ Hill on 1 March, and Hill alone reported the quarter. Its block isn't compared, 
 If both areas file, even a 0, their table is trusted. A shortfall or a surplus can then be false, if
 the agency counted by other boundaries than its table gives.
 
+## Comparing places over a span
+
+`span FOLDER FROM TO` adds up each place's returns over a span, so lateness within it cancels out,
+and the two sources' periods needn't end together. FROM and TO are dates or months, and both are
+included. They may reach beyond the returns, which then count as missing. A bad one, or FROM after
+TO, exits with 2. For the example's six months, it prints:
+
+    2024-01 to 2024-06: registry 621 or more, health 653
+    1. Northfold, Southmoor / Hill Clinic, Lake Clinic, Moor Clinic: at least 8 short (1.9%); registry 418, health 426
+    Eastvale / Vale Hospital: incomplete; registry 105 or more, health 137
+       registry district Eastvale has no return for 2024-05
+    Westmere / Mere Clinic: surplus; registry 98, health 90
+
+The first line has the sums of all the ranges. **An incomplete place is never ranked, and may be
+shorter than any that is.** So read the incomplete places too, and don't take the first place for
+the worst.
+
+Two areas, of either source, are in one *place* if they hold the same village during the span, even
+on different days. Nothing else joins them. Each area with a village or a return on a day of the
+span is in exactly one place.
+
+Each source has a *range* of births in each place, such as `90`, `100 to 130` or `50 or more`. A
+return that's wholly inside the span adds to both ends, and one that's partly inside adds to the
+high end alone. A source has no high end if, on a day of the span, one of its areas in the place has
+a blank return, or has a village and no return, or its table lacks a village that the other lists.
+Neither has one if an area "has a return but no villages" for such a day. Doubt plays no part.
+
+The *least shortfall* is the health service's low end less the registry's high end, if there is one
+and the result is above 0. Its percentage is of that low end. A place's status is the first that
+fits:
+
+| Status | Meaning |
+|-|-|
+| incomplete | A high end is lacking. The place gives all its reasons, and any least shortfall. |
+| shortfall | It has a least shortfall. Only these are ranked, the largest first. |
+| surplus | The registry's low end is above the health service's high end. |
+| equal | All four ends are the same. |
+| unclear | The ranges overlap. A span that cuts through fewer returns may tell more. |
+
+Ties, and then all the other places, go by their first district's name, whatever its case. Those
+without a district come last, by health area.
+
+`places FOLDER FROM TO` gives the same places in the same order, with no row of sums, and leaves
+blank whatever a place lacks. Lists are separated by ` | `, and its heading is:
+
+    rank,status,registry_districts,health_areas,registry_low,registry_high,health_low,health_high,least_shortfall,least_percent,missing
+
+The ranges trust the tables, as blocks do. They also go by the day that each source files a birth
+under, so births that are registered after the span ends still show as a shortfall.
+
 ## What's proved, and what's tested
 
 Proved, for every input that has been read:
@@ -100,20 +155,35 @@ Proved, for every input that has been read:
 - A surplus that's pointed out is the exact surplus of a complete block, and is pointed out only for
   a ranked block.
 
+And for every span:
+- The places are just as described above. Each has its areas' returns that meet the span, whole, so
+  each such return is in exactly one place.
+- A range's ends are the sums described above, and a high end is lacking for just the reasons given.
+  Over a span that holds every return, the low ends add up to each source's total.
+- If a source's totals for a place count just the births that its table gives them, its true total
+  for the span is in its range, however those births fell among the days, and whatever the missing
+  returns hold. This is in src/true_totals.stet.
+- A least shortfall is never overstated, and a surplus or an equality holds, for any true totals in
+  the ranges.
+- Every place is listed once. Just those that are complete and have a least shortfall are ranked,
+  largest first and ahead of the rest. So an incomplete place never is.
+
 In these rules, a return counts the villages that its table puts in its area, for just the days that
-it does. src/terms.stet has the definitions, for the claims on `build` in src/blocks.stet.
+it does. src/terms.stet has the definitions, for the claims on `build` in src/blocks.stet and
+src/spans.stet.
 
 Three of the steps that prepare the input are proved too:
 - Merging a village's rows keeps it in just the areas that they list, on just those days, and
   refuses them only if they put it in two areas at once.
 - Grouping the villages that were kept together loses none, and changes no one's areas from the
-  first return to the last.
+  first return to the last, or over any further days that it's asked to keep.
 - The check for two returns of one area on one day fails if there are any, and only then.
 
 The proofs stop at both ends: they don't cover turning a file's text into rows, matching names,
-passing each step's result to the next, or printing. They cover runs that finish, and don't rule out
-a crash. As it runs, the program checks that no sum overflows and that no timeline gets two values
-for a day, and would stop rather than go on.
+reading FROM and TO, asking for the tables on the span's days, passing each step's result to the
+next, or printing. They cover runs that finish, and don't rule out a crash. As it runs, the program
+checks that no sum overflows and that no timeline gets two values for a day, and would stop rather
+than go on.
 
 Only tested, against a day-by-day model on random countries:
 - That exactly the neighboring surpluses are pointed out, each with a true reason and with the
@@ -124,13 +194,17 @@ Only tested, against a day-by-day model on random countries:
   its villages' births for days that their other area left out.
 - The blocks' numbers, their lists of villages, the order of equal shortfalls, and the summary's
   other rows.
-- All else that the four commands print, apart from the tables' padding and the CSV heading of
-  `blocks`, which examples check.
+- The reasons that a place gives, the order of places by name, and that a place isn't called unclear
+  when it's over or equal.
+- That no place is short or over if no birth is lost, in the same sense as for blocks.
+- All else that the commands print, apart from the tables' padding, the CSV headings of `blocks` and
+  `places`, and the order of a place's reasons that begin on one day, which examples check.
 
 Those countries have five villages and up to four areas in each source. They last eight days, or
 four months of monthly, quarterly and weekly returns, and their tables have blank ends, months and
-repeated rows. Random input also tests extra and repeated columns, each way of giving a return's
-period, and that no command prints a name's control characters. Mistakes in the files, long lists
-and odd names are tested by examples and by damaged files, and size by a large made-up country.
+repeated rows. Their spans cut through the returns, hold them all or miss them all. Random input
+also tests extra and repeated columns, each way of giving a return's period, and that no command
+prints a name's control characters. Mistakes in the files, long lists and odd names are tested by
+examples and by damaged files, and size by a large made-up country.
 
 NOTES.md has the rules that apply where SPEC.md is silent.
