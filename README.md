@@ -49,8 +49,9 @@ It exits with 0 whatever it finds, with 1 for a mistake in a file, with 2 for a 
 or a file that can't be read, and with 3 if its output couldn't be written. Ten years of 600,000
 villages, with 3 million weekly returns, took about 8 seconds and 1 GB. Villages that move
 or are first listed during those years cost more: with 60,000 that did so on scattered days, a
-country a tenth that size took as much. `span` and `places` took no longer than `report`, and as
-much memory, or 1.8 GB for a span that held the scattered days when all those villages were founded.
+country a tenth that size took as much. On the 600,000 villages, `span` and `places` take about as
+long as `report`, and up to 1.2 GB. A span back to the scattered days when each village was founded
+took 2.4 GB.
 
 ## The input
 
