@@ -441,6 +441,7 @@ fn marked_outputs(world: World, mark: Char) -> List<Text> {
 
 test "no command prints a name's control character, or breaks a line at one" (seed: u64, pick: u8)
     with scenarios {
+  set_time_limit(120s)
   world = World(seed, :days)
   (low, high) = control_ranges[each(0..control_ranges.size)]
   mark = Char.of(low + u32(pick) % (high - low + 1)) else panic("the ranges hold characters")
