@@ -1,7 +1,13 @@
 # Notes
 
 ## Open questions about the spec
-None.
+- What should `--district` give for a district that shares its place with others? The ticket asks
+  for "its returns, set against those of the health areas that hold its villages". But if one of
+  those areas also holds another district's village, its total can't be divided (rule 1), and to set
+  it against one district would overstate the shortfall (rule 10). Say that North and South each
+  register 50 births, and Hill counts the same 100: North would be 50 short. Only the whole place
+  has a rank in the country, too. So for now such a district gets its whole place, with the other
+  districts' names and returns in it.
 
 ## Rules that must always hold
 1. No reported total is ever divided. Each count is in exactly one block, whole.
@@ -22,6 +28,8 @@ None.
 11. Each return that meets a span is in exactly one place, whole. Over a span that holds every
     return, the low ends add up to each source's total.
 12. An incomplete place is never ranked.
+13. `span` and `places` give a district the same figures, status and rank: those that its place has
+    in the whole country. `--district` only leaves out the other places' lines.
 
 ## Other rules
 - A shortfall is the registry having fewer births than the health service. The reverse is a surplus.
@@ -80,3 +88,6 @@ None.
 - A place's reasons are cut to the span, and then ordered by their first days. Unlisted villages
   share a line if both tables keep them together from the first day of the span or of any return
   to the last.
+- With `--district`, `span` still gives four names of a long list and counts the rest, even if the
+  district that was asked for is among the rest. `places` gives them all.
+- A blank NAME is no district's name. If `--district` is given twice, the last one counts.
