@@ -1,6 +1,7 @@
 // The order in which places are listed, and their ranks.
 import unicode
 import ./blocks
+import ./counts { Area }
 import ./spans { Place }
 
 // `place` is a position in the list of places, and the first rank is 1.
@@ -34,6 +35,17 @@ pub fn rank(all: [Place]) -> List<Standing> {
     place: order[i],
     rank: if shortfalls[order[i]] is none { none } else { i + 1 },
   })
+}
+
+// The standing that a district's place has in the whole country. The place is kept whole, since a
+// health area's total may hold other districts' births too, which would pass for a shortfall.
+pub fn of_district(all: [Place], name: Str) -> Standing? {
+  key = unicode.name_key(name)
+  rank(all).first_where(standing => all[standing.place].areas.any(area => is_district(area, key)))
+}
+
+fn is_district(area: Area, key: Str) -> Bool {
+  area.side is :registry and unicode.name_key(area.name) == key
 }
 
 spec fn is_short(place: Place) -> Bool {

@@ -8,11 +8,13 @@ const january = Days { first: 61, last: 91 }
 // Each place as its rank and its areas.
 fn listed(files: Sheets) -> List<Text> {
   all = spans.build(inputs.read(files, january.period()), january.period())
-  rank(all).map(standing => {
-    place = all[standing.place]
-    names = place.area_names(:registry) + place.area_names(:health)
-    "{standing.rank else 0} {names.join("+")}"
-  })
+  rank(all).map(standing => outline(standing, all))
+}
+
+fn outline(standing: Standing, all: [Place]) -> Text {
+  place = all[standing.place]
+  names = place.area_names(:registry) + place.area_names(:health)
+  "{standing.rank else 0} {names.join("+")}"
 }
 
 test "an incomplete place isn't ranked, even if it's the shortest" {
@@ -52,4 +54,39 @@ test "the order and the ranks match the model's" (seed: u64) {
   })
 
   expect found == span_model.in_order(world, span).map(((at, region)) => (at, region.areas))
+}
+
+fn looked_up(files: Sheets, name: Str) -> Text? {
+  all = spans.build(inputs.read(files, january.period()), january.period())
+  of_district(all, name).map(standing => outline(standing, all))
+}
+
+test "a district has its whole place, and that place's rank in the country" {
+  files = sample(
+    "A,Ash,, B,Elm,, C,Fir,, D,Oak,,",
+    "H,Ash,, J,Elm,, J,Fir,, K,Oak,,",
+    "A,2024-01,1 B,2024-01,1 C,2024-01,1 D,2024-01,1",
+    "H,2024-01,2024-01,9 J,2024-01,2024-01,3 K,2024-01,2024-01,1",
+  )
+
+  expect looked_up(files, "A") == "1 A+H"
+  expect looked_up(files, each("B", "C")) == "2 B+C+J"
+  expect looked_up(files, "D") == "0 D+K"
+}
+
+test "a district is found by its whole name, as names in the files are matched" {
+  files = sample("Évry,Ash,, Évry-Sud,Elm,,", "Hill,Ash,, évry,Elm,,")
+  expect looked_up(files, each("Évry", "éVRY", " Évry\u{a0}", "E\u{301}vry")) == "0 Évry+Hill"
+  expect looked_up(files, each("Evry", "Év", "Sud", "Év ry", "Hill", "Ash", "", " ")) is none
+}
+
+test "a district needs a village or a return on a day of the span, and either will do" {
+  files = sample(
+    "Old,Ash,,2023-12 New,Elm,2024-02, Brief,Fir,2024-01-31,2024-01-31",
+    "",
+    "Old,2023-12,1 New,2024-02,1 Ghost,2024-01,",
+  )
+
+  expect looked_up(files, each("Old", "New")) is none
+  expect looked_up(files, "Brief") == "0 Brief" and looked_up(files, "Ghost") == "0 Ghost"
 }
