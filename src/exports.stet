@@ -7,7 +7,7 @@ import ./inputs { Inputs }
 import ./leads { Lead }
 import ./periods
 import ./spans { Place }
-import ./standings
+import ./standings { Standing }
 import ./wording
 
 // One row for each block. An incomplete one has no difference, so that nobody can sort by it.
@@ -69,12 +69,12 @@ pub fn return_rows(all: [Block]) -> Text {
   out.take_text()
 }
 
-// One row for each place, the ranked ones first.
-pub fn place_rows(given: Inputs, all: [Place]) -> Text {
+// One row for each place that's listed.
+pub fn place_rows(given: Inputs, all: [Place], listed: [Standing]) -> Text {
   var out = writer(
     "rank,status,registry_districts,health_areas,registry_low,registry_high,health_low,health_high,least_shortfall,least_percent,missing"
   )
-  for standing in standings.rank(all) {
+  for standing in listed {
     place = all[standing.place]
     both = place.ranges()
     least = both.least_shortfall()

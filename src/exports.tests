@@ -18,7 +18,8 @@ test "a place's names can't run as a formula, and only its unlisted villages are
   registry = names.map(name => "={name},2024-01,1000").join(" ")
   span = periods.parse("2024-01") else panic("that's a month")
   given = inputs.read(sample(districts, areas, registry, "H,2024-01,2024-01,7"), span)
-  row = csv.rows(place_rows(given, spans.build(given, span)), ',')[1]
+  all = spans.build(given, span)
+  row = csv.rows(place_rows(given, all, standings.rank(all)), ',')[1]
   expect row[2] == "'=A | =B | =C | =D | =E" and row[4] == "5000"
   expect row[10] == "no registry district lists NewA, NewB, NewC, NewD and 1 more for 2024-01"
 }

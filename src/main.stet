@@ -9,6 +9,7 @@ import ./periods { Period }
 import ./report
 import ./sheets { Mistake, Sheet }
 import ./spans { Place }
+import ./standings { Standing }
 
 // Compares the registry's and the health service's birth counts, in the smallest blocks of place
 // and time that divide no count. FOLDER holds these CSV files, with these columns:
@@ -19,18 +20,32 @@ import ./spans { Place }
 //   health-areas.csv     area, village, from, to
 //   borders.csv          village, neighbor (optional)
 type Command =
-  | report(folder: cli.File)                        // rank the shortfalls, and list what's missing
-  | show(folder: cli.File, block: BlockNumber)      // list one block's villages and returns
-  | blocks(folder: cli.File)                        // print every block, as CSV
-  | returns(folder: cli.File)                       // print every count with its block, as CSV
-  | span(folder: cli.File, from: Text, to: Text)    // compare each place over these dates or months
-  | places(folder: cli.File, from: Text, to: Text)  // print the same places, as CSV
+  // rank the shortfalls, and list what's missing
+  | report(folder: cli.File)
+  // list one block's villages and returns
+  | show(folder: cli.File, block: BlockNumber)
+  // print every block, as CSV
+  | blocks(folder: cli.File)
+  // print every count with its block, as CSV
+  | returns(folder: cli.File)
+  // compare each place over these dates or months
+  | span(folder: cli.File, from: Text, to: Text, Scope)
+  // print the same places, as CSV
+  | places(folder: cli.File, from: Text, to: Text, Scope)
 
 Command is cli.Cli
+
+data Scope {
+  district: Text?,  // give only the place that this registry district is in
+}
+
+Scope is cli.Cli { district as "--district NAME" }
 
 type BlockNumber = Int where it >= 1
 
 data NoSuchBlock { number: Int, count: Int }
+
+data NoSuchDistrict { name: Text, span: Period }
 
 type BadSpan = not_a_period(operand: Text, text: Text) | backwards
 
@@ -80,6 +95,13 @@ fn read_places(folder: Path, span: Period) -> (Inputs, List<Place>) {
   (given, all)
 }
 
+// The places to print. They're ranked in the whole country, whichever are asked for.
+fn standings_in(scope: Scope, all: [Place], span: Period) -> List<Standing> {
+  name = scope.district else return standings.rank(all)
+  own = standings.of_district(all, name) else fail NoSuchDistrict { name, span }
+  [own]
+}
+
 fn run(command: Command) -> Text {
   match command {
     :report(folder) => {
@@ -96,14 +118,15 @@ fn run(command: Command) -> Text {
       exports.block_rows(given, all)
     }
     :returns(folder) => exports.return_rows(read_blocks(folder.path()).1)
-    :span(folder, from, to) => {
+    :span(folder, from, to, scope) => {
       span = read_span(from, to)
       (given, all) = read_places(folder.path(), span)
-      report.span_overview(given, span, all)
+      report.span_overview(given, span, all, standings_in(scope, all, span))
     }
-    :places(folder, from, to) => {
-      (given, all) = read_places(folder.path(), read_span(from, to))
-      exports.place_rows(given, all)
+    :places(folder, from, to, scope) => {
+      span = read_span(from, to)
+      (given, all) = read_places(folder.path(), span)
+      exports.place_rows(given, all, standings_in(scope, all, span))
     }
   }
 }
@@ -122,6 +145,10 @@ fn main() -> u8 {
       NoSuchBlock(asked) => complain(
         2,
         "there's no block {asked.number}: the input has {asked.count.with_noun("block")}",
+      )
+      NoSuchDistrict(asked) => complain(
+        2,
+        "no registry district called \"{asked.name}\" has a village or a return for {asked.span.words()}",
       )
       BadSpan(bad) => complain(2, bad.words())
       io.Error(failure) => complain(2, failure.unquoted())

@@ -10,7 +10,7 @@ import ./leads { Lead }
 import ./periods { Period }
 import ./ranges { Ranges }
 import ./spans { Place }
-import ./standings
+import ./standings { Standing }
 import ./wording { Detail }
 
 pub fn overview(given: Inputs, all: [Block]) -> Text {
@@ -195,11 +195,11 @@ fn block_table(all: [Block]) -> Text {
   unicode.format_table(rows, [:right, :left, :right, :right])
 }
 
-// The sums of all the ranges, and then each place, the ranked ones first.
-pub fn span_overview(given: Inputs, span: Period, all: [Place]) -> Text {
+// The sums of all the ranges, and then each place that's listed.
+pub fn span_overview(given: Inputs, span: Period, all: [Place], listed: [Standing]) -> Text {
   compared = all.map(place => place.ranges())
   var text = line("{span.words()}: {ranges.total(compared).words()}")
-  for standing in standings.rank(all) {
+  for standing in listed {
     place = all[standing.place]
     both = compared[standing.place]
     rank = standing.rank.map(number => "{number}. ") else ""

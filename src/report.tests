@@ -122,7 +122,8 @@ test "the random worlds' reports have every kind of line, as the model has it" {
 
 fn span_of(files: Sheets, span: Period) -> Text {
   given = inputs.read(files, span)
-  span_overview(given, span, spans.build(given, span))
+  all = spans.build(given, span)
+  span_overview(given, span, all, standings.rank(all))
 }
 
 const january = Days { first: 61, last: 91 }
