@@ -196,17 +196,23 @@ test "show prints the model's page for each block, and for no other" (seed: u64)
   })
 }
 
+// The rows after the heading, with each place's reasons in order of their words.
+fn place_rows_in(printed: Str) -> List<List<Text>> {
+  var rows = csv.rows(printed, ',')
+  _ = rows.remove(0)
+  for edit row in rows {
+    row[10] = row[10].split_text(" | ").map(each => copy each).sorted().join(" | ")
+  }
+
+  rows
+}
+
 test "places prints the model's rows" (seed: u64, uses_months: Bool) with scenarios {
   scale = each(Scale.all)
   (world, span) = (World(seed, scale), Days(seed, scale))
   with_world(world, () => {
-    var rows = csv.rows(output_of("places in {span.operands(uses_months)}"), ',')
-    _ = rows.remove(0)
-    for edit row in rows {
-      row[10] = row[10].split_text(" | ").map(each => copy each).sorted().join(" | ")
-    }
-
-    expect rows == span_model.place_rows(world, span)
+    printed = output_of("places in {span.operands(uses_months)}")
+    expect place_rows_in(printed) == span_model.place_rows(world, span)
   })
 }
 
@@ -216,6 +222,43 @@ test "span prints the model's page" (seed: u64, uses_months: Bool) with scenario
   with_world(world, () => {
     printed = output_of("span in {span.operands(uses_months)}")
     expect printed == pages.span(world, span, printed)
+  })
+}
+
+// A world's health areas have the same names as its districts.
+test "both commands print the model's place for a district, or refuse it" (seed: u64)
+    with scenarios {
+  scale = each(Scale.all)
+  (world, span) = (World(seed, scale), Days(seed, scale))
+  with_world(world, () => {
+    for district in 0..worlds.area_count {
+      operands = "in {span.operands(false)} --district a{district}"
+      rows = span_model.place_rows(world, span, district)
+      if rows.is_empty() {
+        for command in ["span", "places"] {
+          outcome = run_command("{command} {operands}")
+          expect outcome.exit_code == 2 and outcome.stdout == ""
+          expect outcome.stderr.contains("\"a{district}\"")
+        }
+      } else {
+        expect rows.size == 1 and place_rows_in(output_of("places {operands}")) == rows
+        printed = output_of("span {operands}")
+        expect printed == pages.span(world, span, printed, district)
+      }
+    }
+  })
+}
+
+// This goes by the harm, and not by the rule for which place is printed.
+test "if no birth is lost, no district is told that it's short or over" (seed: u64) with scenarios {
+  scale = each(Scale.all)
+  operands = "in {Days(seed, scale).operands(false)}"
+  with_world(World.without_losses(seed, scale), () => {
+    for district in 0..worlds.area_count {
+      outcome = run_command("span {operands} --district A{district}")
+      expect outcome.exit_code == 0 or outcome.stderr.contains("no registry district called")
+      expect not outcome.stdout.contains("short") and not outcome.stdout.contains("surplus")
+    }
   })
 }
 

@@ -200,11 +200,11 @@ pub fn details(world: World, group: Group, printed: Str) -> Text {
   page.text()
 }
 
-pub fn span(world: World, days: Days, printed: Str) -> Text {
+pub fn span(world: World, days: Days, printed: Str, district: Int? = none) -> Text {
   listed = span_model.in_order(world, days)
   var page = Page(printed)
   page.add("{period_words(days.first, days.last)}: {ranges(listed.map(each => each.1))}")
-  for (rank, region) in listed {
+  for (rank, region) in span_model.shown(world, days, district) {
     var said = List<Text>()
     if rank is none { said.push(region.status()) }
     if region.least_shortfall() is some(least) and region.percent() is some(percent) {

@@ -154,6 +154,13 @@ pub fn in_order(world: World, span: Days) -> List<(Int?, Region)> {
   listed
 }
 
+// The places that are printed for a district, or for the whole country if it's none.
+pub fn shown(world: World, span: Days, district: Int?) -> List<(Int?, Region)> {
+  in_order(world, span).filter(((_, region)) => {
+    if district is some(number) { region.areas.has((0, number)) } else { true }
+  })
+}
+
 pub fn Region.names(self, side: Int) -> List<Text> {
   @areas.filter(area => area.0 == side).map(area => area_name(area.1))
 }
@@ -164,8 +171,8 @@ pub fn Region.percent(self) -> Text? {
 }
 
 // The rows of `places`, except that each place's reasons are in order of their words.
-pub fn place_rows(world: World, span: Days) -> List<List<Text>> {
-  in_order(world, span).map(((rank, region)) => {
+pub fn place_rows(world: World, span: Days, district: Int? = none) -> List<List<Text>> {
+  shown(world, span, district).map(((rank, region)) => {
     row: List<Text> = [
       cell(rank),
       region.status(),

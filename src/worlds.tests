@@ -9,7 +9,7 @@ import ./samples { sample, sheet }
 import ./sheets { Sheet }
 
 pub const village_count = 5
-const area_count = 4
+pub const area_count = 4
 
 // A world's returns cover eight days, in which anything may change on any day, or else they cover
 // December to March, by months, quarters and weeks, with tables that reach further both ways.
