@@ -40,12 +40,27 @@ pub fn rank(all: [Place]) -> List<Standing> {
 // The standing that a district's place has in the whole country. The place is kept whole, since a
 // health area's total may hold other districts' births too, which would pass for a shortfall.
 pub fn of_district(all: [Place], name: Str) -> Standing? {
+  // It's found just if some place has a registry district of that name.
+  claim (result is not none) == any place in all { has_district(place, name) }
+
+  // The place is the district's, and its rank is the one in the whole country's list.
+  claim if result is some(own) { rank(all).has(own) and has_district(all[own.place], name) }
+
+  // A registrar is given a rank just if their place is complete, and sure to be short.
+  claim if result is some(own) { (own.rank is not none) == is_short(all[own.place]) }
+
   key = unicode.name_key(name)
   rank(all).first_where(standing => all[standing.place].areas.any(area => is_district(area, key)))
 }
 
 fn is_district(area: Area, key: Str) -> Bool {
   area.side is :registry and unicode.name_key(area.name) == key
+}
+
+spec fn has_district(place: Place, name: Str) -> Bool {
+  any area in place.areas {
+    area.side is :registry and unicode.name_key(area.name) == unicode.name_key(name)
+  }
 }
 
 spec fn is_short(place: Place) -> Bool {
