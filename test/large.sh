@@ -74,6 +74,15 @@ expect_line '^,incomplete,D9,.*,4760,,4800,4800,,,registry district D9 has no re
 test "$(awk -F, 'NR > 1 { r += $5; h += $7 } END { print NR - 1, r, h }' out)" \
   = "499 2399960 2400000"
 
+# D1 shares its place with D0 once the village has moved.
+"$PROGRAM" places in 2015-01 2024-12 --district d1 > out
+expect_line '^,equal,D0 | D1,H0 | H1 | H2 | H3 | H4 | H5 | H6 | H7,9600,9600,9600,9600,,,$'
+test "$(wc -l < out)" -eq 2
+"$PROGRAM" span in 2016-01 2016-03 --district D499 > out
+expect_line '^2016-01 to 2016-03: registry 59,975, health 60,000$'
+expect_line '^D499 / H1996, H1997, H1998, H1999: equal; registry 120, health 120$'
+test "$(wc -l < out)" -eq 2
+
 # This span holds the days when the villages were founded, so hardly any two are kept together.
 "$PROGRAM" span in 1900-01 2099-12 > out
 expect_line '^1900-01 to 2099-12: registry 2,399,960 or more, health 2,400,000 or more$'
