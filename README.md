@@ -18,6 +18,8 @@ other span, by exact ranges. It never divides a total by estimate.
     out/birth-totals span example 2024-01 2024-06     # each place's least shortfall over a span
     out/birth-totals places example 2024-01 2024-06   # the same places, as CSV
 
+    out/birth-totals span example 2024-01 2024-03 --district Southmoor   # one district's place
+
 The report on the folder example/ begins:
 
                 Blocks  Registry  Health
@@ -139,6 +141,28 @@ blank whatever a place lacks. Lists are separated by ` | `, and its heading is:
 The ranges trust the tables, as blocks do. They also go by the day that each source files a birth
 under, so births that are registered after the span ends still show as a shortfall.
 
+## One district's figures
+
+Give `span` or `places` the option `--district NAME` to leave out the rest of the country's lines.
+`span` still begins with the whole country's sums, and `places` with its heading. A ranked place
+keeps its rank in the whole country. `span example 2024-01 2024-03 --district southmoor` prints:
+
+    2024-01 to 2024-03: registry 302, health 329
+    3. Southmoor / Moor Clinic: at least 4 short (5.3%); registry 71, health 75
+
+**If other districts are in the same place, the figures and the rank are theirs together.** A health
+area's total can't be divided among districts, and against just one of them, the others' births
+would look like a shortfall. In the example, a village moves from Northfold to Southmoor in April,
+so `span example 2024-01 2024-06 --district southmoor` prints:
+
+    2024-01 to 2024-06: registry 621 or more, health 653
+    1. Northfold, Southmoor / Hill Clinic, Lake Clinic, Moor Clinic: at least 8 short (1.9%); registry 418, health 426
+
+NAME is the whole name of a registry district, whatever its case and outer spaces, and never a health
+area's. If no such district has a village or a return on a day of the span, the command prints only
+a message, and exits with 2. The files are checked whole first, so a mistake in any district's rows
+exits with 1. The other commands don't take the option.
+
 ## What's proved, and what's tested
 
 Proved, for every input that has been read:
@@ -168,6 +192,9 @@ And for every span:
   the ranges.
 - Every place is listed once. Just those that are complete and have a least shortfall are ranked,
   largest first and ahead of the rest. So an incomplete place never is.
+- The search for a district finds a place just if one has a registry district of that name. It's
+  that district's place, with the rank that it has in the whole country, and it has a rank just if
+  it's complete and has a least shortfall. Which spellings count as one name is only tested.
 
 In these rules, a return counts the villages that its table puts in its area, for just the days that
 it does. src/terms.stet has the definitions, for the claims on `build` in src/blocks.stet and
@@ -197,7 +224,10 @@ Only tested, against a day-by-day model on random countries:
   other rows.
 - The reasons that a place gives, the order of places by name, and that a place isn't called unclear
   when it's over or equal.
-- That no place is short or over if no birth is lost, in the same sense as for blocks.
+- That no place is short or over if no birth is lost, in the same sense as for blocks, even when
+  one district is asked for.
+- That `span` and `places` print the same figures, status and rank for a district, with the option
+  or without it.
 - All else that the commands print, apart from the tables' padding, the CSV headings of `blocks` and
   `places`, and the order of a place's reasons that begin on one day, which examples check.
 
