@@ -165,53 +165,53 @@ exits with 1. The other commands don't take the option.
 
 ## What's proved, and what's tested
 
-Proved, for every input that has been read:
+**The proofs take the tables of villages as true.** A return is taken to count the villages that its
+table puts in its area, for just the days that it does. If an agency counted by other boundaries, or
+filed births under the wrong area, a shortfall can be false, even one that says "at least".
+
+Proved of the blocks:
 - Each count is in exactly one block, whole, and the blocks add up to each source's total. So does
   the summary's Total.
 - A block is compared only if both sources count exactly the same villages on the same days in it.
-- A block is incomplete if they don't, as when a row is absent or a village is unlisted, if it has a
-  blank return or one that's in doubt, or if it has a return that its table gives no place, by the
-  rule in NOTES.md. No other block is incomplete, and an incomplete one is never ranked.
+- A block is incomplete if they don't, as when a row is absent or a village is unlisted. It's also
+  incomplete if one of its returns is blank or in doubt, or if an area "has a return but no
+  villages", as NOTES.md explains. No other block is incomplete, and an incomplete one is never
+  ranked.
 - The blocks are the smallest. Returns that count the same village on the same day are in one
-  block, no block could be cut in two without parting such returns, and no part of a block could be
-  compared by itself.
+  block, nothing else joins them, and no part of a block could be compared by itself.
 - Every complete block in which the registry has fewer births is ranked once, by its exact
   shortfall, largest first.
 - A surplus that's pointed out is the exact surplus of a complete block, and is pointed out only for
-  a ranked block.
+  a ranked block. That the two blocks are neighbors is only tested.
 
-And for every span:
-- The places are just as described above. Each has its areas' returns that meet the span, whole, so
-  each such return is in exactly one place.
-- A range's ends are the sums described above, and a high end is lacking for just the reasons given.
+Proved of the places, for every span:
+- Areas that hold the same village during the span are in one place, and nothing else joins them.
+  Each return with a day in the span is in exactly one place, whole.
+- A place's ranges are the sums described above, and lack a high end for just the reasons given.
   Over a span that holds every return, the low ends add up to each source's total.
-- If a source's totals for a place count just the births that its table gives them, its true total
-  for the span is in its range, however those births fell among the days, and whatever the missing
-  returns hold. This is in src/true_totals.stet.
-- A least shortfall is never overstated, and a surplus or an equality holds, for any true totals in
-  the ranges.
+- The births that a source knows of, in a place and span, add up to a number in its range. That holds
+  however they fell among each return's days, and whatever the missing returns hold.
+- So a least shortfall is never overstated, and a place that's called a surplus or equal really is.
 - Every place is listed once. Just those that are complete and have a least shortfall are ranked,
   largest first and ahead of the rest. So an incomplete place never is.
-- The search for a district finds a place just if one has a registry district of that name. It's
-  that district's place, with the rank that it has in the whole country, and it has a rank just if
-  it's complete and has a least shortfall. Which spellings count as one name is only tested.
-
-In these rules, a return counts the villages that its table puts in its area, for just the days that
-it does. src/terms.stet has the definitions, for the claims on `build` in src/blocks.stet and
-src/spans.stet.
+- `--district` finds a place if, and only if, one has a registry district of that name. It gives that
+  whole place, with the rank that it has in the whole country, or no rank if it has none there.
 
 Three of the steps that prepare the input are proved too:
 - Merging a village's rows keeps it in just the areas that they list, on just those days, and
   refuses them only if they put it in two areas at once.
-- Grouping the villages that were kept together loses none, and changes no one's areas from the
-  first return to the last, or over any further days that it's asked to keep.
+- Villages that always share their areas are handled as a group. That loses no village, and changes
+  no village's areas on the days that are being compared.
 - The check for two returns of one area on one day fails if there are any, and only then.
 
-The proofs stop at both ends: they don't cover turning a file's text into rows, matching names,
-reading FROM and TO, asking for the tables on the span's days, passing each step's result to the
-next, or printing. They cover runs that finish, and don't rule out a crash. As it runs, the program
-checks that no sum overflows and that no timeline gets two values for a day, and would stop rather
+The proofs don't cover reading the files or the command line, which spellings count as one name,
+choosing the days for which the tables are needed, passing each step's result to the next, or
+printing. Nor do they cover the high ends of the whole country's sums, on `span`'s first line. They
+don't rule out a crash. As it runs, the program checks that no sum overflows, and would stop rather
 than go on.
+
+The claims are on `build` in src/blocks.stet and src/spans.stet, in src/true_totals.stet, and beside
+the code that ranks and compares. src/terms.stet defines their terms.
 
 Only tested, against a day-by-day model on random countries:
 - That exactly the neighboring surpluses are pointed out, each with a true reason and with the
