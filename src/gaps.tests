@@ -144,3 +144,54 @@ test "a doubt has one line for each unbroken run of days, however many villages 
     == "health area Hill may hold births of Mill, whose return is missing for 2024-01 to 2024-02; "
       + "health area Hill may hold births of Mill, whose return is missing for 2024-05"
 }
+
+const steady_south = "South,2024-01,10 South,2024-02,10 South,2024-03,10"
+
+test "a quarter isn't compared if its table lists a village late, and the other's doesn't" {
+  files = sample(
+    "North,Ash,, South,Elm,,",
+    "Hill,Ash,, Hill,Elm,2024-03,",
+    "{steady_quarter} {steady_south}",
+    "Hill,2024-01,2024-03,60",
+  )
+
+  expect verdicts(files) == [
+    "no health area lists Elm for 2024-01 to 2024-02",
+    "no health area lists Elm for 2024-01",
+    "no health area lists Elm for 2024-02",
+  ]
+}
+
+test "nor is a month if the registry's listing of a village ends early" {
+  files = sample(
+    "North,Ash,, North,Elm,,2024-01-15",
+    "Hill,Ash,, Vale,Elm,,2024-01-25",
+    "North,2024-01,30",
+    "Hill,2024-01,2024-01,20 Vale,2024-01-01,2024-01-15,6 Vale,2024-01-16,2024-01-25,4",
+  )
+
+  expect verdicts(files)
+    == List.filled<Text>(2, "no registry district lists Elm for 2024-01-16 to 2024-01-25")
+}
+
+test "days that neither table lists raise no doubt" {
+  files = sample(
+    "North,Ash,, South,Elm,2024-03,",
+    "Hill,Ash,, Hill,Elm,2024-03,",
+    "{steady_quarter} South,2024-03,10",
+    "Hill,2024-01,2024-03,43",
+  )
+
+  expect verdicts(files) == ["-3"]
+}
+
+test "the unlisted days in doubt are joined with those that the block already gives" {
+  files = sample(
+    "North,Ash,, South,Elm,,2024-01 North,Elm,2024-02,",
+    "Hill,Ash,, Hill,Elm,2024-03,",
+    "{steady_quarter} South,2024-01,10",
+    "Hill,2024-01,2024-03,60",
+  )
+
+  expect verdicts(files)[0] == "no health area lists Elm for 2024-01 to 2024-02"
+}
