@@ -119,6 +119,10 @@ pub fn missing(world: World, group: Group, is_full: Bool = false) -> List<Lack> 
       lacks.add("{area} may hold births of {area_name(other)}, whose return is missing", day)
     }
 
+    for (village, day) in world.unlisted_days(row) {
+      lacks.add(unlisted_words(world, row.side, village, is_full), day)
+    }
+
     if row.births is none {
       for day in row.first..=row.last { lacks.add("{area} has a blank return", day) }
     }
@@ -130,14 +134,17 @@ pub fn missing(world: World, group: Group, is_full: Bool = false) -> List<Lack> 
       if world.area_on[side][village][day] is some(area) {
         lacks.add("{area_words(side, area)} has no return", day)
       } else {
-        names = kept_with(world, village)
-        listed = if is_full { names.join(", ") } else { shortened(names) }
-        lacks.add("no {area_nouns[side]} lists {listed}", day)
+        lacks.add(unlisted_words(world, side, village, is_full), day)
       }
     }
   }
 
   lacks.list()
+}
+
+fn unlisted_words(world: World, side: Int, village: Int, is_full: Bool) -> Text {
+  names = kept_with(world, village)
+  "no {area_nouns[side]} lists {if is_full { names.join(", ") } else { shortened(names) }}"
 }
 
 // The returns that are missing for villages and days that neither source counts.

@@ -6,7 +6,7 @@ import ./periods { Day, Period, Timeline, has_day }
 import ./places { History, Patch }
 import ./terms {
   counts_patch, ever_counts, has_total, is_counted, is_idle, is_in, is_in_doubt, is_listed,
-  is_unplaced, is_unplaced_on, is_partly_unreported, may_hold_others,
+  is_unplaced, is_unplaced_on, is_partly_unreported,
 }
 import ./wording { Detail }
 
@@ -110,7 +110,9 @@ pub fn doubts(inputs: Inputs, coverage: Coverage) -> List<(Size, Gap)> {
 fn doubts_from(history: History, all: [Return], coverage: Coverage) -> List<(Size, Gap)> {
   proved require coverage.returns == all
   claim every at, filed in all {
-    may_hold_others(filed, all, history) == any found in result { found.0 == at }
+    ((any day: Day { is_counted(filed, history, day) })
+        and is_partly_unreported(filed, all, history))
+      == any found in result { found.0 == at }
   }
 
   var gaps = List<(Size, Gap)>()

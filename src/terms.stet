@@ -69,16 +69,26 @@ pub spec fn is_complete(group: [Return], all: [Return], patches: [Patch]) -> Boo
   }
 }
 
-// Whether a return may hold births that its table gives to another area.
+// Whether a return may hold births that its table gives to another area, or to none.
 pub spec fn is_in_doubt(filed: Return, all: [Return], patches: [Patch]) -> Bool {
   any patch in patches {
-    may_hold_others(filed, all, patch.registry) or may_hold_others(filed, all, patch.health)
+    may_hold_others(filed, all, patch.registry, patch.health)
+      or may_hold_others(filed, all, patch.health, patch.registry)
   }
 }
 
-// Whether a return counts a village with this history, and may hold its births of other days too.
-pub spec fn may_hold_others(filed: Return, all: [Return], history: History) -> Bool {
-  (any day: Day { is_counted(filed, history, day) }) and is_partly_unreported(filed, all, history)
+// Whether a return counts a village, and may hold its births of other days too. `own` is the
+// village's history in the return's source, and `other` in the other source.
+pub spec fn may_hold_others(filed: Return, all: [Return], own: History, other: History) -> Bool {
+  (any day: Day { is_counted(filed, own, day) })
+    and (is_partly_unreported(filed, all, own) or is_partly_unlisted(filed, own, other))
+}
+
+// Whether, on one of a return's days, only the other source's table lists a village.
+pub spec fn is_partly_unlisted(filed: Return, own: History, other: History) -> Bool {
+  any day: Day {
+    filed.period.includes(day) and not own.is_set(day) and other.is_set(day)
+  }
 }
 
 // Whether, on one of a return's days, a village is in another area that has no total for that day.

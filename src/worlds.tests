@@ -72,8 +72,9 @@ pub fn World.new(seed: u64, scale: Scale) -> World {
   world
 }
 
-// A world in which no birth is lost: every village has one a day, and both agencies know of it. An
-// area that files also reports those of its villages' births that no other area does.
+// A world in which no birth is lost: every village has one on each day that either table lists it,
+// and both agencies know of it. An area that files also reports those of its villages' births that
+// no other area does.
 pub fn World.without_losses(seed: u64, scale: Scale) -> World {
   var world = World(seed, scale), rng = random.new(seed)
   var reported = List.filled_by(2, side => {
@@ -86,7 +87,7 @@ pub fn World.without_losses(seed: u64, scale: Scale) -> World {
     var births = counted.size
     for village in Set.of(counted.keys().map(((each, _)) => each)) {
       for day in row.first..=row.last {
-        is_listed = world.area_on[row.side][village][day] is not none
+        is_listed = world.area_on.any(side => side[village][day] is not none)
         if is_listed and reported[row.side].add((village, day)) { births += 1 }
       }
     }
@@ -290,7 +291,7 @@ pub fn World.excess(self, group: [Row]) -> Int? {
   health = group.filter(row => row.side == 1)
   if @counted_by(registry) != @counted_by(health) { return none }
   if group.any(row => row.births is none or @unplaced_days(row).size > 0) { return none }
-  if group.any(row => @doubts(row).size > 0) { return none }
+  if group.any(row => @doubts(row).size > 0 or @unlisted_days(row).size > 0) { return none }
   registry.sum(row => row.births else 0) - health.sum(row => row.births else 0)
 }
 
@@ -319,6 +320,22 @@ pub fn World.doubts(self, row: Row) -> List<(Int, Int)> {
     for day in row.first..=row.last {
       other = areas[day] else continue
       if other != row.area and not @has_total(row.side, other, day) { found.push((other, day)) }
+    }
+  }
+
+  found
+}
+
+// Each day of a row on which a village that it counts is only in the other source's table. The
+// village comes first.
+pub fn World.unlisted_days(self, row: Row) -> List<(Int, Int)> {
+  var found = List<(Int, Int)>()
+  for village, areas in @area_on[row.side] {
+    if not areas[row.first..=row.last].has(row.area) { continue }
+    for day in row.first..=row.last {
+      if areas[day] is none and @area_on[1 - row.side][village][day] is not none {
+        found.push((village, day))
+      }
     }
   }
 
