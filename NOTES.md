@@ -20,7 +20,9 @@
    changes a total.
 8. A block is never compared if one of its returns is in doubt. A return is in doubt if a village
    that it counts is, on another day of its period, in another area of the same source, and that
-   area's return for that day is absent or blank.
+   area's return for that day is absent or blank. It's also in doubt if such a village is, on another
+   day of its period, missing from that source's table and listed in the other's. Days that neither
+   table lists raise no doubt.
 9. No name from a file reaches the output of any command with a control character in it.
 10. However each return's births fell among its days, and whatever the missing returns hold, a
     source's true total for a place and span lies in its range. So a least shortfall is never
@@ -56,6 +58,9 @@
   table puts all of its villages in other areas then, as when a district is formed in mid-month.
 - A doubt is listed among its block's missing returns, even if the block lacks others too. There's
   one line for each pair of areas and each unbroken run of days, however many villages moved.
+- A doubt over unlisted days gives the line that any unlisted village does, and is joined with the
+  block's other such days. If the area has no other village then, it also "has a return but no
+  villages".
 - A blank return can be in doubt like a filled one, and then gets both lines.
 - Returns that both sources lack are in no block. The report lists them apart, between the first and
   the last day of any return.

@@ -88,8 +88,16 @@ Hill on 1 March, and Hill alone reported the quarter. Its block isn't compared, 
 
     health area Hill may hold births of Mill, whose return is missing for 2024-01 to 2024-02
 
-If both areas file, even a 0, their table is trusted. A shortfall or a surplus can then be false, if
-the agency counted by other boundaries than its table gives.
+A return is also in doubt if a village that it counts is, on another day of its period, missing from
+that source's table and listed in the other's. Say that the registry always lists Elm, and Hill
+reported the quarter, but its table lists Elm only from March. Then its block says:
+
+    no health area lists Elm for 2024-01 to 2024-02
+
+The same goes for a listing that ends early. Days that neither table lists raise no doubt.
+
+If a village moves and both areas file, even a 0, their table is trusted. A shortfall or a surplus
+can then be false, if the agency counted by other boundaries than its table gives.
 
 ## Comparing places over a span
 
@@ -216,10 +224,11 @@ the code that ranks and compares. src/terms.stet defines their terms.
 Only tested, against a day-by-day model on random countries:
 - That exactly the neighboring surpluses are pointed out, each with a true reason and with the
   number of other shortfalls that share it.
-- Which returns are named as missing, including those that both sources lack, and the areas and days
-  that are named for a doubt.
+- Which returns are named as missing, including those that both sources lack, and the areas,
+  villages and days that are named for a doubt.
 - That no block is short or over if every area counts by its table, except that it may also report
-  its villages' births for days that their other area left out.
+  its villages' births for days that their other area left out, or that only the other source's
+  table lists.
 - The blocks' numbers, their lists of villages, the order of equal shortfalls, and the summary's
   other rows.
 - The reasons that a place gives, the order of places by name, and that a place isn't called unclear

@@ -6,7 +6,7 @@ import ./periods { Day, Period, Timeline, has_day }
 import ./places { History, Patch }
 import ./terms {
   counts_patch, ever_counts, has_total, is_counted, is_idle, is_in, is_in_doubt, is_listed,
-  is_unplaced, is_unplaced_on, is_partly_unreported,
+  is_unplaced, is_unplaced_on, is_partly_unlisted, is_partly_unreported, may_hold_others,
 }
 import ./wording { Detail }
 
@@ -15,7 +15,7 @@ part proofs/gaps
 pub type Cause =
   | left_blank(Area)  // The area's row has no total.
   | no_return(Area)   // The area has no row.
-  // One source's table leaves out villages that the other counts.
+  // One source's table leaves out villages that the other lists.
   | no_area(side: Side, patch: Size)
   | no_villages(Area)  // The area has a row, and its table doesn't say what that covers.
   // The area's return may hold births of another area, whose return is absent or blank.
@@ -87,6 +87,7 @@ pub fn outside_blocks(inputs: Inputs) -> List<Gap> {
 //
 // The input can't say which boundaries an agency used. So if a village moves during a return's
 // period, and its other area reports nothing, the return may hold its births for those days too.
+// So it may if its table leaves the village out on days when the other source's table lists it.
 pub fn doubts(inputs: Inputs, coverage: Coverage) -> List<(Size, Gap)> {
   proved require coverage.returns == inputs.returns
   claim every at, filed in inputs.returns {
@@ -99,37 +100,69 @@ pub fn doubts(inputs: Inputs, coverage: Coverage) -> List<(Size, Gap)> {
       is_in_doubt(filed, inputs.returns, inputs.patches[..i]) == any found in gaps { found.0 == at }
     }
 
-    gaps.append(doubts_from(patch.registry, inputs.returns, coverage))
-    gaps.append(doubts_from(patch.health, inputs.returns, coverage))
+    gaps.append(doubts_from(patch, i, :registry, inputs.returns, coverage))
+    gaps.append(doubts_from(patch, i, :health, inputs.returns, coverage))
   }
 
   gaps
 }
 
-// The doubts that one village's moves raise.
-fn doubts_from(history: History, all: [Return], coverage: Coverage) -> List<(Size, Gap)> {
+// The doubts that one patch raises in one source. `position` is the patch's.
+fn doubts_from(
+  patch: Patch,
+  position: Size,
+  side: Side,
+  all: [Return],
+  coverage: Coverage,
+) -> List<(Size, Gap)> {
   proved require coverage.returns == all
   claim every at, filed in all {
-    ((any day: Day { is_counted(filed, history, day) })
-        and is_partly_unreported(filed, all, history))
+    may_hold_others(filed, all, patch.history(side), patch.history(side.other()))
       == any found in result { found.0 == at }
   }
 
+  own = patch.history(side)
+  other = patch.history(side.other())
   var gaps = List<(Size, Gap)>()
 
-  // A village that a return counts on one day, and that's elsewhere on another, moves in between.
-  moved = coverage.returns_at_moves(history).keys()
+  // If a return counts a village on one of its days and not on another, a stay begins or ends in
+  // between.
+  moved = coverage.returns_at_moves(own).keys()
   for i, at in moved {
     invariant every k, filed in all {
-      (moved[..i].has(k) and is_partly_unreported(filed, all, history))
+      (moved[..i].has(k)
+          and (is_partly_unreported(filed, all, own) or is_partly_unlisted(filed, own, other)))
         == any found in gaps { found.0 == k }
     }
 
-    found = unreported_days(all[at], history, all, coverage).map(gap => (at, gap))
+    unreported = unreported_days(all[at], own, all, coverage)
+    unlisted = days_only_in(other, own, all[at].period)
+      .map(period => Gap { cause: :no_area(side, position), period })
+    found = (unreported + unlisted).map(gap => (at, gap))
     gaps.append(found)
   }
 
   gaps
+}
+
+// The days of a period on which one table lists a village, and the other doesn't.
+fn days_only_in(listing: History, lacking: History, period: Period) -> List<Period> {
+  claim every day: Day {
+    has_day(result, day)
+      == (period.includes(day) and listing.is_set(day) and not lacking.is_set(day))
+  }
+
+  var days = List<Period>()
+  holes = lacking.holes(period)
+  for i, hole in holes {
+    invariant every day: Day {
+      has_day(days, day) == (has_day(holes[..i], day) and listing.is_set(day))
+    }
+
+    days.append(listing.runs(hole))
+  }
+
+  days
 }
 
 // The days of a return on which a village is in another area, which has no total for them.

@@ -242,3 +242,12 @@ pub fn Timeline.holes<T: Copy + Equal>(self, period: Period) -> List<Period> {
 
   @cut(period).filter(piece => piece.value is none).map(piece => piece.period)
 }
+
+// The parts of a period in which the timeline has a value.
+pub fn Timeline.runs<T: Copy + Equal>(self, period: Period) -> List<Period> {
+  claim every day: Day {
+    has_day(result, day) == (period.includes(day) and @is_set(day))
+  }
+
+  @cut(period).filter(piece => piece.value is not none).map(piece => piece.period)
+}
