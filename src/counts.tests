@@ -122,3 +122,44 @@ fn days_read(text: Str) -> (Int, Int)? {
   returns = read(:health, Sheet { name: "c.csv", text }, edit names) catch _ { return none }
   (calendar.from_program(returns[0].period.first), calendar.from_program(returns[0].period.last))
 }
+
+test "other separators in a column that isn't read don't get a file refused" {
+  ages = "by age (<20, 20-24, 25-29, 30-34, 35+)"
+  text = each(
+    "district;month;births;{ages}\nNorth;2024-01;10;1, 3, 3, 2, 1\n",
+    "district;month;births;\"{ages}\"\nNorth;2024-01;10;\"1, 3, 3, 2, 1\"\n",
+    "district\tmonth\tbirths\t{ages}\nNorth\t2024-01\t10\t1, 3, 3, 2, 1\n",
+    "area,from,to,births,by week (1;2;3;4;5)\nNorth,2024-01,2024-01,10,2;3;3;1;1\n",
+    "district;month;births;office\nNorth;2024-01;10;\"Town Hall, Room 2\n12, High Street\nAsh, North\"\n",
+  )
+
+  expect outcome(text) == "North 2024-01 10 @2"
+}
+
+test "a file that lacks a column is refused by that column's name, whatever else it has" {
+  ages = "by age (<20, 20-24, 25-29, 30-34, 35+)"
+  expect outcome("district;month;{each(ages, "\"{ages}\"")}\nNorth;2024-01;1, 3, 3, 2, 1\n")
+    == "c.csv:1: there's no column called births"
+  expect outcome("\"place\";\"when\";\"{ages}\"\nNorth;2024-01;1, 3, 3, 2, 1\n")
+    == "c.csv:1: there's no column called area or district"
+}
+
+test "if several separators give the columns, the first of comma, semicolon, tab and bar is taken" {
+  separators = [",", ";", "\t", "|"]
+  (a, b) = (each(0..4), each(0..4))
+  if a == b { return }
+  (one, other) = (separators[a], separators[b])
+  head = "area,month,births,x".replace(",", one) + ",area,month,births,y,z".replace(",", other)
+  row = "A,2024-01,1,x".replace(",", one) + ",B,2024-01,2,y,z".replace(",", other)
+  expect outcome("{head}\n{row}") == if a < b { "A 2024-01 1 @2" } else { "B 2024-01 2 @2" }
+}
+
+test "a separator that gives from without to doesn't give the columns" {
+  expect outcome("area;month;births;x,area,month,births,from\nA;2024-01;1;x,B,2024-01,2,2024-01")
+    == "A 2024-01 1 @2"
+}
+
+test "a row is skipped if it has only a note, as it would be without that column" {
+  expect outcome("area,month,births,note\nA,2024-01,3,\n,,,checked in May") == "A 2024-01 3 @2"
+  expect outcome("area,month,births,note\n,,3,total") == "c.csv:2: area is blank"
+}
