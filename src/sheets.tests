@@ -1,0 +1,101 @@
+// Random worlds' files, saved again as valid CSV with one more column that may hold anything.
+import random
+import ./counts { Return }
+import ./inputs { Sheets }
+import ./worlds { World }
+
+const all_separators: List<Text> = [",", ";", "\t", "|"]
+const scraps: List<Text> = all_separators + [" ", "\n", "\r\n", "\"", "1", "é"]
+
+// A note is made of just three scraps, so that it can look like rows or columns of its own.
+fn random_note(edit rng: random.Rng) -> Text {
+  few = List.filled_by(3, _ => scraps[rng.below(scraps.size)])
+  var note = ""
+  for _ in 0..rng.below(30) { note.add(few[rng.below(few.size)]) }
+
+  note
+}
+
+// A cell is quoted if it has to be, and now and then if it doesn't.
+fn written(cell: Str, separator: Str, edit rng: random.Rng) -> Text {
+  is_plain = [separator, "\"", "\n"].all(each => not cell.contains(each))
+  if is_plain and rng.below(4) > 0 { cell } else { "\"{cell.replace("\"", "\"\"")}\"" }
+}
+
+// The same rows and a few empty ones, with any separator, and with notes in any position.
+fn annotated(plain: Sheet, edit rng: random.Rng) -> Sheet {
+  separator = all_separators[rng.below(all_separators.size)]
+  notes = List.filled_by(1 + rng.below(3), _ => random_note(edit rng))
+  ending = if rng.below(2) == 0 { "\n" } else { "\r\n" }
+  var rows = plain.text.lines().map(line => line.split(',').map(cell => copy cell))
+  width = rows[0].size
+  for _ in 0..rng.below(3) {
+    rows.insert(1 + rng.below(rows.size), List.filled<Text>(width, ""))
+  }
+
+  position = rng.below(width + 1)
+  var text = if rng.below(4) == 0 { "\u{feff}" } else { "" }
+  for edit row in rows {
+    row.insert(position, notes[rng.below(notes.size)])
+    for at, cell in row {
+      text.add(written(cell, separator, edit rng))
+      text.add(if at < width { separator } else { ending })
+    }
+  }
+
+  Sheet { name: plain.name, text }
+}
+
+// The same files, with one of them changed.
+fn with_changed(files: Sheets, which: Int, change: fn(Sheet) -> Sheet) -> Sheets {
+  match which {
+    0 => Sheets { ..files, registry_areas: change(files.registry_areas) }
+    1 => Sheets { ..files, registry_counts: change(files.registry_counts) }
+    2 => Sheets { ..files, health_areas: change(files.health_areas) }
+    3 => Sheets { ..files, health_counts: change(files.health_counts) }
+    else => Sheets { ..files, borders: change(files.borders else panic("a world has borders")) }
+  }
+}
+
+// Whether the two give the same inputs, apart from the returns' lines.
+fn are_read_alike(one: Sheets, other: Sheets) -> Bool {
+  (a, b) = (inputs.read(one), inputs.read(other))
+  a.returns.map(filed => Return { ..filed, line: 0 })
+      == b.returns.map(filed => Return { ..filed, line: 0 })
+    and a.patches == b.patches
+    and a.memberships == b.memberships
+    and a.borders == b.borders
+}
+
+test "a file is read as if a column of notes weren't there" (seed: u64) {
+  files = World(seed, :months).sheets
+  var rng = random.new(seed)
+  noted = with_changed(files, each(0..5), sheet => annotated(sheet, edit rng))
+  expect are_read_alike(noted, files)
+}
+
+// The same file, with one of its headings misspelled.
+fn misspelled(plain: Sheet, pick: u8) -> Sheet {
+  lines = plain.text.lines()
+  var headings = lines[0].split(',').map(each => copy each)
+  headings[Int(pick) % headings.size].add("x")
+  Sheet { name: plain.name, text: "{headings.join(",")}\n{lines[1..].join("\n")}" }
+}
+
+fn refusal_of(files: Sheets) -> Text {
+  _ = inputs.read(files) catch e { return e.words() }
+  "none"
+}
+
+test "a file that lacks a column is refused as if a column of notes weren't there" (
+  seed: u64,
+  pick: u8,
+) {
+  files = World(seed, :months).sheets
+  which = each(0..5)
+  var rng = random.new(seed)
+  lacking = with_changed(files, which, sheet => misspelled(sheet, pick))
+  noted = with_changed(lacking, which, sheet => annotated(sheet, edit rng))
+  expect refusal_of(lacking).contains("there's no column called")
+  expect refusal_of(noted) == refusal_of(lacking)
+}
