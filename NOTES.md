@@ -1,6 +1,10 @@
 # Notes
 
 ## Open questions about the spec
+- Should the rows settle it when a heading has its columns with two separators? A file of semicolons
+  with an unquoted extra heading such as `by (area, district, month, births, sex)` has them with
+  commas too. The owner's order puts commas first, so for now it's a file of commas, and is refused
+  if its rows don't fit. That strains rule 14. Quoting the heading avoids it.
 - What should `--district` give for a district that shares its place with others? The ticket asks
   for "its returns, set against those of the health areas that hold its villages". But if one of
   those areas also holds another district's village, its total can't be divided (rule 1), and to set
@@ -32,6 +36,7 @@
 12. An incomplete place is never ranked.
 13. `span` and `places` give a district the same figures, status and rank: those that its place has
     in the whole country. `--district` only leaves out the other places' lines.
+14. In valid CSV, a column that isn't read never changes a figure or gets a file refused.
 
 ## Other rules
 - A shortfall is the registry having fewer births than the health service. The reverse is a surplus.
@@ -71,7 +76,10 @@
 - Names match whatever their case and outer spaces, and print as first spelled. Accents and inner
   spaces count, and I is the capital of i, even in Turkish.
 - A file that's a link has to lead to one in the same folder. A broken link is a missing file.
-- Files may be separated by commas, semicolons, tabs or bars. `neighbor` may be `neighbour`.
+- A file that lacks a column with every separator is refused by the one that leaves it lacking the
+  fewest, and the first of those columns is named.
+- A row is skipped if it's blank in all the columns that are read, whatever the others hold.
+- `neighbor` may be `neighbour`.
 - `area` and `district` may stand in for each other. In a file that has both, the registry's areas
   are under `district`, and the health service's under `area`.
 - If a counts file has `from` or `to`, it needs both, and its `month` is ignored.

@@ -70,6 +70,8 @@ A folder holds these CSV files, in UTF-8. Other columns are ignored, even if the
 - `from` and `to` are dates (2024-03-31) or months (2024-03), and both are included. In an areas
   file, a blank means "since always" or "still". Either counts file may use `month`, or `from` and `to`.
   A `month` is written as 2024-03, never as a date.
+- A file is read with the separator that gives its heading the columns it needs: a comma, a semicolon,
+  a tab or a bar. If several do, it's the first of those.
 - A return is missing if its row is absent or its `births` is blank. A 0 is a real count.
 - A village needs the same name or code in every file, and no other village may share it.
 - Check that each file arrived whole. One that was cut off inside its last count can't be told from

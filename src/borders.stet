@@ -14,9 +14,8 @@ pub fn read(sheet: Sheet, patches: [Patch], edit village_names: Spellings) -> Li
     for name in patch.villages { patch_of[name] = at }
   }
 
-  var rows = sheet.rows()
-  village = rows.column(["village"])
-  neighbor = rows.column(["neighbor", "neighbour"])
+  var rows = sheet.rows(_ => [["village"], ["neighbor", "neighbour"]])
+  [village, neighbor] = copy rows.columns else panic("each need has a column")
 
   var borders = List<Border>()
   while rows.next() {

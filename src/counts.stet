@@ -1,6 +1,6 @@
 // The totals that each agency reports.
 import ./periods { Period }
-import ./sheets { Column, Mistake, Rows, Sheet, Spellings }
+import ./sheets { Column, Mistake, Need, Rows, Sheet, Spellings }
 
 pub table Side | area_noun: Str {
   registry     | "registry district"
@@ -16,10 +16,10 @@ pub fn Side.other(self) -> Side {
 
 // The column that names a source's areas. The other source's heading is only a stand-in, since a
 // file that has both means something else by it, such as a region.
-pub fn Side.area_column(self, rows: Rows) -> Column {
+pub fn Side.area_column(self) -> Need {
   match self {
-    :registry => rows.column(["district", "area"])
-    :health => rows.column(["area", "district"])
+    :registry => ["district", "area"]
+    :health => ["area", "district"]
   }
 }
 
@@ -49,10 +49,12 @@ pub fn window_of(all: [Return]) -> Period? {
 }
 
 pub fn read(side: Side, sheet: Sheet, edit area_names: Spellings) -> List<Return> {
-  var rows = sheet.rows()
-  area = side.area_column(rows)
-  dating = dating_of(rows)
-  count = rows.column(["births"])
+  var rows = sheet.rows(headings => needs_of(side, headings))
+  (area, dating, count) = match copy rows.columns {
+    [name, month, births] => (name, Dating.month(month), births)
+    [name, opening, closing, births] => (name, Dating.ends(opening, closing), births)
+    else => panic("each need has a column")
+  }
 
   var returns = List<Return>(), total = 0
   while rows.next() {
@@ -74,11 +76,11 @@ pub fn read(side: Side, sheet: Sheet, edit area_names: Spellings) -> List<Return
 type Dating = month(Column) | ends(opening: Column, closing: Column)
 
 // A file that has one end needs the other, since its returns may not be for single months.
-fn dating_of(rows: Rows) -> Dating {
-  if rows.has_column("from") or rows.has_column("to") {
-    :ends(rows.column(["from"]), rows.column(["to"]))
+fn needs_of(side: Side, headings: [Text]) -> List<Need> {
+  if headings.has("from") or headings.has("to") {
+    [side.area_column(), ["from"], ["to"], ["births"]]
   } else {
-    :month(rows.column(["from", "month"]))
+    [side.area_column(), ["from", "month"], ["births"]]
   }
 }
 

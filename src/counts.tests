@@ -140,6 +140,10 @@ test "a file that lacks a column is refused by that column's name, whatever else
   ages = "by age (<20, 20-24, 25-29, 30-34, 35+)"
   expect outcome("district;month;{each(ages, "\"{ages}\"")}\nNorth;2024-01;1, 3, 3, 2, 1\n")
     == "c.csv:1: there's no column called births"
+  expect outcome("place;month;births;by (region, district, village)")
+    == "c.csv:1: there's no column called area or district"
+  expect outcome("area;month;total (by week, month, births, deaths)")
+    == "c.csv:1: there's no column called births"
   expect outcome("\"place\";\"when\";\"{ages}\"\nNorth;2024-01;1, 3, 3, 2, 1\n")
     == "c.csv:1: there's no column called area or district"
 }
@@ -162,4 +166,10 @@ test "a separator that gives from without to doesn't give the columns" {
 test "a row is skipped if it has only a note, as it would be without that column" {
   expect outcome("area,month,births,note\nA,2024-01,3,\n,,,checked in May") == "A 2024-01 3 @2"
   expect outcome("area,month,births,note\n,,3,total") == "c.csv:2: area is blank"
+}
+
+test "a heading that isn't CSV is refused for that, and not for its columns" {
+  separator = each(",", ";", "\t", "|")
+  expect outcome("area,month,births,size 5\"\nA,2024-01,3,".replace(",", separator))
+    == "c.csv:1: an unquoted cell contains a quote"
 }

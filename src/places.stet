@@ -52,11 +52,8 @@ pub fn read(
     every _, history in result { is_of(side, history) }
   }
 
-  var rows = sheet.rows()
-  area = side.area_column(rows)
-  village = rows.column(["village"])
-  opening = rows.column(["from"])
-  closing = rows.column(["to"])
+  var rows = sheet.rows(_ => [side.area_column(), ["village"], ["from"], ["to"]])
+  [area, village, opening, closing] = copy rows.columns else panic("each need has a column")
 
   var listings = Map<Text, List<Listing>>()
   while rows.next() {

@@ -11,29 +11,70 @@ pub fn Mistake.words(self) -> Text { "{@file}:{@line}: {@message}" }
 
 pub data Sheet { name: Text, text: Text }
 
-pub type Rows { file: Str, reader: csv.Reader, headings: List<Text> = [] }
+pub type Rows {
+  file: Str,
+  reader: csv.Reader,
+  headings: List<Text> = [],
+  // One for each need, in the same order. No other column is looked at.
+  pub readonly columns: List<Column> = [],
+}
 
 pub data Column { name: Text, at: Size }
 
-// The headings are read here, since `csv.named_reader` refuses any that's repeated.
-pub fn Sheet.rows(self) -> Rows {
-  var rows = Rows { file: @name, reader: csv.reader(@text, csv.guess_separator(@text)) }
+// The names that a column may have. The first one that the file has is read.
+pub type Need = List<Text>
+
+const separators: List<csv.Separator> = [',', ';', '\t', '|']
+
+// `needs_of` is given the headings, since a file may have a choice of columns. They're read here,
+// since `csv.named_reader` refuses any that's repeated.
+pub fn Sheet.rows(self, needs_of: fn([Text]) -> List<Need>) -> Rows {
+  var rows = Rows { file: @name, reader: csv.reader(@text, separator_of(@text, needs_of)) }
   if rows.read_row() {
-    rows.headings = rows.reader.row.map(name => unicode.name_key(name))
+    rows.headings = headings_in(rows.reader.row)
     rows.reader.max_cells = rows.headings.size
   }
 
+  rows.columns = needs_of(rows.headings).map(need => rows.column(need))
   rows
 }
 
-// Moves to the next row that has anything in it, since spreadsheets often save empty ones.
+fn headings_in(row: [Text]) -> List<Text> { row.map(name => unicode.name_key(name)) }
+
+// The first separator that gives the heading all that it needs. If none does, it's the one that
+// comes nearest, so that the refusal names a column that's really lacking.
+fn separator_of(text: Str, needs_of: fn([Text]) -> List<Need>) -> csv.Separator {
+  var fits = List<Fit>()
+  for separator in separators {
+    var reader = csv.reader(text, separator)
+    _ = reader.next() catch _ { continue }
+    headings = headings_in(reader.row)
+    is_met = needs_of(headings).map(need => need.any(name => headings.has(name)))
+    fits.push(Fit {
+      separator,
+      lacking: is_met.count(each => not each),
+      first_lacking: is_met.find(false),
+    })
+  }
+
+  // If the heading isn't CSV with any separator, a guess only chooses the words of the refusal.
+  best = fits.min_by(fit => (fit.lacking, -(fit.first_lacking else 0)))
+    else return csv.guess_separator(text)
+  best.separator
+}
+
+// How many of the needs a separator leaves unmet, and the position of the first.
+data Fit { separator: csv.Separator, lacking: Int, first_lacking: Size? }
+
+// Moves to the next row that has anything in the columns that are read, since spreadsheets often
+// save empty ones.
 pub fn Rows.next(edit self) -> Bool {
   while @read_row() {
     if @reader.row.size != @headings.size {
       fail @mistake("{csv.ErrorKind.wrong_cell_count.message()}")
     }
 
-    if @reader.row.any(cell => not unicode.trim(cell).is_empty()) { return true }
+    if @columns.any(column => not @cell(column).is_empty()) { return true }
   }
 
   false
@@ -53,10 +94,8 @@ pub fn Rows.mistake(self, message: Str) -> Mistake {
   Mistake { file: @file, line: @line(), message }
 }
 
-pub fn Rows.has_column(self, name: Str) -> Bool { @headings.any(each => each == name) }
-
 // The column with the first of these names that the file has. It mustn't be there twice.
-pub fn Rows.column(self, names: [Str]) -> Column {
+fn Rows.column(self, names: Need) -> Column {
   for name in names {
     at = @headings.find_where(each => each == name) else continue
     if @headings.count(each => each == name) > 1 { fail @mistake("two columns are called {name}") }

@@ -2,6 +2,7 @@
 import random
 import ./counts { Return }
 import ./inputs { Sheets }
+import ./samples
 import ./worlds { World }
 
 const all_separators: List<Text> = [",", ";", "\t", "|"]
@@ -22,6 +23,21 @@ fn written(cell: Str, separator: Str, edit rng: random.Rng) -> Text {
   if is_plain and rng.below(4) > 0 { cell } else { "\"{cell.replace("\"", "\"\"")}\"" }
 }
 
+// A heading's outer tabs are ignored, so commas or semicolons can give a file of tabs its two
+// columns too. Then they come first, and it isn't a file of tabs.
+fn has_two_readings(heading: [Text], separator: Str) -> Bool {
+  middle = heading[1].trim()
+  separator == "\t"
+    and heading.size == 3
+    and [",", ";"].any(other => middle.starts_with(other) and middle.ends_with(other))
+}
+
+test "a heading with two readings has the earlier separator's, even if it has tabs" {
+  files = samples.sample("N,Ash,, S,Elm,,", "")
+  borders = Sheet { name: "borders.csv", text: "village\t;note;\tneighbor\nAsh;;Elm" }
+  expect inputs.read(Sheets { ..files, borders }).borders.size == 1
+}
+
 // The same rows and a few empty ones, with any separator, and with notes in any position.
 fn annotated(plain: Sheet, edit rng: random.Rng) -> Sheet {
   separator = all_separators[rng.below(all_separators.size)]
@@ -35,8 +51,9 @@ fn annotated(plain: Sheet, edit rng: random.Rng) -> Sheet {
 
   position = rng.below(width + 1)
   var text = if rng.below(4) == 0 { "\u{feff}" } else { "" }
-  for edit row in rows {
-    row.insert(position, notes[rng.below(notes.size)])
+  for edit row in rows { row.insert(position, notes[rng.below(notes.size)]) }
+  if has_two_readings(rows[0], separator) { rows[0][position].add("x") }
+  for row in rows {
     for at, cell in row {
       text.add(written(cell, separator, edit rng))
       text.add(if at < width { separator } else { ending })
