@@ -13,8 +13,13 @@ fn random_note(edit rng: random.Rng) -> Text {
   few = List.filled_by(3, _ => scraps[rng.below(scraps.size)])
   var note = ""
   for _ in 0..rng.below(30) { note.add(few[rng.below(few.size)]) }
-
   note
+}
+
+// Whether a cell has several lines, and its opening quote would stand alone.
+fn looks_like_ditto(cell: Str, separator: Str) -> Bool {
+  cell.contains("\n")
+    and [separator, "\n", "\r\n"].any(end => cell.trim_start_chars(" ").starts_with(end))
 }
 
 // A cell is quoted if it has to be, and now and then if it doesn't.
@@ -38,8 +43,9 @@ test "a heading with two readings has the earlier separator's, even if it has ta
   expect inputs.read(Sheets { ..files, borders }).borders.size == 1
 }
 
-// The same rows and a few empty ones, with any separator, and with notes in any position.
-fn annotated(plain: Sheet, edit rng: random.Rng) -> Sheet {
+// The same rows and a few empty ones, with any separator, and with notes in any position. Adds the
+// file and line of each cell that looks like a ditto mark to `dittos`.
+fn annotated(plain: Sheet, edit dittos: List<Text>, edit rng: random.Rng) -> Sheet {
   separator = all_separators[rng.below(all_separators.size)]
   notes = List.filled_by(1 + rng.below(3), _ => random_note(edit rng))
   ending = if rng.below(2) == 0 { "\n" } else { "\r\n" }
@@ -55,6 +61,7 @@ fn annotated(plain: Sheet, edit rng: random.Rng) -> Sheet {
   if has_two_readings(rows[0], separator) { rows[0][position].add("x") }
   for row in rows {
     for at, cell in row {
+      if looks_like_ditto(cell, separator) { dittos.push("{plain.name}:{text.count("\n") + 1}") }
       text.add(written(cell, separator, edit rng))
       text.add(if at < width { separator } else { ending })
     }
@@ -84,11 +91,43 @@ fn are_read_alike(one: Sheets, other: Sheets) -> Bool {
     and a.borders == b.borders
 }
 
-test "a file is read as if a column of notes weren't there" (seed: u64) {
+fn is_refused_as_ditto(files: Sheets, place: Str) -> Bool {
+  refusal = refusal_of(files)
+  refusal.starts_with("{place}: ") and refusal.contains("may be a ditto mark")
+}
+
+test "a file is read as if a column of notes weren't there, unless one looks like a ditto mark" (
+  seed: u64,
+) {
+  files = World(seed, :months).sheets
+  var rng = random.new(seed), dittos = List<Text>()
+  noted = with_changed(files, each(0..5), sheet => annotated(sheet, edit dittos, edit rng))
+  if dittos.first() is some(place) {
+    expect is_refused_as_ditto(noted, place)
+  } else {
+    expect are_read_alike(noted, files)
+  }
+}
+
+// The same file with a column of notes, as a person might type them, who knows nothing of CSV.
+fn typed(plain: Sheet, edit rng: random.Rng) -> Sheet {
+  separator = all_separators[rng.below(all_separators.size)]
+  notes: List<Text> = ["\"", "\"", "\" ", "\"late\"", "by post", ""]
+  var rows = plain.text.lines().map(line => line.split(',').map(cell => copy cell))
+  (count, position) = (rows.size, rng.below(rows[0].size + 1))
+  for edit row in rows {
+    row.insert(position, if rng.below(count) < 3 { notes[rng.below(notes.size)] } else { "note" })
+  }
+
+  Sheet { name: plain.name, text: rows.map(row => row.join(separator) + "\n").join("") }
+}
+
+// This goes by the harm, and not by the rule for which cells are refused.
+test "whatever is typed as a note, each row is read or the file is refused" (seed: u64) {
   files = World(seed, :months).sheets
   var rng = random.new(seed)
-  noted = with_changed(files, each(0..5), sheet => annotated(sheet, edit rng))
-  expect are_read_alike(noted, files)
+  noted = with_changed(files, each(0..5), sheet => typed(sheet, edit rng))
+  if refusal_of(noted) == "none" { expect are_read_alike(noted, files) }
 }
 
 // The same file, with one of its headings misspelled.
@@ -110,9 +149,13 @@ test "a file that lacks a column is refused as if a column of notes weren't ther
 ) {
   files = World(seed, :months).sheets
   which = each(0..5)
-  var rng = random.new(seed)
+  var rng = random.new(seed), dittos = List<Text>()
   lacking = with_changed(files, which, sheet => misspelled(sheet, pick))
-  noted = with_changed(lacking, which, sheet => annotated(sheet, edit rng))
+  noted = with_changed(lacking, which, sheet => annotated(sheet, edit dittos, edit rng))
   expect refusal_of(lacking).contains("there's no column called")
-  expect refusal_of(noted) == refusal_of(lacking)
+  if dittos.first() is some(place) and place.ends_with(":1") {
+    expect is_refused_as_ditto(noted, place)
+  } else {
+    expect refusal_of(noted) == refusal_of(lacking)
+  }
 }
