@@ -36,7 +36,9 @@
 12. An incomplete place is never ranked.
 13. `span` and `places` give a district the same figures, status and rank: those that its place has
     in the whole country. `--district` only leaves out the other places' lines.
-14. In valid CSV, a column that isn't read never changes a figure or gets a file refused.
+14. In valid CSV, a column that isn't read never changes a figure or gets a file refused, unless it
+    has a cell of several lines whose opening quote stands alone. That's refused as a possible ditto
+    mark, in any file and column.
 
 ## Other rules
 - A shortfall is the registry having fewer births than the health service. The reverse is a surplus.
@@ -78,6 +80,8 @@
 - A file that's a link has to lead to one in the same folder. A broken link is a missing file.
 - A file that lacks a column with every separator is refused by the one that leaves it lacking the
   fewest, and the first of those columns is named.
+- A quote stands alone before the file's own separator, and not before the other three. It's called a
+  possible ditto mark even if its cell is never closed, or has text after its closing quote.
 - A row is skipped if it's blank in all the columns that are read, whatever the others hold.
 - `neighbor` may be `neighbour`.
 - `area` and `district` may stand in for each other. In a file that has both, the registry's areas

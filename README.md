@@ -72,6 +72,9 @@ A folder holds these CSV files, in UTF-8. Other columns are ignored, even if the
   A `month` is written as 2024-03, never as a date.
 - A file is read with the separator that gives its heading the columns it needs: a comma, a semicolon,
   a tab or a bar. If several do, it's the first of those.
+- A quoted cell may have several lines, unless its opening quote stands alone, with at most spaces
+  between it and a separator or the line's end. That may be a ditto mark, and two of those would hide
+  the rows between them. So it's refused in any file and column, with the quote's line.
 - A return is missing if its row is absent or its `births` is blank. A 0 is a real count.
 - A village needs the same name or code in every file, and no other village may share it.
 - Check that each file arrived whole. One that was cut off inside its last count can't be told from

@@ -216,3 +216,8 @@ test "other cells of several lines are read, and so is a quote that's closed on 
   note = each("Town Hall,\nAsh", "\"\"\nAsh", "Ash \"\"\n", ";\nAsh", "\t\nAsh", " , Ash", "\"\"")
   expect outcome("area,month,births,note\nA,2024-01,3,\"{note}\"\n") == "A 2024-01 3 @2"
 }
+
+test "a stray quote inside a cell isn't taken for a ditto mark" {
+  expect outcome("area,month,births,note\nA,2024-01,3,5\"\nA,2024-02,3,6\"\n")
+    == "c.csv:2: an unquoted cell contains a quote"
+}

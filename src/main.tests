@@ -98,6 +98,19 @@ test "a mistake in a file exits with 1, and a file that can't be read with 2" wi
   })
 }
 
+test "a ditto mark exits with 1, and gives its file and line" with scenarios {
+  with_example(() => {
+    write_file(
+      "in/registry-counts.csv",
+      "district,month,births,note\nNorth,2024-01,10,by post\nNorth,2024-02,10,\"\nNorth,2024-03,10,\"\n",
+    )
+    expect run_command("report in") == CommandResult {
+      exit_code: 1,
+      stderr: "birth-totals: registry-counts.csv:3: a quote isn't closed on its line, and may be a ditto mark. Write out what it stands for\n",
+    }
+  })
+}
+
 test "a name's control characters are escaped in a refusal, even a tab" with scenarios {
   with_example(() => {
     write_file("in/borders.csv", "village,neighbor\nAshby,New\tTown\u{1b}[2J\n")

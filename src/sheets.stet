@@ -2,6 +2,7 @@
 import csv
 import time
 import unicode
+import ./dittos { Ditto }
 import ./periods { Day, Period }
 
 // A mistake in an input file.
@@ -14,6 +15,7 @@ pub data Sheet { name: Text, text: Text }
 pub type Rows {
   file: Str,
   reader: csv.Reader,
+  ditto: Ditto?,  // The file is refused when the reader comes to this.
   headings: List<Text> = [],
   // One for each need, in the same order. No other column is looked at.
   pub readonly columns: List<Column> = [],
@@ -29,7 +31,13 @@ const separators: List<csv.Separator> = [',', ';', '\t', '|']
 // `needs_of` is given the headings, since a file may have a choice of columns. They're read here,
 // since `csv.named_reader` refuses any that's repeated.
 pub fn Sheet.rows(self, needs_of: fn([Text]) -> List<Need>) -> Rows {
-  var rows = Rows { file: @name, reader: csv.reader(@text, separator_of(@text, needs_of)) }
+  separator = separator_of(@text, needs_of)
+  var rows = Rows {
+    file: @name,
+    reader: csv.reader(@text, separator),
+    ditto: dittos.first(@text, separator),
+  }
+
   if rows.read_row() {
     rows.headings = headings_in(rows.reader.row)
     rows.reader.max_cells = rows.headings.size
@@ -42,29 +50,30 @@ pub fn Sheet.rows(self, needs_of: fn([Text]) -> List<Need>) -> Rows {
 fn headings_in(row: [Text]) -> List<Text> { row.map(name => unicode.name_key(name)) }
 
 // The first separator that gives the heading all that it needs. If none does, it's the one that
-// comes nearest, so that the refusal names a column that's really lacking.
+// leaves the fewest needs unmet, and then the latest, so that the refusal names what's really
+// wrong.
 fn separator_of(text: Str, needs_of: fn([Text]) -> List<Need>) -> csv.Separator {
-  var fits = List<Fit>()
-  for separator in separators {
-    var reader = csv.reader(text, separator)
-    _ = reader.next() catch _ { continue }
-    headings = headings_in(reader.row)
+  separators.min_by(separator => {
+    parsed = first_row(text, separator)
+    headings = headings_in(parsed else rough_first_row(text, separator))
     is_met = needs_of(headings).map(need => need.any(name => headings.has(name)))
-    fits.push(Fit {
-      separator,
-      lacking: is_met.count(each => not each),
-      first_lacking: is_met.find(false),
-    })
-  }
-
-  // If the heading isn't CSV with any separator, a guess only chooses the words of the refusal.
-  best = fits.min_by(fit => (fit.lacking, -(fit.first_lacking else 0)))
-    else return csv.guess_separator(text)
-  best.separator
+    first_unmet = is_met.find(false) else 0
+    (parsed is none, is_met.count(each => not each), -first_unmet)
+  }) else panic("there are separators")
 }
 
-// How many of the needs a separator leaves unmet, and the position of the first.
-data Fit { separator: csv.Separator, lacking: Int, first_lacking: Size? }
+// This is none if the row isn't CSV with this separator.
+fn first_row(text: Str, separator: csv.Separator) -> List<Text>? {
+  var reader = csv.reader(text, separator)
+  _ = reader.next() catch _ { return none }
+  reader.row
+}
+
+// The first line's cells, if quotes meant nothing.
+fn rough_first_row(text: Str, separator: csv.Separator) -> List<Text> {
+  (line, _) = text.trim_prefix("\u{feff}").trim_start().cut('\n')
+  line.split(separator).map(cell => cell.replace("\"", ""))
+}
 
 // Moves to the next row that has anything in the columns that are read, since spreadsheets often
 // save empty ones.
@@ -81,10 +90,26 @@ pub fn Rows.next(edit self) -> Bool {
 }
 
 fn Rows.read_row(edit self) -> Bool {
-  @reader.next() catch e {
+  has_row = @reader.next() catch e {
+    @refuse_ditto(e.line)
+
     // The only limit on cells is the number of headings.
     kind: csv.ErrorKind = if e.kind is :too_many_cells { :wrong_cell_count } else { e.kind }
     fail Mistake { file: @file, line: e.line, message: "{kind.message()}" }
+  }
+
+  @refuse_ditto(@line())
+  has_row
+}
+
+// Fails if the reader has come to the row with the ditto mark.
+fn Rows.refuse_ditto(self, reached: Size) {
+  if @ditto is some(ditto) and ditto.row_line <= reached {
+    fail Mistake {
+      file: @file,
+      line: ditto.line,
+      message: "a quote isn't closed on its line, and may be a ditto mark. Write out what it stands for",
+    }
   }
 }
 

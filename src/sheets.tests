@@ -44,8 +44,8 @@ test "a heading with two readings has the earlier separator's, even if it has ta
 }
 
 // The same rows and a few empty ones, with any separator, and with notes in any position. Adds the
-// file and line of each cell that looks like a ditto mark to `dittos`.
-fn annotated(plain: Sheet, edit dittos: List<Text>, edit rng: random.Rng) -> Sheet {
+// file and line of each cell that looks like a ditto mark to `marks`.
+fn annotated(plain: Sheet, edit marks: List<Text>, edit rng: random.Rng) -> Sheet {
   separator = all_separators[rng.below(all_separators.size)]
   notes = List.filled_by(1 + rng.below(3), _ => random_note(edit rng))
   ending = if rng.below(2) == 0 { "\n" } else { "\r\n" }
@@ -61,7 +61,7 @@ fn annotated(plain: Sheet, edit dittos: List<Text>, edit rng: random.Rng) -> She
   if has_two_readings(rows[0], separator) { rows[0][position].add("x") }
   for row in rows {
     for at, cell in row {
-      if looks_like_ditto(cell, separator) { dittos.push("{plain.name}:{text.count("\n") + 1}") }
+      if looks_like_ditto(cell, separator) { marks.push("{plain.name}:{text.count("\n") + 1}") }
       text.add(written(cell, separator, edit rng))
       text.add(if at < width { separator } else { ending })
     }
@@ -100,9 +100,9 @@ test "a file is read as if a column of notes weren't there, unless one looks lik
   seed: u64,
 ) {
   files = World(seed, :months).sheets
-  var rng = random.new(seed), dittos = List<Text>()
-  noted = with_changed(files, each(0..5), sheet => annotated(sheet, edit dittos, edit rng))
-  if dittos.first() is some(place) {
+  var rng = random.new(seed), marks = List<Text>()
+  noted = with_changed(files, each(0..5), sheet => annotated(sheet, edit marks, edit rng))
+  if marks.first() is some(place) {
     expect is_refused_as_ditto(noted, place)
   } else {
     expect are_read_alike(noted, files)
@@ -149,11 +149,11 @@ test "a file that lacks a column is refused as if a column of notes weren't ther
 ) {
   files = World(seed, :months).sheets
   which = each(0..5)
-  var rng = random.new(seed), dittos = List<Text>()
+  var rng = random.new(seed), marks = List<Text>()
   lacking = with_changed(files, which, sheet => misspelled(sheet, pick))
-  noted = with_changed(lacking, which, sheet => annotated(sheet, edit dittos, edit rng))
+  noted = with_changed(lacking, which, sheet => annotated(sheet, edit marks, edit rng))
   expect refusal_of(lacking).contains("there's no column called")
-  if dittos.first() is some(place) and place.ends_with(":1") {
+  if marks.first() is some(place) and place.ends_with(":1") {
     expect is_refused_as_ditto(noted, place)
   } else {
     expect refusal_of(noted) == refusal_of(lacking)
