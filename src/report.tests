@@ -61,6 +61,23 @@ test "a surplus that two shortfalls could claim says so" {
   )
 }
 
+test "a surplus that's both late and across a boundary has one line" {
+  files = sample(
+    "North,Ash,,2024-01 South,Ash,2024-02, South,Elm,,",
+    "Hill,Ash,, Vale,Elm,,",
+    "North,2024-01,5 South,2024-01,10 South,2024-02,25",
+    "Hill,2024-01,2024-01,15 Hill,2024-02,2024-02,10 Vale,2024-01,2024-02,20",
+  )
+
+  expect overview_of(files).contains("""
+    1. Block 1 is 10 births short (66.7%): registry 5, health 15
+       2024-01; registry: North; health: Hill
+       Late registration, or across a boundary? Block 2 has a surplus of 5: it comes next in Ash, and Ash is in registry district South at another time.
+
+    All blocks
+    """)
+}
+
 test "a block's details give the days of each village, and the line of each return" {
   listed = "N,Oak,, N,Ash,, N,Elm,,2024-01-15"
   given = inputs.read(sample(listed, listed, "N,2024-02, N,2024-01,1200", "N,2024-01,2024-02,7"))
