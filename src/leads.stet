@@ -41,6 +41,13 @@ pub fn find(given: Inputs, all: [Block]) -> List<Lead> {
       and lead.births > 0
   }
 
+  // No surplus is listed twice under one shortfall.
+  claim every j in 0..result.size {
+    every i in 0..j {
+      result[i].shortfall != result[j].shortfall or result[i].surplus != result[j].surplus
+    }
+  }
+
   verdicts = all.map(block => block.verdict())
   var leads = List<Lead>()
   for pair, clue in neighbors(given, all).clues {

@@ -106,11 +106,17 @@ fn Page.add_shortfalls(edit self, world: World, all: [Group]) {
     @add("{at + 1}. Block {group.number} is {size}: {totals(group)}")
     @add("   {whereabouts(group)}")
 
-    for i, lead in late[at] + beside[at] {
-      (question, clues) = if i < late[at].size {
-        ("Late registration?", late_clues(world, group, lead))
+    for lead in late[at] + beside[at].filter(each => not late[at].has(each)) {
+      (in_time, in_place) = (late_clues(world, group, lead), boundary_clues(world, group, lead))
+      (question, endings) = if not beside[at].has(lead) {
+        ("Late registration?", in_time.map(clue => ", and {clue}"))
+      } else if not late[at].has(lead) {
+        ("Across a boundary?", in_place.map(clue => ", and {clue}"))
       } else {
-        ("Across a boundary?", boundary_clues(world, group, lead))
+        (
+          "Late registration, or across a boundary?",
+          Set.of(in_time).keys().flat_map(one => in_place.map(other => ": {one}, and {other}")),
+        )
       }
 
       others = List
@@ -123,7 +129,7 @@ fn Page.add_shortfalls(edit self, world: World, all: [Group]) {
       }
 
       surplus = "Block {lead.number} has a surplus of {lead.difference().with_commas()}"
-      @add_one_of(clues.map(clue => "   {question} {surplus}, and {clue}.{sharing}"))
+      @add_one_of(endings.map(ending => "   {question} {surplus}{ending}.{sharing}"))
     }
   }
 }

@@ -107,6 +107,20 @@ test "unlisted villages are counted in the report, and all named in the details"
   expect details(given, all, 0).contains("no health area lists A, B, C, D, E, F for 2024-01\n")
 }
 
+// This goes by the harm, and not by the model's lines. The seeds are fixed, since the case is rare.
+test "no report names a surplus twice under one shortfall" {
+  scale = each(Scale.all)
+  for seed in 0..200 {
+    var named = Set<Text>()
+    for printed in overview_of(World(u64(seed), scale).sheets).lines() {
+      if not printed.starts_with("   ") { named = Set() }
+      for before in printed.split_text(" has a surplus of").reversed()[1..] {
+        expect named.add(before.words().last() else panic("a surplus has a block"))
+      }
+    }
+  }
+}
+
 // These seeds are fixed, so that the rarer lines are compared with the model in every run.
 test "the random worlds' reports have every kind of line, as the model has it" {
   scale = each(Scale.all)
@@ -119,6 +133,9 @@ test "the random worlds' reports have every kind of line, as the model has it" {
   }
 
   for words in [
+    "Late registration?",
+    "Across a boundary?",
+    "Late registration, or across a boundary?",
     "it comes next in",
     " borders ",
     "at another time",
