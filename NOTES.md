@@ -39,11 +39,13 @@
 14. In valid CSV, a column that isn't read never changes a figure or gets a file refused, unless it
     has a cell of several lines whose opening quote stands alone. That's refused as a possible ditto
     mark, in any file and column.
+15. No surplus is listed twice under one shortfall.
 
 ## Other rules
 - A shortfall is the registry having fewer births than the health service. The reverse is a surplus.
-- Two blocks are neighbors if a village of one has at another time been in an area of the other, or
-  if the optional borders.csv says that two of their villages touch.
+- Two blocks are neighbors across a boundary if a village of one has at another time been in an area
+  of the other, or if the optional borders.csv says that two of their villages touch. They must share
+  a day: one holds its village on a day when the other holds that area or the touching village.
 - Only a surplus in the very next block of a village is pointed out as late registration.
 - If a boundary moves during a return's period, the return counts each village for just the days
   that it was in the area. If an agency really counts by the boundaries at the period's start or

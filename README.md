@@ -47,6 +47,9 @@ A *shortfall* means that the registry has fewer births than the health service, 
 it has more. The percentage is of the health service's count. In the CSV, `difference` is the
 registry's count less the health service's.
 
+A surplus that may be either late or across a boundary gets one line, among the late ones, which
+begins "Late registration, or across a boundary?" `blocks` has it in both columns.
+
 It exits with 0 whatever it finds, with 1 for a mistake in a file, with 2 for a wrong command line
 or a file that can't be read, and with 3 if its output couldn't be written. Ten years of 600,000
 villages, with 3 million weekly returns, took about 8 seconds and 1 GB. Villages that move
@@ -195,7 +198,7 @@ Proved of the blocks:
 - Every complete block in which the registry has fewer births is ranked once, by its exact
   shortfall, largest first.
 - A surplus that's pointed out is the exact surplus of a complete block, and is pointed out only for
-  a ranked block. That the two blocks are neighbors is only tested.
+  a ranked block, at most once for each. That the two blocks are neighbors is only tested.
 
 Proved of the places, for every span:
 - Areas that hold the same village during the span are in one place, and nothing else joins them.

@@ -40,8 +40,8 @@ pub fn block_rows(given: Inputs, all: [Block]) -> Text {
       number_or_blank(ranks.get(at)),
       block.area_names(:registry).join(" | "),
       block.area_names(:health).join(" | "),
-      surplus_blocks(found, is_late: true),
-      surplus_blocks(found, is_late: false),
+      surplus_blocks(found.filter(lead => lead.clues.is_late())),
+      surplus_blocks(found.filter(lead => lead.clues.is_across_a_boundary())),
       block.missing().map(gap => gap.words(given.patches)).join(" | "),
     ])
   }
@@ -110,6 +110,10 @@ fn add_row(edit out: csv.Writer, cells: [Text]) {
 
 fn number_or_blank(number: Int?) -> Text { number.map(n => "{n}") else "" }
 
-fn surplus_blocks(found: [Lead], is_late: Bool) -> Text {
-  found.filter(lead => lead.clue.is_late() == is_late).map(lead => "{lead.surplus + 1}").join(" | ")
+// The largest surplus comes first.
+fn surplus_blocks(found: [Lead]) -> Text {
+  found
+    .sorted_by(lead => (-lead.births, lead.surplus))
+    .map(lead => "{lead.surplus + 1}")
+    .join(" | ")
 }

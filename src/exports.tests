@@ -24,6 +24,19 @@ test "a place's names can't run as a formula, and only its unlisted villages are
   expect row[10] == "no registry district lists NewA, NewB, NewC, NewD and 1 more for 2024-01"
 }
 
+test "a surplus that's both late and across a boundary is in both columns, by its size" {
+  files = sample(
+    "North,Ash,,2024-01 South,Ash,2024-02, South,Elm,, North,Fir,,2023-12 West,Fir,2024-01,",
+    "Hill,Ash,, Vale,Elm,, Mere,Fir,,",
+    "North,2024-01,5 South,2024-01,10 South,2024-02,25 West,2024-01,9",
+    "Hill,2024-01,2024-01,15 Hill,2024-02,2024-02,10 Vale,2024-01,2024-02,20 Mere,2024-01,2024-01,1",
+  )
+
+  given = inputs.read(files)
+  row = csv.rows(block_rows(given, blocks.build(given)), ',')[1]
+  expect row[10] == "2" and row[11] == "3 | 2"
+}
+
 test "a name can't run as a formula" {
   given = inputs.read(sample("", "", "=N,2024-01,3"))
   all = blocks.build(given)

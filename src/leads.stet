@@ -15,7 +15,7 @@ pub type Clue =
   // On some day, one block holds the village, and the other an area that it's in at another time.
   | moved(village: Text, area: Area)
 
-pub fn Clue.is_late(self) -> Bool { self is :follows(_) }
+fn Clue.is_late(self) -> Bool { self is :follows(_) }
 
 pub fn Clue.words(self) -> Text {
   match self {
@@ -25,8 +25,15 @@ pub fn Clue.words(self) -> Text {
   }
 }
 
+// Two blocks may be neighbors in time, in place, or in both.
+pub type Clues = late(Clue) | boundary(Clue) | both(late: Clue, boundary: Clue)
+
+pub fn Clues.is_late(self) -> Bool { self is not :boundary(_) }
+
+pub fn Clues.is_across_a_boundary(self) -> Bool { self is not :late(_) }
+
 // `shortfall` and `surplus` are positions in the list of blocks, and `births` is the whole surplus.
-pub data Lead { shortfall: Size, surplus: Size, births: Int, clue: Clue }
+pub data Lead { shortfall: Size, surplus: Size, births: Int, clues: Clues }
 
 // Late registrations come first, and then the larger surpluses.
 pub fn find(given: Inputs, all: [Block]) -> List<Lead> {
@@ -42,27 +49,46 @@ pub fn find(given: Inputs, all: [Block]) -> List<Lead> {
   }
 
   // No surplus is listed twice under one shortfall.
-  claim every j in 0..result.size {
-    every i in 0..j {
-      result[i].shortfall != result[j].shortfall or result[i].surplus != result[j].surplus
-    }
-  }
+  claim are_distinct(result)
 
   verdicts = all.map(block => block.verdict())
   var leads = List<Lead>()
-  for pair, clue in neighbors(given, all).clues {
+  known = neighbors(given, all).clues
+  for pair, clue in known {
+    invariant are_distinct(leads)
+    invariant every lead in leads {
+      late = Pair { from: lead.shortfall, to: lead.surplus, is_late: true }
+      source = Pair { ..late, is_late: known.has(late) }
+      not _rest.has(source)
+    }
+
     if verdicts[pair.from] is :shortfall(_) and verdicts[pair.to] is :surplus(births) {
-      leads.push(Lead { shortfall: pair.from, surplus: pair.to, births, clue })
+      clues: Clues = match (pair.is_late, known.get(Pair { ..pair, is_late: not pair.is_late })) {
+        (true, none) => :late(clue)
+        (true, some(boundary)) => :both(clue, boundary)
+        (false, none) => :boundary(clue)
+        (false, some(_)) => continue  // It goes with the late clue.
+      }
+
+      leads.push(Lead { shortfall: pair.from, surplus: pair.to, births, clues })
     }
   }
 
-  leads.sort_by(lead => (not lead.clue.is_late(), -lead.births, lead.surplus))
+  leads.sort_by(lead => (not lead.clues.is_late(), -lead.births, lead.surplus))
   leads
+}
+
+spec fn are_distinct(leads: [Lead]) -> Bool {
+  every j in 0..leads.size {
+    every i in 0..j {
+      leads[i].shortfall != leads[j].shortfall or leads[i].surplus != leads[j].surplus
+    }
+  }
 }
 
 data Pair { from: Size, to: Size, is_late: Bool }
 
-// Two blocks may be neighbors both in time and in place. The first clue of each kind is kept.
+// For each two blocks, the first clue of each kind is kept.
 type Neighbors { clues: Map<Pair, Clue> = Map() }
 
 fn Neighbors.add(edit self, from: Size, to: Size, clue: Clue) {

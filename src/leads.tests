@@ -2,10 +2,20 @@ import ./inputs { Sheets }
 import ./samples { sample, sheet }
 import ./worlds { Scale, World, rows_of }
 
+fn Clues.list(self) -> List<Clue> {
+  match self {
+    :late(clue) | :boundary(clue) => [clue]
+    :both(late, boundary) => [late, boundary]
+  }
+}
+
 fn leads_of(files: Sheets) -> Text {
   given = inputs.read(files)
   find(given, blocks.build(given))
-    .map(lead => "{lead.shortfall} to {lead.surplus} (+{lead.births}): {lead.clue.words()}")
+    .map(lead => {
+      reasons = lead.clues.list().map(clue => clue.words())
+      "{lead.shortfall} to {lead.surplus} (+{lead.births}): {reasons.join(", ")}"
+    })
     .join("; ")
 }
 
@@ -64,7 +74,9 @@ test "the leads match the model's" (seed: u64) {
     }
   }
 
-  found =
-    find(given, all).map(lead => (Int(lead.shortfall), Int(lead.surplus), lead.clue.is_late()))
+  found = find(given, all).flat_map(lead => {
+    lead.clues.list().map(clue => (Int(lead.shortfall), Int(lead.surplus), clue.is_late()))
+  })
+
   expect found.sorted() == expected
 }

@@ -31,16 +31,14 @@ fn shortfall_section(given: Inputs, all: [Block]) -> Text {
 
   found = leads.find(given, all)
   by_shortfall = found.group_by(lead => lead.shortfall)
-  var sharers = Map<Size, Set<Size>>()
-  for lead in found {
-    sharers.get_or_insert(lead.surplus, Set()).add(lead.shortfall)
-  }
+  var sharers = Map<Size, Int>()
+  for lead in found { sharers.increment(lead.surplus) }
 
   var text = "Shortfalls, largest first\n"
   for at, shortfall in ranking {
     text.add(shortfall_entry(at + 1, shortfall, all))
     nearby = by_shortfall.get(shortfall.block) else continue
-    for lead in nearby { text.add(lead_entry(lead, sharers[lead.surplus].size - 1)) }
+    for lead in nearby { text.add(lead_entry(lead, sharers[lead.surplus] - 1)) }
   }
 
   text
@@ -48,15 +46,21 @@ fn shortfall_section(given: Inputs, all: [Block]) -> Text {
 
 // One surplus can't explain several shortfalls in full, so the reader is told when it's shared.
 fn lead_entry(lead: Lead, other_shortfalls: Int) -> Text {
-  question = if lead.clue.is_late() { "Late registration?" } else { "Across a boundary?" }
   surplus = "Block {lead.surplus + 1} has a surplus of {lead.births.with_commas()}"
+  hint = match lead.clues {
+    :late(clue) => "Late registration? {surplus}, and {clue.words()}"
+    :boundary(clue) => "Across a boundary? {surplus}, and {clue.words()}"
+    :both(late, boundary) =>
+      "Late registration, or across a boundary? {surplus}: {late.words()}, and {boundary.words()}"
+  }
+
   sharing = if other_shortfalls == 0 {
     ""
   } else {
     " It's also next to {other_shortfalls.with_noun("other shortfall")}."
   }
 
-  line("   {question} {surplus}, and {lead.clue.words()}.{sharing}")
+  line("   {hint}.{sharing}")
 }
 
 fn incomplete_section(given: Inputs, all: [Block]) -> Text {
