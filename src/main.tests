@@ -531,15 +531,38 @@ test "a district that shares a health area isn't short of its neighbor's births"
   )
 
   with_files(files, () => {
-    operands = "in 2024-01 2024-01 --district {each("North", "South")}"
+    district = each("North", "South")
+    operands = "in 2024-01 2024-01 --district {district}"
     expect output_of("span {operands}") == """
       2024-01: registry 100, health 100
       North, South / Hill: equal; registry 100, health 100
+         {district} shares these figures with 1 other district.
 
       """
     expect output_of("places {operands}") == """
       {place_headings}
       ,equal,North | South,Hill,100,100,100,100,,,
+
+      """
+  })
+}
+
+test "a district that shares its place is named, as the files spell it, before any reasons"
+    with scenarios {
+  names = ["A", "B", "C", "D", "E", "Zed"]
+  files = sample(
+    names.map(name => "{name},{name},,").join(" "),
+    names.map(name => "Hill,{name},,").join(" "),
+    names.map(name => "{name},2024-01,10 {name},2024-02,10").join(" "),
+    "Hill,2024-01,2024-01,150",
+  )
+
+  with_files(files, () => {
+    expect output_of("span in 2024-01 2024-02 --district zed") == """
+      2024-01 to 2024-02: registry 120, health 150 or more
+      A, B, C, D and 2 more / Hill: incomplete, at least 30 short (20.0%); registry 120, health 150 or more
+         Zed shares these figures with 5 other districts.
+         health area Hill has no return for 2024-02
 
       """
   })
