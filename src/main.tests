@@ -275,6 +275,26 @@ test "if no birth is lost, no district is told that it's short or over" (seed: u
   })
 }
 
+// This goes by the harm. The random worlds have too few districts for a list to be cut short.
+test "however many districts share a place, each is named and told of the rest" (pick: u8)
+    with scenarios {
+  count = each(1..=7)
+  names = List.filled_by(count, at => "Dist{at}")
+  own = names[Int(pick) % count]
+  files = sample(
+    names.map(name => "{name},{name},,").join(" "),
+    names.map(name => "Hill,{name},,").join(" "),
+    names.map(name => "{name},2024-01,10").join(" "),
+    "Hill,2024-01,2024-01,100",
+  )
+
+  with_files(files, () => {
+    printed = output_of("span in 2024-01 2024-01 --district {own.upper_ascii()}")
+    expect printed.contains(own)
+    expect printed.contains("with {count - 1} other district") == (count > 1)
+  })
+}
+
 const place_headings = "rank,status,registry_districts,health_areas,registry_low,registry_high,health_low,health_high,least_shortfall,least_percent,missing"
 
 test "a move joins two places only if the span has days on both sides of it" with scenarios {

@@ -223,6 +223,13 @@ pub fn span(world: World, days: Days, printed: Str, district: Int? = none) -> Te
 
     start = rank.map(number => "{number}. ") else ""
     page.add("{start}{names.join(" / ")}: {said.join(", ")}; {ranges([region])}")
+    others = region.names(0).size - 1
+    if district is some(own) and others > 0 {
+      page.add(
+        "   {area_name(own)} shares these figures with {others} other district{plural(others)}."
+      )
+    }
+
     page.add_lacks(region.lacks)
   }
 
