@@ -5,13 +5,6 @@
   with an unquoted extra heading such as `by (area, district, month, births, sex)` has them with
   commas too. The owner's order puts commas first, so for now it's a file of commas, and is refused
   if its rows don't fit. That strains rule 14. Quoting the heading avoids it.
-- What should `--district` give for a district that shares its place with others? The ticket asks
-  for "its returns, set against those of the health areas that hold its villages". But if one of
-  those areas also holds another district's village, its total can't be divided (rule 1), and to set
-  it against one district would overstate the shortfall (rule 10). Say that North and South each
-  register 50 births, and Hill counts the same 100: North would be 50 short. Only the whole place
-  has a rank in the country, too. So for now such a district gets its whole place, with the other
-  districts' names and returns in it.
 
 ## Rules that must always hold
 1. No reported total is ever divided. Each count is in exactly one block, whole.
@@ -35,11 +28,13 @@
     return, the low ends add up to each source's total.
 12. An incomplete place is never ranked.
 13. `span` and `places` give a district the same figures, status and rank: those that its place has
-    in the whole country. `--district` only leaves out the other places' lines.
+    in the whole country. `--district` leaves out the other places' lines, and changes no figure.
 14. In valid CSV, a column that isn't read never changes a figure or gets a file refused, unless it
     has a cell of several lines whose opening quote stands alone. That's refused as a possible ditto
     mark, in any file and column.
 15. No surplus is listed twice under one shortfall.
+16. A district that shares its place with others gets the whole place, with their names and returns.
+    `span --district` then names it, and says how many others share the figures.
 
 ## Other rules
 - A shortfall is the registry having fewer births than the health service. The reverse is a surplus.
@@ -107,6 +102,6 @@
 - A place's reasons are cut to the span, and then ordered by their first days. Unlisted villages
   share a line if both tables keep them together from the first day of the span or of any return
   to the last.
-- With `--district`, `span` still gives four names of a long list and counts the rest, even if the
-  district that was asked for is among the rest. `places` gives them all.
+- With `--district`, a place's line still gives four names of a long list and counts the rest, so the
+  district that was asked for may be named only in the line below. `places` gives them all.
 - A blank NAME is no district's name. If `--district` is given twice, the last one counts.

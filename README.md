@@ -173,6 +173,7 @@ so `span example 2024-01 2024-06 --district southmoor` prints:
 
     2024-01 to 2024-06: registry 621 or more, health 653
     1. Northfold, Southmoor / Hill Clinic, Lake Clinic, Moor Clinic: at least 8 short (1.9%); registry 418, health 426
+       Southmoor shares these figures with 1 other district.
 
 NAME is the whole name of a registry district, whatever its case and outer spaces, and never a health
 area's. If no such district has a village or a return on a day of the span, the command prints only
@@ -244,15 +245,16 @@ Only tested, against a day-by-day model on random countries:
 - That no place is short or over if no birth is lost, in the same sense as for blocks, even when
   one district is asked for.
 - That `span` and `places` print the same figures, status and rank for a district, with the option
-  or without it.
+  or without it, and that `span` names a district that shares its place.
 - All else that the commands print, apart from the tables' padding, the CSV headings of `blocks` and
   `places`, and the order of a place's reasons that begin on one day, which examples check.
 
 Those countries have five villages and up to four areas in each source. They last eight days, or
 four months of monthly, quarterly and weekly returns, and their tables have blank ends, months and
 repeated rows. Their spans cut through the returns, hold them all or miss them all. Random input
-also tests extra and repeated columns, each way of giving a return's period, and that no command
-prints a name's control characters. Mistakes in the files, long lists and odd names are tested by
-examples and by damaged files, and size by a large made-up country.
+also tests extra and repeated columns, notes and ditto marks with each separator, each way of giving
+a return's period, and that no command prints a name's control characters. Mistakes in the files,
+long lists and odd names are tested by examples and by damaged files, and size by a large made-up
+country.
 
 NOTES.md has the rules that apply where SPEC.md is silent.

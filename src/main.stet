@@ -121,7 +121,7 @@ fn run(command: Command) -> Text {
     :span(folder, from, to, scope) => {
       span = read_span(from, to)
       (given, all) = read_places(folder.path(), span)
-      report.span_overview(given, span, all, standings_in(scope, all, span))
+      report.span_overview(given, span, all, standings_in(scope, all, span), scope.district)
     }
     :places(folder, from, to, scope) => {
       span = read_span(from, to)

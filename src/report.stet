@@ -199,8 +199,15 @@ fn block_table(all: [Block]) -> Text {
   unicode.format_table(rows, [:right, :left, :right, :right])
 }
 
-// The sums of all the ranges, and then each place that's listed.
-pub fn span_overview(given: Inputs, span: Period, all: [Place], listed: [Standing]) -> Text {
+// The sums of all the ranges, and then each place that's listed. If a district was asked for,
+// that's just its own.
+pub fn span_overview(
+  given: Inputs,
+  span: Period,
+  all: [Place],
+  listed: [Standing],
+  district: Text? = none,
+) -> Text {
   compared = all.map(place => place.ranges())
   var text = line("{span.words()}: {ranges.total(compared).words()}")
   for standing in listed {
@@ -209,10 +216,19 @@ pub fn span_overview(given: Inputs, span: Period, all: [Place], listed: [Standin
     rank = standing.rank.map(number => "{number}. ") else ""
     names = "{area_list(place.area_names(:registry))} / {area_list(place.area_names(:health))}"
     text.add(line("{rank}{names}: {place_outcome(both)}; {both.words()}"))
+    if district is some(name) { text.add(sharing_line(place, name)) }
     text.add(gap_lines(place.missing(), given))
   }
 
   text
+}
+
+// A district that has its place to itself gets no line.
+fn sharing_line(place: Place, district: Str) -> Text {
+  others = place.area_names(:registry).size - 1
+  if others == 0 { return "" }
+  name = standings.spelling_of(place, district) else panic("the place is the district's")
+  line("   {name} shares these figures with {others.with_noun("other district")}.")
 }
 
 fn place_outcome(both: Ranges) -> Text {

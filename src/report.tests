@@ -190,6 +190,14 @@ test "a span gives the largest count exactly, and cuts a long list of areas shor
     .contains("\n1. A, B, C, D and 2 more / H: at least 9,223,372,036,854,775,807 short (100.0%);")
 }
 
+test "the name of a district that shares its place can't send the terminal a command" {
+  name = "N\u{1b}[2J"
+  given = inputs.read(sample("{name},Ash,, S,Elm,,", "H,Ash,, H,Elm,,"), january.period())
+  all = spans.build(given, january.period())
+  expect span_overview(given, january.period(), all, standings.rank(all), name)
+    .contains("\n   N\u{fffd}[2J shares these figures with 1 other district.\n")
+}
+
 // These seeds are fixed too.
 test "the random worlds' spans have every kind of line, as the model has it" {
   scale = each(Scale.all)

@@ -53,6 +53,12 @@ pub fn of_district(all: [Place], name: Str) -> Standing? {
   rank(all).first_where(standing => all[standing.place].areas.any(area => is_district(area, key)))
 }
 
+// How the files spell a district of this place.
+pub fn spelling_of(place: Place, name: Str) -> Text? {
+  key = unicode.name_key(name)
+  place.areas.first_where(area => is_district(area, key))?.name
+}
+
 fn is_district(area: Area, key: Str) -> Bool {
   area.side is :registry and unicode.name_key(area.name) == key
 }

@@ -78,6 +78,8 @@ test "$(awk -F, 'NR > 1 { r += $5; h += $7 } END { print NR - 1, r, h }' out)" \
 "$PROGRAM" places in 2015-01 2024-12 --district d1 > out
 expect_line '^,equal,D0 | D1,H0 | H1 | H2 | H3 | H4 | H5 | H6 | H7,9600,9600,9600,9600,,,$'
 test "$(wc -l < out)" -eq 2
+"$PROGRAM" span in 2015-01 2024-12 --district d1 > out
+expect_line '^   D1 shares these figures with 1 other district\.$'
 "$PROGRAM" span in 2016-01 2016-03 --district D499 > out
 expect_line '^2016-01 to 2016-03: registry 59,975, health 60,000$'
 expect_line '^D499 / H1996, H1997, H1998, H1999: equal; registry 120, health 120$'
