@@ -264,8 +264,6 @@ fn join(held: [List<Area>], numbers: Map<Area, Size>) -> graph.UnionFind {
 
   var joined = graph.UnionFind.new()
   for at, sharing in held {
-    invariant joins_no_more(joined, held, numbers)
-
     for i, area in sharing {
       invariant every k in 0..at { joins_all(joined, held[k], numbers) }
       invariant joins_no_more(joined, held, numbers)

@@ -207,8 +207,6 @@ proof fn is_counted_in(
   }
 
   if is_born_in(birth, areas, span) {
-    prove is_listed(birth.patch, side, birth.day)
-
     // Whichever source's area put the birth in the place, the other's shares its village.
     prove every area: Area {
       if is_in(birth.patch, area, birth.day) {

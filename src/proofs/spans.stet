@@ -102,6 +102,7 @@ proof fn low_ends_add_up(places: [Place], all: [Return], side: Side, span: Perio
 
   claim places.sum(place => reported_inside(place.returns, side, span)) == reported(all, side)
 
+  // Each return's births go to just one place.
   prove every filed in all {
     places.sum(place => share(place, filed.area, births_inside(filed, side, span)))
       == births_inside(filed, side, span)
