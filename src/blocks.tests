@@ -1,9 +1,9 @@
 import random
-import ./calendar
 import ./inputs { Sheets }
+import ./model/calendar
+import ./model/worlds { Row, Scale, World, number, rows_of }
 import ./samples { sample }
 import ./sheets { Sheet }
-import ./worlds { Row, Scale, World, number, rows_of }
 
 // Each block as its villages and their days, and then its two totals.
 fn outline(files: Sheets) -> List<Text> {

@@ -1,4 +1,4 @@
-import ./calendar
+import ./model/calendar
 
 // Each return as "area period births @line", or else the mistake.
 fn outcome(text: Str) -> Text {

@@ -1,5 +1,5 @@
+import ./model/worlds { Scale, World, number }
 import ./samples { sample, sheet }
-import ./worlds { Scale, World, number }
 
 fn patches_of(districts: Str, areas: Str) -> Text {
   inputs = read(sample(districts, areas)) catch e { return e.words() }

@@ -1,6 +1,6 @@
 import ./inputs { Sheets }
+import ./model/worlds { Scale, World, rows_of }
 import ./samples { sample, sheet }
-import ./worlds { Scale, World, rows_of }
 
 fn Clues.list(self) -> List<Clue> {
   match self {

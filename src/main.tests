@@ -2,13 +2,13 @@
 // the folder "in".
 import csv
 import server/scenarios { CommandResult, run_command, write_file }
-import ./answers
 import ./inputs { Sheets }
-import ./pages
+import ./model/block_model
+import ./model/page_model
+import ./model/place_model { ModelSpan }
+import ./model/worlds { Scale, World }
 import ./samples { sample }
 import ./sheets { Sheet }
-import ./span_model { Days }
-import ./worlds { Scale, World }
 
 const registry_areas: [u8] = embed "../example/registry-areas.csv"
 const registry_counts: [u8] = embed "../example/registry-counts.csv"
@@ -169,7 +169,7 @@ fn output_of(command: Str) -> Text {
 test "returns prints the model's rows" (seed: u64) with scenarios {
   world = World(seed, each(Scale.all))
   with_world(world, () => {
-    expect output_of("returns in") == answers.return_lines(world)
+    expect output_of("returns in") == block_model.return_lines(world)
   })
 }
 
@@ -184,7 +184,7 @@ test "blocks prints the model's rows" (seed: u64) with scenarios {
       row[12] = row[12].split_text(" | ").map(each => copy each).sorted().join(" | ")
     }
 
-    expect rows == answers.block_rows(world)
+    expect rows == block_model.block_rows(world)
   })
 }
 
@@ -192,17 +192,17 @@ test "report prints the model's page" (seed: u64) with scenarios {
   world = World(seed, each(Scale.all))
   with_world(world, () => {
     printed = output_of("report in")
-    expect printed == pages.report(world, printed)
+    expect printed == page_model.report(world, printed)
   })
 }
 
 test "show prints the model's page for each block, and for no other" (seed: u64) with scenarios {
   world = World(seed, each(Scale.all))
-  all = answers.groups(world)
+  all = block_model.blocks(world)
   with_world(world, () => {
-    for group in all {
-      printed = output_of("show in {group.number}")
-      expect printed == pages.details(world, group, printed)
+    for block in all {
+      printed = output_of("show in {block.number}")
+      expect printed == page_model.details(world, block, printed)
     }
 
     expect run_command("show in {all.size + 1}").exit_code == 2
@@ -222,19 +222,19 @@ fn place_rows_in(printed: Str) -> List<List<Text>> {
 
 test "places prints the model's rows" (seed: u64, uses_months: Bool) with scenarios {
   scale = each(Scale.all)
-  (world, span) = (World(seed, scale), Days(seed, scale))
+  (world, span) = (World(seed, scale), ModelSpan(seed, scale))
   with_world(world, () => {
     printed = output_of("places in {span.operands(uses_months)}")
-    expect place_rows_in(printed) == span_model.place_rows(world, span)
+    expect place_rows_in(printed) == place_model.place_rows(world, span)
   })
 }
 
 test "span prints the model's page" (seed: u64, uses_months: Bool) with scenarios {
   scale = each(Scale.all)
-  (world, span) = (World(seed, scale), Days(seed, scale))
+  (world, span) = (World(seed, scale), ModelSpan(seed, scale))
   with_world(world, () => {
     printed = output_of("span in {span.operands(uses_months)}")
-    expect printed == pages.span(world, span, printed)
+    expect printed == page_model.span(world, span, printed)
   })
 }
 
@@ -242,11 +242,11 @@ test "span prints the model's page" (seed: u64, uses_months: Bool) with scenario
 test "both commands print the model's place for a district, or refuse it" (seed: u64)
     with scenarios {
   scale = each(Scale.all)
-  (world, span) = (World(seed, scale), Days(seed, scale))
+  (world, span) = (World(seed, scale), ModelSpan(seed, scale))
   with_world(world, () => {
     for district in 0..worlds.area_count {
       operands = "in {span.operands(false)} --district a{district}"
-      rows = span_model.place_rows(world, span, district)
+      rows = place_model.place_rows(world, span, district)
       if rows.is_empty() {
         for command in ["span", "places"] {
           outcome = run_command("{command} {operands}")
@@ -256,7 +256,7 @@ test "both commands print the model's place for a district, or refuse it" (seed:
       } else {
         expect rows.size == 1 and place_rows_in(output_of("places {operands}")) == rows
         printed = output_of("span {operands}")
-        expect printed == pages.span(world, span, printed, district)
+        expect printed == page_model.span(world, span, printed, district)
       }
     }
   })
@@ -265,7 +265,7 @@ test "both commands print the model's place for a district, or refuse it" (seed:
 // This goes by the harm, and not by the rule for which place is printed.
 test "if no birth is lost, no district is told that it's short or over" (seed: u64) with scenarios {
   scale = each(Scale.all)
-  operands = "in {Days(seed, scale).operands(false)}"
+  operands = "in {ModelSpan(seed, scale).operands(false)}"
   with_world(World.without_losses(seed, scale), () => {
     for district in 0..worlds.area_count {
       outcome = run_command("span {operands} --district A{district}")

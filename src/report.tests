@@ -1,8 +1,8 @@
 import ./inputs { Sheets }
-import ./pages
+import ./model/page_model
+import ./model/place_model { ModelSpan }
+import ./model/worlds { Scale, World }
 import ./samples { sample }
-import ./span_model { Days }
-import ./worlds { Scale, World }
 
 fn overview_of(files: Sheets) -> Text {
   given = inputs.read(files)
@@ -128,7 +128,7 @@ test "the random worlds' reports have every kind of line, as the model has it" {
   for seed in 0..200 {
     world = World(u64(seed), scale)
     printed = overview_of(world.sheets)
-    expect printed == pages.report(world, printed)
+    expect printed == page_model.report(world, printed)
     reports.push(printed)
   }
 
@@ -160,7 +160,7 @@ fn span_of(files: Sheets, span: Period) -> Text {
   span_overview(given, span, all, standings.rank(all))
 }
 
-const january = Days { first: 61, last: 91 }
+const january = ModelSpan { first: 61, last: 91 }
 
 test "a span with no places has just its sums" {
   expect span_of(sample("N,Ash,2024-02,", "", "N,2024-02,1"), january.period())
@@ -203,9 +203,9 @@ test "the random worlds' spans have every kind of line, as the model has it" {
   scale = each(Scale.all)
   var reports = List<Text>()
   for seed in 0..400 {
-    (world, span) = (World(u64(seed), scale), Days(u64(seed), scale))
+    (world, span) = (World(u64(seed), scale), ModelSpan(u64(seed), scale))
     printed = span_of(world.sheets, span.period())
-    expect printed == pages.span(world, span, printed)
+    expect printed == page_model.span(world, span, printed)
     reports.push(printed)
   }
 

@@ -2,8 +2,8 @@
 import random
 import ./counts { Return }
 import ./inputs { Sheets }
+import ./model/worlds { World }
 import ./samples
-import ./worlds { World }
 
 const all_separators: List<Text> = [",", ";", "\t", "|"]
 const scraps: List<Text> = all_separators + [" ", "\n", "\r\n", "\"", "1", "é"]

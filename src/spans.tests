@@ -1,20 +1,20 @@
 import random
 import ./blocks
-import ./calendar { day_count }
 import ./inputs { Sheets }
+import ./model/calendar { day_count }
+import ./model/place_model { ModelSpan }
+import ./model/worlds { Scale, World, number, row_of, village_count }
 import ./samples { sample }
-import ./span_model { Days }
-import ./worlds { Scale, World, number, row_of, village_count }
 
-const january = Days { first: 61, last: 91 }
-const february = Days { first: 92, last: 120 }
-const both_months = Days { first: 61, last: 120 }
+const january = ModelSpan { first: 61, last: 91 }
+const february = ModelSpan { first: 92, last: 120 }
+const both_months = ModelSpan { first: 61, last: 120 }
 
-fn places_in(files: Sheets, span: Days) -> List<Place> {
+fn places_in(files: Sheets, span: ModelSpan) -> List<Place> {
   build(inputs.read(files, span.period()), span.period())
 }
 
-fn outline(files: Sheets, span: Days) -> List<Text> {
+fn outline(files: Sheets, span: ModelSpan) -> List<Text> {
   places_in(files, span).map(place => {
     "{place.area_names(:registry).join("+")}/{place.area_names(:health).join("+")}"
   })
@@ -43,7 +43,7 @@ test "an area with neither is in no place" {
   expect outline(sample("N,Ash,2024-02,", "", "N,2024-02,1"), january).is_empty()
 }
 
-fn reasons(files: Sheets, span: Days) -> List<Text> {
+fn reasons(files: Sheets, span: ModelSpan) -> List<Text> {
   given = inputs.read(files, span.period())
   build(given, span.period())
     .flat_map(place => place.missing())
@@ -87,29 +87,29 @@ fn Place.numbered_areas(self) -> List<(Int, Int)> {
 
 test "the places, with their returns, reasons and ranges, match the model's" (seed: u64) {
   scale = each(Scale.all)
-  (world, span) = (World(seed, scale), Days(seed, scale))
+  (world, span) = (World(seed, scale), ModelSpan(seed, scale))
   given = inputs.read(world.sheets, span.period())
   built = build(given, span.period())
-  regions = span_model.regions(world, span)
-  expect built.size == regions.size
-  for region in regions {
-    place = built.first_where(each => each.numbered_areas() == region.areas)
+  expected = place_model.places(world, span)
+  expect built.size == expected.size
+  for model in expected {
+    place = built.first_where(each => each.numbered_areas() == model.areas)
       else panic("a place is missing")
-    expect place.returns.size == region.rows.size
-    expect Set.of(place.returns.map(filed => row_of(filed))) == Set.of(region.rows)
+    expect place.returns.size == model.rows.size
+    expect Set.of(place.returns.map(filed => row_of(filed))) == Set.of(model.rows)
 
     missing = place.missing()
     expect missing.map(gap => calendar.from_program(gap.period.first))
-      == region.lacks.map(lack => lack.first)
+      == model.gaps.map(gap => gap.first)
     expect missing.map(gap => gap.words(given.patches)).sorted()
-      == region.lacks.map(lack => lack.words).sorted()
+      == model.gaps.map(gap => gap.words).sorted()
 
     for side in Side.all {
-      expect place.range(side) == Range { low: region.low(Int(side)), high: region.high(Int(side)) }
+      expect place.range(side) == Range { low: model.low(Int(side)), high: model.high(Int(side)) }
     }
 
-    expect place.ranges().least_shortfall() == region.least_shortfall()
-    expect place.ranges().status().name == region.status()
+    expect place.ranges().least_shortfall() == model.least_shortfall()
+    expect place.ranges().status().name == model.status()
   }
 }
 
@@ -123,7 +123,7 @@ test "wherever the births fell, a place's true total is in both ranges" (seed: u
     List.filled_by(day_count, _ => if rng.below(odds) == 0 { 1 + rng.below(9) } else { 0 })
   })
 
-  (world, span) = (World.with_births(seed, scale, births), Days(seed, scale))
+  (world, span) = (World.with_births(seed, scale, births), ModelSpan(seed, scale))
   for place in places_in(world.sheets, span) {
     var total = 0
     for village in 0..village_count {
@@ -144,7 +144,7 @@ test "wherever the births fell, a place's true total is in both ranges" (seed: u
 // Here an area may also report births that its table gives to another, which left them out.
 test "if no birth is lost, no place has a least shortfall or a surplus" (seed: u64) {
   scale = each(Scale.all)
-  for place in places_in(World.without_losses(seed, scale).sheets, Days(seed, scale)) {
+  for place in places_in(World.without_losses(seed, scale).sheets, ModelSpan(seed, scale)) {
     expect place.ranges().least_shortfall() is none and place.ranges().status() is not :surplus
   }
 }
@@ -152,7 +152,7 @@ test "if no birth is lost, no place has a least shortfall or a surplus" (seed: u
 test "over a span that holds every return, the low ends add up to each source's total" (seed: u64) {
   scale = each(Scale.all)
   world = World(seed, scale)
-  all = places_in(world.sheets, Days { first: scale.first - each(0, 9), last: scale.last })
+  all = places_in(world.sheets, ModelSpan { first: scale.first - each(0, 9), last: scale.last })
   for side in Side.all {
     expect all.sum(place => place.range(side).low)
       == world.rows.sum(row => if row.side == Int(side) { row.births else 0 } else { 0 })

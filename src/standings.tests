@@ -1,9 +1,9 @@
 import ./inputs { Sheets }
+import ./model/place_model { ModelSpan }
+import ./model/worlds { Scale, World, number }
 import ./samples { sample }
-import ./span_model { Days }
-import ./worlds { Scale, World, number }
 
-const january = Days { first: 61, last: 91 }
+const january = ModelSpan { first: 61, last: 91 }
 
 // Each place as its rank and its areas.
 fn listed(files: Sheets) -> List<Text> {
@@ -46,14 +46,14 @@ test "the other places go by name too, and those without a district come last" {
 
 test "the order and the ranks match the model's" (seed: u64) {
   scale = each(Scale.all)
-  (world, span) = (World(seed, scale), Days(seed, scale))
+  (world, span) = (World(seed, scale), ModelSpan(seed, scale))
   all = spans.build(inputs.read(world.sheets, span.period()), span.period())
   found = rank(all).map(standing => {
     areas = all[standing.place].areas.map(area => (Int(area.side), number(area.name)))
     (standing.rank, areas.sorted())
   })
 
-  expect found == span_model.in_order(world, span).map(((at, region)) => (at, region.areas))
+  expect found == place_model.in_order(world, span).map(((at, place)) => (at, place.areas))
 }
 
 fn looked_up(files: Sheets, name: Str) -> Text? {

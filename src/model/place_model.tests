@@ -1,50 +1,49 @@
-// A slow model of a random world's places over a span. It's written from the rules in README.md,
-// looks at one village and day at a time, and calls none of the program's logic.
+// The model of a random world's places over a span, by the rules in README.md.
 import random
-import ./answers { Lack, Lacks, area_nouns, area_words, shortened }
+import ../periods { Period }
+import ./block_model { ModelGap, MissingDays, area_nouns, area_words, shortened }
 import ./calendar { date, day_count, month_of }
-import ./periods { Period }
 import ./worlds { Row, Scale, World, area_name, village_count }
 
 // Both ends are included.
-pub data Days { first: Int, last: Int }
+pub data ModelSpan { first: Int, last: Int }
 
 // A span may cut through the returns, hold them all or miss them all. Half are of whole months.
-pub fn Days.new(seed: u64, scale: Scale) -> Days {
+pub fn ModelSpan.new(seed: u64, scale: Scale) -> ModelSpan {
   var rng = random.new(~seed)
   (low, high) = if scale is :days { (scale.first - 2, scale.last + 2) } else { (0, day_count - 1) }
   (a, b) = (low + rng.below(high - low + 1), low + rng.below(high - low + 1))
   if scale is :months and rng.below(2) == 0 {
-    return Days { first: month_of(min(a, b)).first, last: month_of(max(a, b)).last }
+    return ModelSpan { first: month_of(min(a, b)).first, last: month_of(max(a, b)).last }
   }
 
-  Days { first: min(a, b), last: max(a, b) }
+  ModelSpan { first: min(a, b), last: max(a, b) }
 }
 
-pub fn Days.period(self) -> Period {
+pub fn ModelSpan.period(self) -> Period {
   Period { first: calendar.to_program(@first), last: calendar.to_program(@last) }
 }
 
 // FROM and TO. An end is given as its month if it may be and `uses_months` is true.
-pub fn Days.operands(self, uses_months: Bool) -> Text {
+pub fn ModelSpan.operands(self, uses_months: Bool) -> Text {
   (opening, closing) = (month_of(@first), month_of(@last))
   from = if uses_months and @first == opening.first { opening.name } else { date(@first) }
   to = if uses_months and @last == closing.last { closing.name } else { date(@last) }
   "{from} {to}"
 }
 
-// A place. Each area is a side and a number, and they're in order.
-pub data Region {
-  span: Days,
+// Each area is a side and a number, and they're in order.
+pub data ModelPlace {
+  span: ModelSpan,
   areas: List<(Int, Int)>,
   rows: List<Row>,
-  lacks: List<Lack>,
+  gaps: List<ModelGap>,
   // For each side, whether it has no high end.
   is_open: [Bool; 2],
 }
 
 // Each village in turn takes over all the groups that have any of its areas.
-pub fn regions(world: World, span: Days) -> List<Region> {
+pub fn places(world: World, span: ModelSpan) -> List<ModelPlace> {
   meeting = world.rows.filter(row => row.first <= span.last and span.first <= row.last)
   var groups = Set.of(meeting.map(row => (row.side, row.area))).keys().map(area => Set.of([area]))
   for village in 0..village_count {
@@ -62,16 +61,16 @@ pub fn regions(world: World, span: Days) -> List<Region> {
 
   groups.map(group => {
     rows = meeting.filter(row => group.has((row.side, row.area)))
-    region_of(world, span, group.keys().sorted(), rows)
+    place_of(world, span, group.keys().sorted(), rows)
   })
 }
 
-fn region_of(world: World, span: Days, areas: [(Int, Int)], rows: [Row]) -> Region {
-  var lacks = Lacks {}, is_open = [false, false]
+fn place_of(world: World, span: ModelSpan, areas: [(Int, Int)], rows: [Row]) -> ModelPlace {
+  var lacking = MissingDays {}, is_open = [false, false]
   for row in rows {
     area = area_words(row.side, row.area)
     for day in world.unplaced_days(row).filter(each => span.first <= each <= span.last) {
-      lacks.add("{area} has a return but no villages", day)
+      lacking.add("{area} has a return but no villages", day)
       is_open = [true, true]
     }
   }
@@ -82,56 +81,56 @@ fn region_of(world: World, span: Days, areas: [(Int, Int)], rows: [Row]) -> Regi
         row => (row.side, row.area) == (side, area) and row.first <= day <= row.last
       )
       if filed is some(row) and row.births is none {
-        lacks.add("{area_words(side, area)} has a blank return", day)
+        lacking.add("{area_words(side, area)} has a blank return", day)
         is_open[side] = true
       }
 
       for village in 0..village_count {
         if world.area_on[side][village][day] != area { continue }
         if filed is none {
-          lacks.add("{area_words(side, area)} has no return", day)
+          lacking.add("{area_words(side, area)} has no return", day)
           is_open[side] = true
         }
 
         if world.area_on[1 - side][village][day] is none {
-          lacks.add("no {area_nouns[1 - side]} lists {kept_with(world, span, village)}", day)
+          lacking.add("no {area_nouns[1 - side]} lists {kept_with(world, span, village)}", day)
           is_open[1 - side] = true
         }
       }
     }
   }
 
-  Region { span, areas, rows, lacks: lacks.list(), is_open }
+  ModelPlace { span, areas, rows, gaps: lacking.list(), is_open }
 }
 
 // The villages that share a line with this one.
-fn kept_with(world: World, span: Days, village: Int) -> Text {
+fn kept_with(world: World, span: ModelSpan, village: Int) -> Text {
   var first = span.first, last = span.last
   for row in world.rows {
     first = min(first, row.first)
     last = max(last, row.last)
   }
 
-  shortened(answers.kept_between(world, village, first, last))
+  shortened(block_model.kept_between(world, village, first, last))
 }
 
-pub fn Region.low(self, side: Int) -> Int {
+pub fn ModelPlace.low(self, side: Int) -> Int {
   @rows
     .filter(row => row.side == side and @span.first <= row.first and row.last <= @span.last)
     .sum(row => row.births else 0)
 }
 
-pub fn Region.high(self, side: Int) -> Int? {
+pub fn ModelPlace.high(self, side: Int) -> Int? {
   if @is_open[side] { return none }
   @rows.filter(row => row.side == side).sum(row => row.births else panic("no row is blank"))
 }
 
-pub fn Region.least_shortfall(self) -> Int? {
+pub fn ModelPlace.least_shortfall(self) -> Int? {
   short = @low(1) - try @high(0)
   if short > 0 { short } else { none }
 }
 
-pub fn Region.status(self) -> Text {
+pub fn ModelPlace.status(self) -> Text {
   ends = [@low(0), @high(0) else return "incomplete", @low(1), @high(1) else return "incomplete"]
   if @least_shortfall() is not none { return "shortfall" }
   if ends[0] > ends[3] { return "surplus" }
@@ -139,52 +138,52 @@ pub fn Region.status(self) -> Text {
 }
 
 // Each place with its rank, in the order that they're listed.
-pub fn in_order(world: World, span: Days) -> List<(Int?, Region)> {
-  by_name = regions(world, span).sorted_by(region => region.areas[0])
-  var listed = List<(Int?, Region)>()
-  short = by_name.filter(region => region.status() == "shortfall")
-  for at, region in short.sorted_by(each => (each.high(0) else 0) - each.low(1)) {
-    listed.push((at + 1, region))
+pub fn in_order(world: World, span: ModelSpan) -> List<(Int?, ModelPlace)> {
+  by_name = places(world, span).sorted_by(place => place.areas[0])
+  var listed = List<(Int?, ModelPlace)>()
+  short = by_name.filter(place => place.status() == "shortfall")
+  for at, place in short.sorted_by(each => (each.high(0) else 0) - each.low(1)) {
+    listed.push((at + 1, place))
   }
 
-  for region in by_name {
-    if region.status() != "shortfall" { listed.push((none, region)) }
+  for place in by_name {
+    if place.status() != "shortfall" { listed.push((none, place)) }
   }
 
   listed
 }
 
 // The places that are printed for a district, or for the whole country if it's none.
-pub fn shown(world: World, span: Days, district: Int?) -> List<(Int?, Region)> {
-  in_order(world, span).filter(((_, region)) => {
-    if district is some(number) { region.areas.has((0, number)) } else { true }
+pub fn shown(world: World, span: ModelSpan, district: Int?) -> List<(Int?, ModelPlace)> {
+  in_order(world, span).filter(((_, place)) => {
+    if district is some(number) { place.areas.has((0, number)) } else { true }
   })
 }
 
-pub fn Region.names(self, side: Int) -> List<Text> {
+pub fn ModelPlace.names(self, side: Int) -> List<Text> {
   @areas.filter(area => area.0 == side).map(area => area_name(area.1))
 }
 
-pub fn Region.percent(self) -> Text? {
+pub fn ModelPlace.percent(self) -> Text? {
   tenths = (2000 * (try @least_shortfall()) + @low(1)) / (2 * @low(1))
   "{tenths / 10}.{tenths % 10}"
 }
 
 // The rows of `places`, except that each place's reasons are in order of their words.
-pub fn place_rows(world: World, span: Days, district: Int? = none) -> List<List<Text>> {
-  shown(world, span, district).map(((rank, region)) => {
+pub fn place_rows(world: World, span: ModelSpan, district: Int? = none) -> List<List<Text>> {
+  shown(world, span, district).map(((rank, place)) => {
     row: List<Text> = [
       cell(rank),
-      region.status(),
-      region.names(0).join(" | "),
-      region.names(1).join(" | "),
-      cell(region.low(0)),
-      cell(region.high(0)),
-      cell(region.low(1)),
-      cell(region.high(1)),
-      cell(region.least_shortfall()),
-      region.percent() else "",
-      region.lacks.map(lack => lack.words).sorted().join(" | "),
+      place.status(),
+      place.names(0).join(" | "),
+      place.names(1).join(" | "),
+      cell(place.low(0)),
+      cell(place.high(0)),
+      cell(place.low(1)),
+      cell(place.high(1)),
+      cell(place.least_shortfall()),
+      place.percent() else "",
+      place.gaps.map(gap => gap.words).sorted().join(" | "),
     ]
     row
   })

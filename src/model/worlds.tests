@@ -1,12 +1,19 @@
-// Small random countries, and a slow model of them that looks at one village and day at a time.
-// The model is written from the spec, and calls none of the program's logic.
+// This folder is the slow model that the other tests compare the program with. It looks at one
+// village and day at a time, and calls none of the program's logic, so that one slip can't change
+// both.
+//
+//   worlds.tests       small random countries, their files, and what each of their rows counts
+//   block_model.tests  a world's blocks, with their gaps and the surpluses next to them
+//   place_model.tests  a world's places over a span
+//   page_model.tests   the pages that `report`, `show` and `span` should print
+//   calendar.tests     the model's own dates
 import random
-import ./blocks { Block }
+import ../blocks { Block }
+import ../counts { Return }
+import ../inputs { Sheets }
+import ../samples { sample, sheet }
+import ../sheets { Sheet }
 import ./calendar { date, day_count, month_of, months }
-import ./counts { Return }
-import ./inputs { Sheets }
-import ./samples { sample, sheet }
-import ./sheets { Sheet }
 
 pub const village_count = 5
 pub const area_count = 4

@@ -1,18 +1,17 @@
-// What the commands should say about a random world, by the model and the rules in NOTES.md.
-// Like the model, this calls none of the program's logic.
+// The model of a random world's blocks, by the rules in README.md and NOTES.md.
 import ./calendar { date, day_count, month_of }
 import ./worlds { Row, World, area_name, village_count, village_name }
 
 pub const sources: List<Text> = ["registry", "health"]
 pub const area_nouns: List<Text> = ["registry district", "health area"]
 
-// A block. `excess` is none if it's incomplete.
-pub data Group { number: Int, rows: List<Row>, excess: Int? }
+// `excess` is none if it's incomplete.
+pub data ModelBlock { number: Int, rows: List<Row>, excess: Int? }
 
-pub fn groups(world: World) -> List<Group> {
+pub fn blocks(world: World) -> List<ModelBlock> {
   ordered =
     world.groups().map(rows => rows.sorted_by(row => order(row))).sorted_by(rows => order(rows[0]))
-  List.filled_by(ordered.size, at => Group {
+  List.filled_by(ordered.size, at => ModelBlock {
     number: at + 1,
     rows: ordered[at],
     excess: world.excess(ordered[at]),
@@ -21,44 +20,49 @@ pub fn groups(world: World) -> List<Group> {
 
 fn order(row: Row) -> (Int, Int, Int) { (row.first, row.side, row.area) }
 
-pub fn Group.first(self) -> Int { @rows[0].first }
+pub fn ModelBlock.first(self) -> Int { @rows[0].first }
 
-pub fn Group.last(self) -> Int {
-  @rows.map(row => row.last).max() else panic("a group has rows")
+pub fn ModelBlock.last(self) -> Int {
+  @rows.map(row => row.last).max() else panic("a block has rows")
 }
 
-pub fn Group.births(self, side: Int) -> Int {
+pub fn ModelBlock.births(self, side: Int) -> Int {
   @rows.sum(row => if row.side == side { row.births else 0 } else { 0 })
 }
 
-pub fn Group.areas(self, side: Int) -> List<Text> {
+pub fn ModelBlock.areas(self, side: Int) -> List<Text> {
   Set.of(@rows.filter(row => row.side == side).map(row => area_name(row.area))).keys().sorted()
 }
 
-pub fn Group.status(self) -> Text {
+pub fn ModelBlock.status(self) -> Text {
   excess = @excess else return "incomplete"
   if excess < 0 { "shortfall" } else if excess > 0 { "surplus" } else { "equal" }
 }
 
 // How many births a shortfall or a surplus is.
-pub fn Group.difference(self) -> Int { (@excess else panic("the group is complete")).abs() }
+pub fn ModelBlock.difference(self) -> Int { (@excess else panic("the block is complete")).abs() }
 
-pub fn ranked(all: [Group]) -> List<Group> {
+pub fn ranked(all: [ModelBlock]) -> List<ModelBlock> {
   all
-    .filter(group => group.status() == "shortfall")
-    .sorted_by(group => (-group.difference(), group.number))
+    .filter(block => block.status() == "shortfall")
+    .sorted_by(block => (-block.difference(), block.number))
 }
 
-// The surpluses that are pointed out under a group, the largest first.
-pub fn leads(world: World, all: [Group], group: Group, is_late: Bool) -> List<Group> {
-  if group.status() != "shortfall" { return [] }
+// The surpluses that are pointed out under a block, the largest first.
+pub fn leads(
+  world: World,
+  all: [ModelBlock],
+  block: ModelBlock,
+  is_late: Bool,
+) -> List<ModelBlock> {
+  if block.status() != "shortfall" { return [] }
   all
     .filter(other => {
       other.status() == "surplus"
         and if is_late {
-          world.follows(group.rows, other.rows)
+          world.follows(block.rows, other.rows)
         } else {
-          world.is_beside(group.rows, other.rows)
+          world.is_beside(block.rows, other.rows)
         }
     })
     .sorted_by(other => (-other.difference(), other.number))
@@ -89,57 +93,57 @@ pub fn shortened(names: [Text]) -> Text {
 }
 
 // A sentence about something that's missing, and the first day that it's about.
-pub data Lack { first: Int, words: Text }
+pub data ModelGap { first: Int, words: Text }
 
 // The days on which each thing is missing.
-pub data Lacks { days: Map<Text, List<Int?>> = Map() }
+pub data MissingDays { days: Map<Text, List<Int?>> = Map() }
 
-pub fn Lacks.add(edit self, what: Str, day: Int) {
+pub fn MissingDays.add(edit self, what: Str, day: Int) {
   @days.get_or_insert_by(what, () => List.filled<Int?>(day_count, none))[day] = 1
 }
 
-pub fn Lacks.list(self) -> List<Lack> {
-  var found = List<Lack>()
+pub fn MissingDays.list(self) -> List<ModelGap> {
+  var found = List<ModelGap>()
   for what, days in @days {
     for (first, last, _) in calendar.runs(days) {
-      found.push(Lack { first, words: "{what} for {period_words(first, last)}" })
+      found.push(ModelGap { first, words: "{what} for {period_words(first, last)}" })
     }
   }
 
-  found.sorted_by(lack => lack.first)
+  found.sorted_by(gap => gap.first)
 }
 
-// All that keeps a group from being compared.
-pub fn missing(world: World, group: Group, is_full: Bool = false) -> List<Lack> {
-  var lacks = Lacks {}
-  for row in group.rows {
+// All that keeps a block from being compared.
+pub fn missing(world: World, block: ModelBlock, is_full: Bool = false) -> List<ModelGap> {
+  var lacking = MissingDays {}
+  for row in block.rows {
     area = area_words(row.side, row.area)
-    for day in world.unplaced_days(row) { lacks.add("{area} has a return but no villages", day) }
+    for day in world.unplaced_days(row) { lacking.add("{area} has a return but no villages", day) }
     for (other, day) in world.doubts(row) {
-      lacks.add("{area} may hold births of {area_name(other)}, whose return is missing", day)
+      lacking.add("{area} may hold births of {area_name(other)}, whose return is missing", day)
     }
 
     for (village, day) in world.unlisted_days(row) {
-      lacks.add(unlisted_words(world, row.side, village, is_full), day)
+      lacking.add(unlisted_words(world, row.side, village, is_full), day)
     }
 
     if row.births is none {
-      for day in row.first..=row.last { lacks.add("{area} has a blank return", day) }
+      for day in row.first..=row.last { lacking.add("{area} has a blank return", day) }
     }
   }
 
   for side in 0..2 {
-    own = world.counted_by(group.rows.filter(row => row.side == side))
-    for (village, day) in world.counted_by(group.rows).difference(own) {
+    own = world.counted_by(block.rows.filter(row => row.side == side))
+    for (village, day) in world.counted_by(block.rows).difference(own) {
       if world.area_on[side][village][day] is some(area) {
-        lacks.add("{area_words(side, area)} has no return", day)
+        lacking.add("{area_words(side, area)} has no return", day)
       } else {
-        lacks.add(unlisted_words(world, side, village, is_full), day)
+        lacking.add(unlisted_words(world, side, village, is_full), day)
       }
     }
   }
 
-  lacks.list()
+  lacking.list()
 }
 
 fn unlisted_words(world: World, side: Int, village: Int, is_full: Bool) -> Text {
@@ -148,22 +152,22 @@ fn unlisted_words(world: World, side: Int, village: Int, is_full: Bool) -> Text 
 }
 
 // The returns that are missing for villages and days that neither source counts.
-pub fn unreported(world: World) -> List<Lack> {
+pub fn unreported(world: World) -> List<ModelGap> {
   counted = world.counted_by(world.rows)
   first = world.rows.map(row => row.first).min() else return []
   last = world.rows.map(row => row.last).max() else return []
-  var lacks = Lacks {}
+  var lacking = MissingDays {}
   for side in 0..2 {
     for village in 0..village_count {
       for day in first..=last {
         if not counted.has((village, day)) and world.area_on[side][village][day] is some(area) {
-          lacks.add("{area_words(side, area)} has no return", day)
+          lacking.add("{area_words(side, area)} has no return", day)
         }
       }
     }
   }
 
-  lacks.list()
+  lacking.list()
 }
 
 // The villages that both sources keep with this one, from the first return to the last.
@@ -183,23 +187,23 @@ pub fn kept_between(world: World, village: Int, first: Int, last: Int) -> List<T
 }
 
 pub fn block_rows(world: World) -> List<List<Text>> {
-  all = groups(world)
-  ranking = ranked(all).map(group => group.number)
-  all.map(group => {
+  all = blocks(world)
+  ranking = ranked(all).map(block => block.number)
+  all.map(block => {
     row: List<Text> = [
-      "{group.number}",
-      date(group.first()),
-      date(group.last()),
-      group.status(),
-      "{group.births(0)}",
-      "{group.births(1)}",
-      group.excess.map(excess => "{excess}") else "",
-      ranking.find(group.number).map(at => "{at + 1}") else "",
-      group.areas(0).join(" | "),
-      group.areas(1).join(" | "),
-      leads(world, all, group, is_late: true).map(lead => "{lead.number}").join(" | "),
-      leads(world, all, group, is_late: false).map(lead => "{lead.number}").join(" | "),
-      missing(world, group).map(lack => lack.words).sorted().join(" | "),
+      "{block.number}",
+      date(block.first()),
+      date(block.last()),
+      block.status(),
+      "{block.births(0)}",
+      "{block.births(1)}",
+      block.excess.map(excess => "{excess}") else "",
+      ranking.find(block.number).map(at => "{at + 1}") else "",
+      block.areas(0).join(" | "),
+      block.areas(1).join(" | "),
+      leads(world, all, block, is_late: true).map(lead => "{lead.number}").join(" | "),
+      leads(world, all, block, is_late: false).map(lead => "{lead.number}").join(" | "),
+      missing(world, block).map(gap => gap.words).sorted().join(" | "),
     ]
     row
   })
@@ -207,9 +211,9 @@ pub fn block_rows(world: World) -> List<List<Text>> {
 
 pub fn return_lines(world: World) -> Text {
   var text = "block,source,line,area,from,to,births\n"
-  for group in groups(world) {
-    for row in group.rows {
-      text.add("{group.number},{sources[row.side]},{line_of(world, row)},{area_name(row.area)},")
+  for block in blocks(world) {
+    for row in block.rows {
+      text.add("{block.number},{sources[row.side]},{line_of(world, row)},{area_name(row.area)},")
       text.add("{date(row.first)},{date(row.last)},{row.births.map(n => "{n}") else ""}\n")
     }
   }

@@ -1,7 +1,7 @@
-// What `report`, `show` and `span` should print for a random world, line by line.
-import ./answers { Group, Lack, area_words, period_words, shortened, sources }
+// The model of what `report`, `show` and `span` print for a random world, line by line.
+import ./block_model { ModelBlock, ModelGap, area_words, period_words, shortened, sources }
 import ./calendar { day_count }
-import ./span_model { Days, Region }
+import ./place_model { ModelSpan, ModelPlace }
 import ./worlds { World, area_name, village_count, village_name }
 
 // The expected lines. Where the rules leave a choice, this follows what was printed if it may.
@@ -31,65 +31,65 @@ fn Page.add_row(edit self, cells: [Text]) {
 }
 
 // Those that begin on the same day may come in any order.
-fn Page.add_lacks(edit self, lacks: [Lack]) {
+fn Page.add_gaps(edit self, gaps: [ModelGap]) {
   start = @lines.size
-  for lack in lacks {
-    tied = lacks.filter(other => other.first == lack.first).map(other => "   {other.words}")
+  for gap in gaps {
+    tied = gaps.filter(other => other.first == gap.first).map(other => "   {other.words}")
     @add_one_of(tied.filter(line => not @lines[start..].has(line)))
   }
 }
 
 pub fn report(world: World, printed: Str) -> Text {
-  all = answers.groups(world)
+  all = block_model.blocks(world)
   var page = Page(printed)
   page.add_row(["Blocks", "Registry", "Health"])
   for title in ["Shortfall", "Surplus", "Equal", "Incomplete", "Total"] {
-    these = all.filter(group => title == "Total" or group.status() == title.lower_ascii())
+    these = all.filter(block => title == "Total" or block.status() == title.lower_ascii())
     page.add_row([
       title,
       "{these.size}",
-      these.sum(group => group.births(0)).with_commas(),
-      these.sum(group => group.births(1)).with_commas(),
+      these.sum(block => block.births(0)).with_commas(),
+      these.sum(block => block.births(1)).with_commas(),
     ])
   }
 
   page.add_shortfalls(world, all)
 
-  incomplete = all.filter(group => group.excess is none)
+  incomplete = all.filter(block => block.excess is none)
   if incomplete.size > 0 { page.begin("Incomplete blocks, not compared") }
-  for group in incomplete {
-    page.add("Block {group.number}: {whereabouts(group)}")
-    page.add_lacks(answers.missing(world, group))
+  for block in incomplete {
+    page.add("Block {block.number}: {whereabouts(block)}")
+    page.add_gaps(block_model.missing(world, block))
   }
 
-  unreported = answers.unreported(world)
+  unreported = block_model.unreported(world)
   if unreported.size > 0 {
     page.begin("Missing where the other source has no return either")
   }
 
-  page.add_lacks(unreported)
+  page.add_gaps(unreported)
 
   if all.size > 0 {
     page.begin("All blocks")
     page.add_row(["Block", "Period", "Registry", "Health", "Result", "Districts / health areas"])
   }
 
-  for group in all {
+  for block in all {
     page.add_row([
-      "{group.number}",
-      period(group),
-      group.births(0).with_commas(),
-      group.births(1).with_commas(),
-      outcome(group),
-      "{areas(group, 0)} / {areas(group, 1)}",
+      "{block.number}",
+      period(block),
+      block.births(0).with_commas(),
+      block.births(1).with_commas(),
+      outcome(block),
+      "{areas(block, 0)} / {areas(block, 1)}",
     ])
   }
 
   page.text()
 }
 
-fn Page.add_shortfalls(edit self, world: World, all: [Group]) {
-  ranking = answers.ranked(all)
+fn Page.add_shortfalls(edit self, world: World, all: [ModelBlock]) {
+  ranking = block_model.ranked(all)
   @begin(
     if ranking.is_empty() {
       "No complete block has a shortfall."
@@ -97,17 +97,17 @@ fn Page.add_shortfalls(edit self, world: World, all: [Group]) {
       "Shortfalls, largest first"
     }
   )
-  late = ranking.map(group => answers.leads(world, all, group, is_late: true))
-  beside = ranking.map(group => answers.leads(world, all, group, is_late: false))
-  for at, group in ranking {
-    short = group.difference()
-    tenths = (2000 * short + group.births(1)) / (2 * group.births(1))
+  late = ranking.map(block => block_model.leads(world, all, block, is_late: true))
+  beside = ranking.map(block => block_model.leads(world, all, block, is_late: false))
+  for at, block in ranking {
+    short = block.difference()
+    tenths = (2000 * short + block.births(1)) / (2 * block.births(1))
     size = "{short.with_commas()} birth{plural(short)} short ({tenths / 10}.{tenths % 10}%)"
-    @add("{at + 1}. Block {group.number} is {size}: {totals(group)}")
-    @add("   {whereabouts(group)}")
+    @add("{at + 1}. Block {block.number} is {size}: {totals(block)}")
+    @add("   {whereabouts(block)}")
 
     for lead in late[at] + beside[at].filter(each => not late[at].has(each)) {
-      (in_time, in_place) = (late_clues(world, group, lead), boundary_clues(world, group, lead))
+      (in_time, in_place) = (late_clues(world, block, lead), boundary_clues(world, block, lead))
       (question, endings) = if not beside[at].has(lead) {
         ("Late registration?", in_time.map(clue => ", and {clue}"))
       } else if not late[at].has(lead) {
@@ -135,7 +135,7 @@ fn Page.add_shortfalls(edit self, world: World, all: [Group]) {
 }
 
 // Each true reason to suspect late registration.
-fn late_clues(world: World, short: Group, over: Group) -> List<Text> {
+fn late_clues(world: World, short: ModelBlock, over: ModelBlock) -> List<Text> {
   next = world.counted_by(over.rows)
   world.counted_by(short.rows)
     .keys()
@@ -144,7 +144,7 @@ fn late_clues(world: World, short: Group, over: Group) -> List<Text> {
 }
 
 // Each border between the two blocks, or if there's none, each village that has crossed over.
-fn boundary_clues(world: World, short: Group, over: Group) -> List<Text> {
+fn boundary_clues(world: World, short: ModelBlock, over: ModelBlock) -> List<Text> {
   var borders = Set<Text>(), moves = Set<Text>()
   for (here, there) in [(short.rows, over.rows), (over.rows, short.rows)] {
     beyond = world.counted_by(there)
@@ -168,15 +168,15 @@ fn boundary_clues(world: World, short: Group, over: Group) -> List<Text> {
   if borders.is_empty() { moves.keys() } else { borders.keys() }
 }
 
-pub fn details(world: World, group: Group, printed: Str) -> Text {
+pub fn details(world: World, block: ModelBlock, printed: Str) -> Text {
   var page = Page(printed)
-  page.add("Block {group.number}, {period(group)}: {outcome(group)} ({totals(group)})")
+  page.add("Block {block.number}, {period(block)}: {outcome(block)} ({totals(block)})")
 
-  missing = answers.missing(world, group, is_full: true)
+  missing = block_model.missing(world, block, is_full: true)
   if missing.size > 0 { page.begin("Missing") }
-  page.add_lacks(missing)
+  page.add_gaps(missing)
 
-  counted = world.counted_by(group.rows)
+  counted = world.counted_by(block.rows)
   var villages = Map<(Int, Int), List<Text>>()
   for village in 0..village_count {
     days =
@@ -193,56 +193,56 @@ pub fn details(world: World, group: Group, printed: Str) -> Text {
 
   page.begin("Returns")
   page.add_row(["Source", "Area", "Period", "Births", "Line"])
-  for row in group.rows.sorted_by(each => (each.side, each.area, each.first)) {
+  for row in block.rows.sorted_by(each => (each.side, each.area, each.first)) {
     page.add_row([
       sources[row.side],
       area_name(row.area),
       period_words(row.first, row.last),
       row.births.map(count => count.with_commas()) else "blank",
-      "{answers.line_of(world, row)}",
+      "{block_model.line_of(world, row)}",
     ])
   }
 
   page.text()
 }
 
-pub fn span(world: World, days: Days, printed: Str, district: Int? = none) -> Text {
-  listed = span_model.in_order(world, days)
+pub fn span(world: World, days: ModelSpan, printed: Str, district: Int? = none) -> Text {
+  listed = place_model.in_order(world, days)
   var page = Page(printed)
   page.add("{period_words(days.first, days.last)}: {ranges(listed.map(each => each.1))}")
-  for (rank, region) in span_model.shown(world, days, district) {
+  for (rank, place) in place_model.shown(world, days, district) {
     var said = List<Text>()
-    if rank is none { said.push(region.status()) }
-    if region.least_shortfall() is some(least) and region.percent() is some(percent) {
+    if rank is none { said.push(place.status()) }
+    if place.least_shortfall() is some(least) and place.percent() is some(percent) {
       said.push("at least {least.with_commas()} short ({percent}%)")
     }
 
     names = [0, 1].map(side => {
-      if region.names(side).is_empty() { "(none)" } else { shortened(region.names(side)) }
+      if place.names(side).is_empty() { "(none)" } else { shortened(place.names(side)) }
     })
 
     start = rank.map(number => "{number}. ") else ""
-    page.add("{start}{names.join(" / ")}: {said.join(", ")}; {ranges([region])}")
-    others = region.names(0).size - 1
+    page.add("{start}{names.join(" / ")}: {said.join(", ")}; {ranges([place])}")
+    others = place.names(0).size - 1
     if district is some(own) and others > 0 {
       page.add(
         "   {area_name(own)} shares these figures with {others} other district{plural(others)}."
       )
     }
 
-    page.add_lacks(region.lacks)
+    page.add_gaps(place.gaps)
   }
 
   page.text()
 }
 
 // Each source's range in these places together.
-fn ranges(regions: [Region]) -> Text {
+fn ranges(places: [ModelPlace]) -> Text {
   [0, 1]
     .map(side => {
-      low = regions.sum(region => region.low(side))
-      highs = regions.filter_map(region => region.high(side))
-      ending = if highs.size < regions.size {
+      low = places.sum(place => place.low(side))
+      highs = places.filter_map(place => place.high(side))
+      ending = if highs.size < places.size {
         " or more"
       } else if highs.sum() > low {
         " to {highs.sum().with_commas()}"
@@ -259,21 +259,21 @@ fn plural(count: Int) -> Str {
   if count == 1 { "" } else { "s" }
 }
 
-fn period(group: Group) -> Text { period_words(group.first(), group.last()) }
+fn period(block: ModelBlock) -> Text { period_words(block.first(), block.last()) }
 
-fn areas(group: Group, side: Int) -> Text {
-  if group.areas(side).is_empty() { "(none)" } else { shortened(group.areas(side)) }
+fn areas(block: ModelBlock, side: Int) -> Text {
+  if block.areas(side).is_empty() { "(none)" } else { shortened(block.areas(side)) }
 }
 
-fn whereabouts(group: Group) -> Text {
-  "{period(group)}; registry: {areas(group, 0)}; health: {areas(group, 1)}"
+fn whereabouts(block: ModelBlock) -> Text {
+  "{period(block)}; registry: {areas(block, 0)}; health: {areas(block, 1)}"
 }
 
-fn totals(group: Group) -> Text {
-  "registry {group.births(0).with_commas()}, health {group.births(1).with_commas()}"
+fn totals(block: ModelBlock) -> Text {
+  "registry {block.births(0).with_commas()}, health {block.births(1).with_commas()}"
 }
 
-fn outcome(group: Group) -> Text {
-  if (group.excess else 0) == 0 { return group.status() }
-  "{group.status()} of {group.difference().with_commas()}"
+fn outcome(block: ModelBlock) -> Text {
+  if (block.excess else 0) == 0 { return block.status() }
+  "{block.status()} of {block.difference().with_commas()}"
 }
