@@ -3,6 +3,7 @@ import ./inputs { Sheets }
 import ./model/calendar
 import ./model/worlds { Row, Scale, World, number, rows_of }
 import ./samples { sample }
+import ./sheet_edits { with_each_changed }
 import ./sheets { Sheet }
 
 // Each block as its villages and their days, and then its two totals.
@@ -182,13 +183,7 @@ fn retyped(sheet: Sheet, edit rng: random.Rng) -> Sheet {
 test "the rows' order and case don't change the blocks or their numbers" (seed: u64) {
   files = World(seed, each(Scale.all)).sheets
   var rng = random.new(seed)
-  other = Sheets {
-    registry_areas: retyped(files.registry_areas, edit rng),
-    registry_counts: retyped(files.registry_counts, edit rng),
-    health_areas: retyped(files.health_areas, edit rng),
-    health_counts: retyped(files.health_counts, edit rng),
-  }
-
+  other = with_each_changed(files, sheet => retyped(sheet, edit rng))
   expect build(inputs.read(other)).map(block => (rows_of(block), block.verdict()))
     == build(inputs.read(files)).map(block => (rows_of(block), block.verdict()))
 }

@@ -1,4 +1,4 @@
-import ./samples { sample }
+import ./samples { january, read_places, sample }
 
 test "each return is listed with its line, and a blank stays blank" {
   given = inputs.read(sample("N,Ash,,", "H,Ash,,", "N,2024-02, N,2024-01,3", "H,2024-01,2024-01,0"))
@@ -16,9 +16,7 @@ test "a place's names can't run as a formula, and only its unlisted villages are
   districts = names.map(name => "={name},{name},,").join(" ")
   areas = (names.map(name => "H,{name},,") + names.map(name => "H,New{name},,")).join(" ")
   registry = names.map(name => "={name},2024-01,1000").join(" ")
-  span = periods.parse("2024-01") else panic("that's a month")
-  given = inputs.read(sample(districts, areas, registry, "H,2024-01,2024-01,7"), span)
-  all = spans.build(given, span)
+  (given, all) = read_places(sample(districts, areas, registry, "H,2024-01,2024-01,7"), january)
   row = csv.rows(place_rows(given, all, standings.rank(all)), ',')[1]
   expect row[2] == "'=A | =B | =C | =D | =E" and row[4] == "5000"
   expect row[10] == "no registry district lists NewA, NewB, NewC, NewD and 1 more for 2024-01"

@@ -1,5 +1,6 @@
 import ./model/worlds { Scale, World, number }
 import ./samples { sample, sheet }
+import ./sheet_edits { Grid, all_of, file_count, with_each_changed, with_one_changed }
 
 fn patches_of(districts: Str, areas: Str) -> Text {
   inputs = read(sample(districts, areas)) catch e { return e.words() }
@@ -80,7 +81,7 @@ fn widened(narrow: Sheet, heading: Str, position: u8) -> Sheet {
   with_column(narrow, heading, position)
 }
 
-fn has_heading(file: Sheet, heading: Str) -> Bool { file.text.lines()[0].split(',').has(heading) }
+fn has_heading(file: Sheet, heading: Str) -> Bool { Grid(file).rows[0].has(heading) }
 
 // Whether this column would change what a row says.
 fn would_redate(file: Sheet, heading: Str) -> Bool {
@@ -88,31 +89,24 @@ fn would_redate(file: Sheet, heading: Str) -> Bool {
 }
 
 fn with_column(narrow: Sheet, heading: Str, position: u8) -> Sheet {
-  var rows = narrow.text.lines().map(line => line.split(',').map(cell => copy cell))
-  at = Int(position) % (rows[0].size + 1)
-  for i in 0..rows.size {
-    rows[i].insert(at, if i == 0 { heading } else { "2024-01" })
-  }
-
-  Sheet { name: narrow.name, text: rows.map(row => row.join(",")).join("\n") }
+  var grid = Grid(narrow)
+  at = Int(position) % (grid.width() + 1)
+  grid.insert_column(at, row => if row == 0 { heading } else { "2024-01" })
+  grid.sheet()
 }
 
-fn headed(file: Sheet, first_heading: Str) -> Sheet {
-  (_, rest) = file.text.cut(',')
-  Sheet { name: file.name, text: "{first_heading},{rest else panic("it has several columns")}" }
+// A world's files may use either source's word for an area. This has the one that README.md gives.
+fn with_own_heading(file: Sheet) -> Sheet {
+  var grid = Grid(file)
+  if file.name.starts_with("registry") { grid.rows[0][0] = "district" }
+  if file.name.starts_with("health") { grid.rows[0][0] = "area" }
+  grid.sheet()
 }
 
 test "beside the README's columns, any other is ignored" (seed: u64, position: u8) {
   heading = known_headings[each(0..known_headings.size)]
   files = World(seed, :months).sheets
-  wider = Sheets {
-    registry_areas: widened(headed(files.registry_areas, "district"), heading, position),
-    registry_counts: widened(headed(files.registry_counts, "district"), heading, position),
-    health_areas: widened(headed(files.health_areas, "area"), heading, position),
-    health_counts: widened(headed(files.health_counts, "area"), heading, position),
-    borders: files.borders.map(file => widened(file, heading, position)),
-  }
-
+  wider = with_each_changed(files, file => widened(with_own_heading(file), heading, position))
   is_same = read(wider) == read(files)
   expect is_same
 }
@@ -125,15 +119,9 @@ test "a repeated column is refused by name if it's read, and otherwise ignored" 
 ) {
   heading = (known_headings + ["code"])[Int(pick) % (known_headings.size + 1)]
   files = World(seed, :months).sheets
-  var all = [
-    headed(files.registry_areas, "district"),
-    headed(files.registry_counts, "district"),
-    headed(files.health_areas, "area"),
-    headed(files.health_counts, "area"),
-    files.borders else panic("a world has borders"),
-  ]
-
-  edit file = all[each(0..5)]
+  headed = with_each_changed(files, with_own_heading)
+  which = each(0..file_count)
+  var file = all_of(headed)[which]
   if would_redate(file, heading) { return }
   refusal: Text? = if has_heading(file, heading) {
     "{file.name}:1: two columns are called {heading}"
@@ -145,13 +133,7 @@ test "a repeated column is refused by name if it's read, and otherwise ignored" 
     file = with_column(file, if is_upper { heading.upper_ascii() } else { heading }, position)
   }
 
-  given = read(Sheets {
-    registry_areas: all[0],
-    registry_counts: all[1],
-    health_areas: all[2],
-    health_counts: all[3],
-    borders: all[4],
-  }) catch e {
+  given = read(with_one_changed(headed, which, _ => file)) catch e {
     expect refusal == e.words()
     return
   }

@@ -8,6 +8,7 @@ import ./model/page_model
 import ./model/place_model { ModelSpan }
 import ./model/worlds { Scale, World }
 import ./samples { sample }
+import ./sheet_edits { Grid, all_of, with_each_changed }
 import ./sheets { Sheet }
 
 const registry_areas: [u8] = embed "../example/registry-areas.csv"
@@ -146,16 +147,7 @@ fn with_world(world: World, scene: fn()) { with_files(world.sheets, scene) }
 
 fn with_files(files: Sheets, scene: fn()) {
   scenarios.run(main, autostart: false, () => {
-    for sheet in [
-      files.registry_areas,
-      files.registry_counts,
-      files.health_areas,
-      files.health_counts,
-    ] {
-      write_file("in/{sheet.name}", sheet.text)
-    }
-
-    if files.borders is some(sheet) { write_file("in/{sheet.name}", sheet.text) }
+    for sheet in all_of(files) { write_file("in/{sheet.name}", sheet.text) }
     scene()
   })
 }
@@ -641,32 +633,20 @@ fn is_control(c: Char) -> Bool { control_ranges.any(((low, high)) => low <= Int(
 
 // The same file, with a mark inside the name of every area and village.
 fn marked(sheet: Sheet, mark: Char) -> Sheet {
-  lines = sheet.text.lines().map(line => {
-    line.split(',')
-      .map(cell => if cell.get(0) is some('A' | 'V') {
-        "\"{cell[..1]}{mark}{cell[1..]}\""
-      } else {
-        copy cell
-      })
-      .join(",")
-  })
+  var grid = Grid(sheet)
+  for edit row in grid.rows {
+    for edit cell in row {
+      if cell.get(0) is some('A' | 'V') { cell = "\"{cell[..1]}{mark}{cell[1..]}\"" }
+    }
+  }
 
-  Sheet { name: sheet.name, text: lines.join("\n") }
+  grid.sheet()
 }
 
 // What each command prints for a world with marked names, and last, a refusal that names an area.
 fn marked_outputs(world: World, mark: Char) -> List<Text> {
-  files = world.sheets
-  sheets = Sheets {
-    registry_areas: marked(files.registry_areas, mark),
-    registry_counts: marked(files.registry_counts, mark),
-    health_areas: marked(files.health_areas, mark),
-    health_counts: marked(files.health_counts, mark),
-    borders: files.borders.map(sheet => marked(sheet, mark)),
-  }
-
   var outputs = List<Text>()
-  with_world(World { ..world, sheets }, () => {
+  with_files(with_each_changed(world.sheets, sheet => marked(sheet, mark)), () => {
     for command in [
       "blocks in",
       "returns in",

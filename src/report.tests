@@ -2,7 +2,7 @@ import ./inputs { Sheets }
 import ./model/page_model
 import ./model/place_model { ModelSpan }
 import ./model/worlds { Scale, World }
-import ./samples { sample }
+import ./samples { january, read_places, sample }
 
 fn overview_of(files: Sheets) -> Text {
   given = inputs.read(files)
@@ -155,15 +155,12 @@ test "the random worlds' reports have every kind of line, as the model has it" {
 }
 
 fn span_of(files: Sheets, span: Period) -> Text {
-  given = inputs.read(files, span)
-  all = spans.build(given, span)
+  (given, all) = read_places(files, span)
   span_overview(given, span, all, standings.rank(all))
 }
 
-const january = ModelSpan { first: 61, last: 91 }
-
 test "a span with no places has just its sums" {
-  expect span_of(sample("N,Ash,2024-02,", "", "N,2024-02,1"), january.period())
+  expect span_of(sample("N,Ash,2024-02,", "", "N,2024-02,1"), january)
     == "2024-01: registry 0, health 0\n"
 }
 
@@ -186,15 +183,14 @@ test "a span gives the largest count exactly, and cuts a long list of areas shor
   areas = names.map(name => "H,{name},,").join(" ")
   registry = names.map(name => "{name},2024-01,0").join(" ")
   files = sample(districts, areas, registry, "H,2024-01,2024-01,9223372036854775807")
-  expect span_of(files, january.period())
+  expect span_of(files, january)
     .contains("\n1. A, B, C, D and 2 more / H: at least 9,223,372,036,854,775,807 short (100.0%);")
 }
 
 test "the name of a district that shares its place can't send the terminal a command" {
   name = "N\u{1b}[2J"
-  given = inputs.read(sample("{name},Ash,, S,Elm,,", "H,Ash,, H,Elm,,"), january.period())
-  all = spans.build(given, january.period())
-  expect span_overview(given, january.period(), all, standings.rank(all), name)
+  (given, all) = read_places(sample("{name},Ash,, S,Elm,,", "H,Ash,, H,Elm,,"), january)
+  expect span_overview(given, january, all, standings.rank(all), name)
     .contains("\n   N\u{fffd}[2J shares these figures with 1 other district.\n")
 }
 

@@ -1,6 +1,8 @@
 // Small inputs for the tests. Each file is given as its rows, with spaces between them.
-import ./inputs { Sheets }
+import ./inputs { Inputs, Sheets }
+import ./periods { Period }
 import ./sheets { Sheet }
+import ./spans { Place }
 
 pub fn sheet(name: Str, headings: Str, rows: Str) -> Sheet {
   Sheet { name, text: "{headings}\n{rows.replace(" ", "\n")}" }
@@ -15,4 +17,16 @@ pub fn sample(districts: Str, areas: Str, registry: Str = "", health: Str = "") 
     health_areas: sheet("health-areas.csv", "area,village,from,to", areas),
     health_counts: sheet("health-counts.csv", "area,from,to,births", health),
   }
+}
+
+pub const january = month("2024-01")
+pub const february = month("2024-02")
+
+fn month(name: Str) -> Period { periods.parse(name) else panic("that's a month") }
+
+// Reads the files for a span, and builds its places.
+pub fn read_places(files: Sheets, span: Period) -> (Inputs, List<Place>) {
+  given = inputs.read(files, span)
+  all = spans.build(given, span)
+  (given, all)
 }

@@ -4,6 +4,7 @@ import ./counts { Return }
 import ./inputs { Sheets }
 import ./model/worlds { World }
 import ./samples
+import ./sheet_edits { Grid, file_count, with_one_changed }
 
 const all_separators: List<Text> = [",", ";", "\t", "|"]
 const scraps: List<Text> = all_separators + [" ", "\n", "\r\n", "\"", "1", "é"]
@@ -49,17 +50,17 @@ fn annotated(plain: Sheet, edit marks: List<Text>, edit rng: random.Rng) -> Shee
   separator = all_separators[rng.below(all_separators.size)]
   notes = List.filled_by(1 + rng.below(3), _ => random_note(edit rng))
   ending = if rng.below(2) == 0 { "\n" } else { "\r\n" }
-  var rows = plain.text.lines().map(line => line.split(',').map(cell => copy cell))
-  width = rows[0].size
+  var grid = Grid(plain)
+  width = grid.width()
   for _ in 0..rng.below(3) {
-    rows.insert(1 + rng.below(rows.size), List.filled<Text>(width, ""))
+    grid.rows.insert(1 + rng.below(grid.rows.size), List.filled<Text>(width, ""))
   }
 
   position = rng.below(width + 1)
   var text = if rng.below(4) == 0 { "\u{feff}" } else { "" }
-  for edit row in rows { row.insert(position, notes[rng.below(notes.size)]) }
-  if has_two_readings(rows[0], separator) { rows[0][position].add("x") }
-  for row in rows {
+  grid.insert_column(position, _ => notes[rng.below(notes.size)])
+  if has_two_readings(grid.rows[0], separator) { grid.rows[0][position].add("x") }
+  for row in grid.rows {
     for at, cell in row {
       if looks_like_ditto(cell, separator) { marks.push("{plain.name}:{text.count("\n") + 1}") }
       text.add(written(cell, separator, edit rng))
@@ -68,17 +69,6 @@ fn annotated(plain: Sheet, edit marks: List<Text>, edit rng: random.Rng) -> Shee
   }
 
   Sheet { name: plain.name, text }
-}
-
-// The same files, with one of them changed.
-fn with_changed(files: Sheets, which: Int, change: fn(Sheet) -> Sheet) -> Sheets {
-  match which {
-    0 => Sheets { ..files, registry_areas: change(files.registry_areas) }
-    1 => Sheets { ..files, registry_counts: change(files.registry_counts) }
-    2 => Sheets { ..files, health_areas: change(files.health_areas) }
-    3 => Sheets { ..files, health_counts: change(files.health_counts) }
-    else => Sheets { ..files, borders: change(files.borders else panic("a world has borders")) }
-  }
 }
 
 // Whether the two give the same inputs, apart from the returns' lines.
@@ -101,7 +91,8 @@ test "a file is read as if a column of notes weren't there, unless one looks lik
 ) {
   files = World(seed, :months).sheets
   var rng = random.new(seed), marks = List<Text>()
-  noted = with_changed(files, each(0..5), sheet => annotated(sheet, edit marks, edit rng))
+  noted =
+    with_one_changed(files, each(0..file_count), sheet => annotated(sheet, edit marks, edit rng))
   if marks.first() is some(place) {
     expect is_refused_as_ditto(noted, place)
   } else {
@@ -113,29 +104,29 @@ test "a file is read as if a column of notes weren't there, unless one looks lik
 fn typed(plain: Sheet, edit rng: random.Rng) -> Sheet {
   separator = all_separators[rng.below(all_separators.size)]
   notes: List<Text> = ["\"", "\"", "\" ", "\"late\"", "by post", ""]
-  var rows = plain.text.lines().map(line => line.split(',').map(cell => copy cell))
-  (count, position) = (rows.size, rng.below(rows[0].size + 1))
-  for edit row in rows {
-    row.insert(position, if rng.below(count) < 3 { notes[rng.below(notes.size)] } else { "note" })
-  }
+  var grid = Grid(plain)
+  (count, position) = (grid.rows.size, rng.below(grid.width() + 1))
+  grid.insert_column(position, _ => {
+    if rng.below(count) < 3 { notes[rng.below(notes.size)] } else { "note" }
+  })
 
-  Sheet { name: plain.name, text: rows.map(row => row.join(separator) + "\n").join("") }
+  grid.sheet(separator, ending: "\n")
 }
 
 // This goes by the harm, and not by the rule for which cells are refused.
 test "whatever is typed as a note, each row is read or the file is refused" (seed: u64) {
   files = World(seed, :months).sheets
   var rng = random.new(seed)
-  noted = with_changed(files, each(0..5), sheet => typed(sheet, edit rng))
+  noted = with_one_changed(files, each(0..file_count), sheet => typed(sheet, edit rng))
   if refusal_of(noted) == "none" { expect are_read_alike(noted, files) }
 }
 
 // The same file, with one of its headings misspelled.
 fn misspelled(plain: Sheet, pick: u8) -> Sheet {
-  lines = plain.text.lines()
-  var headings = lines[0].split(',').map(each => copy each)
-  headings[Int(pick) % headings.size].add("x")
-  Sheet { name: plain.name, text: "{headings.join(",")}\n{lines[1..].join("\n")}" }
+  var grid = Grid(plain)
+  at = Int(pick) % grid.width()
+  grid.rows[0][at].add("x")
+  grid.sheet()
 }
 
 fn refusal_of(files: Sheets) -> Text {
@@ -148,10 +139,10 @@ test "a file that lacks a column is refused as if a column of notes weren't ther
   pick: u8,
 ) {
   files = World(seed, :months).sheets
-  which = each(0..5)
+  which = each(0..file_count)
   var rng = random.new(seed), marks = List<Text>()
-  lacking = with_changed(files, which, sheet => misspelled(sheet, pick))
-  noted = with_changed(lacking, which, sheet => annotated(sheet, edit marks, edit rng))
+  lacking = with_one_changed(files, which, sheet => misspelled(sheet, pick))
+  noted = with_one_changed(lacking, which, sheet => annotated(sheet, edit marks, edit rng))
   expect refusal_of(lacking).contains("there's no column called")
   if marks.first() is some(place) and place.ends_with(":1") {
     expect is_refused_as_ditto(noted, place)

@@ -4,18 +4,13 @@ import ./inputs { Sheets }
 import ./model/calendar { day_count }
 import ./model/place_model { ModelSpan }
 import ./model/worlds { Scale, World, number, row_of, village_count }
-import ./samples { sample }
+import ./samples { february, january, read_places, sample }
 
-const january = ModelSpan { first: 61, last: 91 }
-const february = ModelSpan { first: 92, last: 120 }
-const both_months = ModelSpan { first: 61, last: 120 }
+const both_months = january.joined(february)
 
-fn places_in(files: Sheets, span: ModelSpan) -> List<Place> {
-  build(inputs.read(files, span.period()), span.period())
-}
-
-fn outline(files: Sheets, span: ModelSpan) -> List<Text> {
-  places_in(files, span).map(place => {
+fn outline(files: Sheets, span: Period) -> List<Text> {
+  (_, all) = read_places(files, span)
+  all.map(place => {
     "{place.area_names(:registry).join("+")}/{place.area_names(:health).join("+")}"
   })
 }
@@ -43,11 +38,9 @@ test "an area with neither is in no place" {
   expect outline(sample("N,Ash,2024-02,", "", "N,2024-02,1"), january).is_empty()
 }
 
-fn reasons(files: Sheets, span: ModelSpan) -> List<Text> {
-  given = inputs.read(files, span.period())
-  build(given, span.period())
-    .flat_map(place => place.missing())
-    .map(gap => gap.words(given.patches))
+fn reasons(files: Sheets, span: Period) -> List<Text> {
+  (given, all) = read_places(files, span)
+  all.flat_map(place => place.missing()).map(gap => gap.words(given.patches))
 }
 
 test "a return is missing even if the other source has none either" {
@@ -88,8 +81,7 @@ fn Place.numbered_areas(self) -> List<(Int, Int)> {
 test "the places, with their returns, reasons and ranges, match the model's" (seed: u64) {
   scale = each(Scale.all)
   (world, span) = (World(seed, scale), ModelSpan(seed, scale))
-  given = inputs.read(world.sheets, span.period())
-  built = build(given, span.period())
+  (given, built) = read_places(world.sheets, span.period())
   expected = place_model.places(world, span)
   expect built.size == expected.size
   for model in expected {
@@ -124,7 +116,8 @@ test "wherever the births fell, a place's true total is in both ranges" (seed: u
   })
 
   (world, span) = (World.with_births(seed, scale, births), ModelSpan(seed, scale))
-  for place in places_in(world.sheets, span) {
+  (_, all) = read_places(world.sheets, span.period())
+  for place in all {
     var total = 0
     for village in 0..village_count {
       for day in span.first..=span.last {
@@ -144,7 +137,9 @@ test "wherever the births fell, a place's true total is in both ranges" (seed: u
 // Here an area may also report births that its table gives to another, which left them out.
 test "if no birth is lost, no place has a least shortfall or a surplus" (seed: u64) {
   scale = each(Scale.all)
-  for place in places_in(World.without_losses(seed, scale).sheets, ModelSpan(seed, scale)) {
+  (world, span) = (World.without_losses(seed, scale), ModelSpan(seed, scale))
+  (_, all) = read_places(world.sheets, span.period())
+  for place in all {
     expect place.ranges().least_shortfall() is none and place.ranges().status() is not :surplus
   }
 }
@@ -152,7 +147,8 @@ test "if no birth is lost, no place has a least shortfall or a surplus" (seed: u
 test "over a span that holds every return, the low ends add up to each source's total" (seed: u64) {
   scale = each(Scale.all)
   world = World(seed, scale)
-  all = places_in(world.sheets, ModelSpan { first: scale.first - each(0, 9), last: scale.last })
+  span = ModelSpan { first: scale.first - each(0, 9), last: scale.last }
+  (_, all) = read_places(world.sheets, span.period())
   for side in Side.all {
     expect all.sum(place => place.range(side).low)
       == world.rows.sum(row => if row.side == Int(side) { row.births else 0 } else { 0 })

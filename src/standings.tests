@@ -1,13 +1,11 @@
 import ./inputs { Sheets }
 import ./model/place_model { ModelSpan }
 import ./model/worlds { Scale, World, number }
-import ./samples { sample }
-
-const january = ModelSpan { first: 61, last: 91 }
+import ./samples { january, read_places, sample }
 
 // Each place as its rank and its areas.
 fn listed(files: Sheets) -> List<Text> {
-  all = spans.build(inputs.read(files, january.period()), january.period())
+  (_, all) = read_places(files, january)
   rank(all).map(standing => outline(standing, all))
 }
 
@@ -47,7 +45,7 @@ test "the other places go by name too, and those without a district come last" {
 test "the order and the ranks match the model's" (seed: u64) {
   scale = each(Scale.all)
   (world, span) = (World(seed, scale), ModelSpan(seed, scale))
-  all = spans.build(inputs.read(world.sheets, span.period()), span.period())
+  (_, all) = read_places(world.sheets, span.period())
   found = rank(all).map(standing => {
     areas = all[standing.place].areas.map(area => (Int(area.side), number(area.name)))
     (standing.rank, areas.sorted())
@@ -57,7 +55,7 @@ test "the order and the ranks match the model's" (seed: u64) {
 }
 
 fn looked_up(files: Sheets, name: Str) -> Text? {
-  all = spans.build(inputs.read(files, january.period()), january.period())
+  (_, all) = read_places(files, january)
   of_district(all, name).map(standing => outline(standing, all))
 }
 
