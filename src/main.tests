@@ -3,6 +3,7 @@
 import server/scenarios { CommandResult, run_command, write_file }
 import ./inputs { Sheets }
 import ./model/worlds { World }
+import ./samples { sample }
 import ./sheet_edits { Grid, all_of, with_each_changed }
 import ./sheets { Sheet }
 
@@ -55,6 +56,45 @@ test "a mistake in a file exits with 1, and a file that can't be read with 2" wi
 
     expect run_command("report").exit_code == 2
   })
+}
+
+const one_village =
+  sample("North,Ash,,", "Hill,Ash,,", "North,2024-01,10", "Hill,2024-01,2024-01,12")
+
+// Replaces one file of a good sample. `message` follows that file's name.
+fn expect_refusal(command: Str, file: Str, text: Str, message: Str) {
+  with_files(one_village, () => {
+    write_file("in/{file}", text)
+    expect run_command(command)
+      == CommandResult { exit_code: 1, stderr: "birth-totals: {file}:{message}\n" }
+  })
+}
+
+test "the heading alone decides the separator, even if the rows then don't fit" with scenarios {
+  expect_refusal(
+    "report in",
+    "registry-counts.csv",
+    "district;month;births;by (area, district, month, births, sex)\nNorth;2024-01;10;none\n",
+    "2: a row has a different number of cells than the header",
+  )
+}
+
+test "a counts file with no dates is told of both ways to give them" with scenarios {
+  expect_refusal(
+    "blocks in",
+    "health-counts.csv",
+    "area;births\nHill;12\n",
+    "1: there's no column called from or month",
+  )
+}
+
+test "a village that's in two districts for one day exits with 1" with scenarios {
+  expect_refusal(
+    "report in",
+    "registry-areas.csv",
+    "district,village,from,to\nNorth,Ash,,2024-01\nSouth,Ash,2024-01-31,\n",
+    "3: Ash is in both registry district North (line 2) and South at once",
+  )
 }
 
 test "a ditto mark exits with 1, and gives its file and line" with scenarios {

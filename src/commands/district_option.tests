@@ -177,6 +177,23 @@ test "a district that shares a health area isn't short of its neighbor's births"
   })
 }
 
+test "a shared place's row keeps its rank in the whole country" with scenarios {
+  files = sample(
+    "North,Ash,, South,Elm,, West,Oak,,",
+    "Hill,Ash,, Hill,Elm,, Mere,Oak,,",
+    "North,2024-01,50 South,2024-01,40 West,2024-01,5",
+    "Hill,2024-01,2024-01,100 Mere,2024-01,2024-01,25",
+  )
+
+  with_files(files, () => {
+    expect output_of("places in 2024-01 2024-01 --district south") == """
+      {place_headings}
+      2,shortfall,North | South,Hill,90,90,100,100,10,10.0,
+
+      """
+  })
+}
+
 test "a district that shares its place is named, as the files spell it, before any reasons"
     with scenarios {
   names = ["A", "B", "C", "D", "E", "Zed"]
