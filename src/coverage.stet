@@ -1,6 +1,6 @@
 // Works out which return of each source counts a village on each day.
 import ./counts { Area, Return }
-import ./periods { Day, Period, Span, Timeline }
+import ./periods { Day, Period, Entry, Timeline }
 import ./places { History, Patch }
 import ./terms { is_counted }
 
@@ -67,13 +67,13 @@ pub fn Coverage.cells(self, patch: Patch) -> List<Cell> {
 pub fn Coverage.returns_at_moves(self, history: History) -> Set<Size> {
   claim every at in result { at < @returns.size }
   claim every at, filed in @returns {
-    result.has(at) == any stay in history.spans { counts_an_end(filed, history, stay.period) }
+    result.has(at) == any stay in history.entries { counts_an_end(filed, history, stay.period) }
   }
 
   var found = Set<Size>()
-  for i, stay in history.spans {
+  for i, stay in history.entries {
     invariant every at, filed in @returns {
-      found.has(at) == any k in 0..i { counts_an_end(filed, history, history.spans[k].period) }
+      found.has(at) == any k in 0..i { counts_an_end(filed, history, history.entries[k].period) }
     }
 
     if @return_on(history, stay.period.first) is some(at) { found.add(at) }
@@ -83,8 +83,8 @@ pub fn Coverage.returns_at_moves(self, history: History) -> Set<Size> {
   found
 }
 
-pub spec fn counts_an_end(filed: Return, history: History, stay: Period) -> Bool {
-  is_counted(filed, history, stay.first) or is_counted(filed, history, stay.last)
+pub spec fn counts_an_end(filed: Return, history: History, period: Period) -> Bool {
+  is_counted(filed, history, period.first) or is_counted(filed, history, period.last)
 }
 
 fn Coverage.return_on(self, history: History, day: Day) -> Size? {
@@ -99,39 +99,39 @@ fn Coverage.return_on(self, history: History, day: Day) -> Size? {
 }
 
 // What one source has for a village, from the first day of a period to the last.
-pub fn Coverage.covers(self, history: History, period: Period) -> List<Span<Cover>> {
+pub fn Coverage.covers(self, history: History, period: Period) -> List<Entry<Cover>> {
   claim are_right(result, @returns, history, period)
   claim periods.has_days(result, period)
 
-  var covers = List<Span<Cover>>()
-  stays = history.cut(period)
-  for i, stay in stays {
+  var covers = List<Entry<Cover>>()
+  stretches = history.cut(period)
+  for i, stretch in stretches {
     // No day has been skipped so far.
-    invariant every k in 0..i { periods.has_days(covers, stays[k].period) }
+    invariant every k in 0..i { periods.has_days(covers, stretches[k].period) }
 
-    proof only_area(history, stay)
-    area = stay.value else {
-      covers.push(Span { period: stay.period, value: :no_area })
+    proof only_area(history, stretch)
+    area = stretch.value else {
+      covers.push(Entry { period: stretch.period, value: :no_area })
       continue
     }
 
     filings = @returns_by_area.get(area) else {
-      covers.push(Span { period: stay.period, value: :no_return(area) })
+      covers.push(Entry { period: stretch.period, value: :no_return(area) })
       continue
     }
 
-    pieces = filings.cut(stay.period)
+    pieces = filings.cut(stretch.period)
     for j, piece in pieces {
       invariant are_right(covers, @returns, history, period)
-      invariant every k in 0..i { periods.has_days(covers, stays[k].period) }
+      invariant every k in 0..i { periods.has_days(covers, stretches[k].period) }
       invariant every k in 0..j { periods.has_days(covers, pieces[k].period) }
 
       cover: Cover = if piece.value is some(at) { :counted(at) } else { :no_return(area) }
       proof only_return(self, area, filings, piece)
-      covers.push(Span { period: piece.period, value: cover })
+      covers.push(Entry { period: piece.period, value: cover })
     }
 
-    prove periods.has_days(covers, stay.period)
+    prove periods.has_days(covers, stretch.period)
   }
 
   covers

@@ -3,7 +3,7 @@ import ./counts { Area, Return, Side }
 import ./coverage { Cover, Coverage }
 import ./inputs { Inputs }
 import ./periods { Day, Period, Timeline, has_day }
-import ./places { History, Patch }
+import ./places { History, Patch, Stay }
 import ./terms {
   counts_patch, ever_counts, has_total, is_counted, is_idle, is_in, is_in_doubt, is_listed,
   is_unplaced, is_unplaced_on, is_partly_unlisted, is_partly_unreported, may_hold_others,
@@ -177,13 +177,13 @@ fn unreported_days(
 
   var gaps = List<Gap>()
   covers = coverage.covers(history, filed.period)
-  for i, span in covers {
+  for i, cover in covers {
     invariant (gaps.size > 0) == any k in 0..i {
       area_without_total(covers[k].value, all) is some(other) and other != filed.area
     }
 
-    if area_without_total(span.value, all) is some(other) and other != filed.area {
-      gaps.push(Gap { cause: :in_doubt(filed.area, other), period: span.period })
+    if area_without_total(cover.value, all) is some(other) and other != filed.area {
+      gaps.push(Gap { cause: :in_doubt(filed.area, other), period: cover.period })
     }
   }
 
@@ -219,8 +219,8 @@ pub fn unplaced(inputs: Inputs) -> List<(Size, Gap)> {
     }
   }
 
-  stays = stays_by_area(inputs.patches)
-  lifetimes = lifetimes_of(stays)
+  holdings = holdings_by_area(inputs.patches)
+  lifetimes = lifetimes_of(holdings)
   var gaps = List<(Size, Gap)>()
   for at, filed in inputs.returns {
     invariant every found in gaps { found.0 < at and found.1.cause is :no_villages(_) }
@@ -230,7 +230,7 @@ pub fn unplaced(inputs: Inputs) -> List<(Size, Gap)> {
     }
 
     spec before = gaps
-    unknown = unplaced_days(filed, lifetimes, stays, inputs.patches)
+    unknown = unplaced_days(filed, lifetimes, holdings, inputs.patches)
     for i, period in unknown {
       invariant gaps.size == before.size + i and gaps[..before.size] == before
       invariant every k in before.size..gaps.size {
@@ -261,81 +261,88 @@ pub spec fn has_gap_on(gaps: [(Size, Gap)], at: Int, day: Int) -> Bool {
 fn unplaced_days(
   filed: Return,
   lifetimes: Map<Area, Timeline<Bool>>,
-  stays: Map<Area, List<Stay>>,
+  holdings: Map<Area, List<Holding>>,
   patches: [Patch],
 ) -> List<Period> {
-  proved require has_all_stays(stays, patches, patches.size) and are_lifetimes(lifetimes, stays)
+  proved require has_all_holdings(holdings, patches, patches.size)
+    and are_lifetimes(lifetimes, holdings)
   claim (result.size > 0) == is_unplaced(filed, patches)
   claim every day: Day { has_day(result, day) == is_unplaced_on(filed, patches, day) }
 
   lifetime = lifetimes.get(filed.area) else return [filed.period]
   idle = lifetime.holes(filed.period)
-  proof idle_days(filed, lifetime, stays[filed.area], patches)
+  proof idle_days(filed, lifetime, holdings[filed.area], patches)
   if idle.is_empty() or idle == [filed.period] { return idle }
 
-  held = stays.get(filed.area) else panic("an area with a lifetime has villages")
+  held = holdings.get(filed.area) else panic("an area with a lifetime has villages")
   days = unlisted_days(filed, idle, held, patches)
   prove if days.size > 0 { has_day(days, days[0].first) }
   days
 }
 
-// A patch's time in an area.
-data Stay { patch: Size, period: Period }
+// A stay as its area sees it: which patch the area holds, and when.
+data Holding { patch: Size, period: Period }
 
-fn stays_by_area(patches: [Patch]) -> Map<Area, List<Stay>> {
-  claim has_all_stays(result, patches, patches.size)
+fn holdings_by_area(patches: [Patch]) -> Map<Area, List<Holding>> {
+  claim has_all_holdings(result, patches, patches.size)
 
-  var stays = Map<Area, List<Stay>>()
+  var holdings = Map<Area, List<Holding>>()
   for at, patch in patches {
-    invariant has_all_stays(stays, patches, at)
+    invariant has_all_holdings(holdings, patches, at)
 
-    spans = patch.registry.spans + patch.health.spans
-    for i, span in spans {
-      invariant has_all_stays(stays, patches, at)
-      invariant every k in 0..i { has_stay(stays, at, spans[k]) }
+    stays = patch.registry.entries + patch.health.entries
+    for i, stay in stays {
+      invariant has_all_holdings(holdings, patches, at)
+      invariant every k in 0..i { has_holding(holdings, at, stays[k]) }
 
-      stays.get_or_insert(span.value, []).push(Stay { patch: at, period: span.period })
+      holdings.get_or_insert(stay.value, []).push(Holding { patch: at, period: stay.period })
     }
   }
 
-  stays
+  holdings
 }
 
 // The days on which each area has any village.
-fn lifetimes_of(stays: Map<Area, List<Stay>>) -> Map<Area, Timeline<Bool>> {
-  claim are_lifetimes(result, stays)
+fn lifetimes_of(holdings: Map<Area, List<Holding>>) -> Map<Area, Timeline<Bool>> {
+  claim are_lifetimes(result, holdings)
 
   var lifetimes = Map<Area, Timeline<Bool>>()
-  for area, held in stays { lifetimes[area] = lifetime_of(held) }
+  for area, held in holdings { lifetimes[area] = lifetime_of(held) }
   lifetimes
 }
 
-fn lifetime_of(stays: [Stay]) -> Timeline<Bool> {
-  claim is_lifetime(result, stays)
+fn lifetime_of(holdings: [Holding]) -> Timeline<Bool> {
+  claim is_lifetime(result, holdings)
 
-  periods.timeline_of_days(stays.map(stay => stay.period))
+  periods.timeline_of_days(holdings.map(holding => holding.period))
 }
 
 // The idle days on which some village that the return counts is in no area of its source.
-fn unlisted_days(filed: Return, idle: [Period], stays: [Stay], patches: [Patch]) -> List<Period> {
-  proved require every stay in stays { stay.patch < patches.size }
+fn unlisted_days(
+  filed: Return,
+  idle: [Period],
+  holdings: [Holding],
+  patches: [Patch],
+) -> List<Period> {
+  proved require every holding in holdings { holding.patch < patches.size }
   claim every day: Day {
     has_day(result, day)
-      == (has_day(idle, day) and any stay in stays { is_unlisted(stay, filed, patches, day) })
+      == (has_day(idle, day)
+        and any holding in holdings { is_unlisted(holding, filed, patches, day) })
   }
 
   var days = List<Period>()
-  for stay in stays {
-    if not stay.period.overlaps(filed.period) { continue }
+  for holding in holdings {
+    if not holding.period.overlaps(filed.period) { continue }
     spec before = days
     for i, period in idle {
       invariant every day: Day {
         has_day(days, day)
           == (has_day(before, day)
-            or (has_day(idle[..i], day) and is_unlisted(stay, filed, patches, day)))
+            or (has_day(idle[..i], day) and is_unlisted(holding, filed, patches, day)))
       }
 
-      days.append(patches[stay.patch].history(filed.area.side).holes(period))
+      days.append(patches[holding.patch].history(filed.area.side).holes(period))
     }
   }
 

@@ -4,7 +4,7 @@ import ./blocks { Block }
 import ./counts { Area }
 import ./findings
 import ./inputs { Inputs }
-import ./periods { Span, Timeline }
+import ./periods { Entry, Timeline }
 
 // Why two blocks are neighbors.
 pub type Clue =
@@ -98,11 +98,11 @@ fn Neighbors.add(edit self, from: Size, to: Size, clue: Clue) {
 
 // Adds each two blocks that these timelines have on the same day.
 fn Neighbors.add_side_by_side(edit self, here: Timeline<Size>, there: Timeline<Size>, clue: Clue) {
-  for span in here.spans {
-    for piece in there.cut(span.period) {
+  for entry in here.entries {
+    for piece in there.cut(entry.period) {
       other = piece.value else continue
-      @add(span.value, other, clue)
-      @add(other, span.value, clue)
+      @add(entry.value, other, clue)
+      @add(other, entry.value, clue)
     }
   }
 }
@@ -120,10 +120,10 @@ fn neighbors(given: Inputs, all: [Block]) -> Neighbors {
 
   for at, patch in given.patches {
     village = patch.villages[0]
-    spans = by_patch[at].spans
-    for i in 1..spans.size {
-      if spans[i - 1].period.last + 1 == spans[i].period.first {
-        found.add(spans[i - 1].value, spans[i].value, :follows(village))
+    entries = by_patch[at].entries
+    for i in 1..entries.size {
+      if entries[i - 1].period.last + 1 == entries[i].period.first {
+        found.add(entries[i - 1].value, entries[i].value, :follows(village))
       }
     }
   }
@@ -138,24 +138,24 @@ fn neighbors(given: Inputs, all: [Block]) -> Neighbors {
 
 // The block that holds each patch on each day.
 fn blocks_by_patch(all: [Block], patch_count: Size) -> List<Timeline<Size>> {
-  var spans = List.filled(patch_count, List<Span<Size>>())
+  var entries = List.filled(patch_count, List<Entry<Size>>())
   for at, block in all {
     for part in block.parts {
-      spans[part.patch].push(Span { period: part.period, value: at })
+      entries[part.patch].push(Entry { period: part.period, value: at })
     }
   }
 
-  spans.map(each => Timeline.of(each))
+  entries.map(each => Timeline.of(each))
 }
 
 // The block that holds each area's return for each day.
 fn blocks_by_area(all: [Block]) -> Map<Area, Timeline<Size>> {
-  var spans = Map<Area, List<Span<Size>>>()
+  var entries = Map<Area, List<Entry<Size>>>()
   for at, block in all {
     for filed in block.returns {
-      spans.get_or_insert(filed.area, []).push(Span { period: filed.period, value: at })
+      entries.get_or_insert(filed.area, []).push(Entry { period: filed.period, value: at })
     }
   }
 
-  Map.of_pairs(spans.map((area, each) => (area, Timeline.of(each))))
+  Map.of_pairs(entries.map((area, each) => (area, Timeline.of(each))))
 }

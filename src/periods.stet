@@ -95,28 +95,32 @@ pub spec fn has_day(periods: [Period], day: Int) -> Bool {
   any period in periods { period.includes(day) }
 }
 
-pub data Span<T> { period: Period, value: T }
+// A timeline's value for a run of days.
+pub data Entry<T> { period: Period, value: T }
 
 // At most one value for each day.
-pub type Timeline<T> { pub readonly spans: List<Span<T>> = [] }
-  claim every j in 0..@spans.size {
-    every i in 0..j { @spans[i].period.last < @spans[j].period.first }
+pub type Timeline<T> { pub readonly entries: List<Entry<T>> = [] }
+  claim every j in 0..@entries.size {
+    every i in 0..j { @entries[i].period.last < @entries[j].period.first }
   }
 
 pub spec fn Timeline.holds(self, value: T, day: Int) -> Bool {
-  any span in @spans { identical(span.value, value) and span.period.includes(day) }
+  any entry in @entries { identical(entry.value, value) and entry.period.includes(day) }
 }
 
 pub spec fn Timeline.is_set(self, day: Int) -> Bool {
-  any span in @spans { span.period.includes(day) }
+  any entry in @entries { entry.period.includes(day) }
 }
 
 pub fn Timeline.new() -> Timeline<T> { Timeline {} }
 
-// The spans may be in any order, but mustn't overlap.
-pub fn Timeline.of<T: Copy>(spans: [Span<T>]) -> Timeline<T> {
+// The entries may be in any order, but mustn't overlap.
+pub fn Timeline.of<T: Copy>(entries: [Entry<T>]) -> Timeline<T> {
   var timeline = Timeline<T> {}
-  for span in spans.sorted_by(each => each.period.first) { timeline.add(span.period, span.value) }
+  for entry in entries.sorted_by(each => each.period.first) {
+    timeline.add(entry.period, entry.value)
+  }
+
   timeline
 }
 
@@ -127,7 +131,8 @@ pub fn timeline_of_days(periods: [Period]) -> Timeline<Bool> {
   var timeline = Timeline<Bool>.new()
   runs = merged(periods)
   for at, period in runs {
-    invariant timeline.spans.size == at and every k in 0..at { timeline.spans[k].period == runs[k] }
+    invariant timeline.entries.size == at
+      and every k in 0..at { timeline.entries[k].period == runs[k] }
 
     timeline.add(period, true)
   }
@@ -136,9 +141,9 @@ pub fn timeline_of_days(periods: [Period]) -> Timeline<Bool> {
 }
 
 pub fn Timeline.add(edit self, period: Period, take value: T) {
-  require @spans.is_empty() or @spans[@spans.size - 1].period.last < period.first
+  require @entries.is_empty() or @entries[@entries.size - 1].period.last < period.first
 
-  @spans.push(Span { period, value })
+  @entries.push(Entry { period, value })
 }
 
 // The same timeline, without the days outside a period.
@@ -150,27 +155,27 @@ pub fn Timeline.within<T: Copy>(self, period: Period) -> Timeline<T> {
   }
 
   var kept = Timeline<T> {}
-  for at, span in @spans {
+  for at, entry in @entries {
     invariant every value: T {
       every day: Day {
         kept.holds(value, day)
           == (period.includes(day) and any k in 0..at {
-            identical(@spans[k].value, value) and @spans[k].period.includes(day)
+            identical(@entries[k].value, value) and @entries[k].period.includes(day)
           })
       }
     }
 
-    if not span.period.overlaps(period) { continue }
-    first = max(span.period.first, period.first)
-    last = min(span.period.last, period.last)
-    kept.add(Period { first, last }, span.value)
+    if not entry.period.overlaps(period) { continue }
+    first = max(entry.period.first, period.first)
+    last = min(entry.period.last, period.last)
+    kept.add(Period { first, last }, entry.value)
   }
 
   kept
 }
 
 // Cuts a period wherever the value changes. A piece has none if the timeline has no value then.
-pub fn Timeline.cut<T: Copy + Equal>(self, period: Period) -> List<Span<T?>> {
+pub fn Timeline.cut<T: Copy + Equal>(self, period: Period) -> List<Entry<T?>> {
   // The pieces follow one another from the first day to the last, so no day is lost or repeated.
   claim result.size > 0
     and result[0].period.first == period.first
@@ -180,19 +185,19 @@ pub fn Timeline.cut<T: Copy + Equal>(self, period: Period) -> List<Span<T?>> {
   claim has_days(result, period) and every piece in result { period.contains(piece.period) }
   claim if @is_unset_in(period) { result.size == 1 and result[0].value is none }
 
-  var pieces = List<Span<T?>>(), next = period.first
-  var at = @spans.partition_point(span => span.period.last < period.first)
+  var pieces = List<Entry<T?>>(), next = period.first
+  var at = @entries.partition_point(entry => entry.period.last < period.first)
   loop {
-    piece: Span<T?> = if at == @spans.size or @spans[at].period.first > period.last {
-      Span { period: Period { first: next, last: period.last }, value: none }
-    } else if @spans[at].period.first > next {
-      Span { period: Period { first: next, last: @spans[at].period.first - 1 }, value: none }
+    piece: Entry<T?> = if at == @entries.size or @entries[at].period.first > period.last {
+      Entry { period: Period { first: next, last: period.last }, value: none }
+    } else if @entries[at].period.first > next {
+      Entry { period: Period { first: next, last: @entries[at].period.first - 1 }, value: none }
     } else {
-      span = @spans[at]
+      entry = @entries[at]
       at += 1
-      Span {
-        period: Period { first: next, last: min(span.period.last, period.last) },
-        value: span.value,
+      Entry {
+        period: Period { first: next, last: min(entry.period.last, period.last) },
+        value: entry.value,
       }
     }
 
@@ -203,32 +208,32 @@ pub fn Timeline.cut<T: Copy + Equal>(self, period: Period) -> List<Span<T?>> {
   }
 }
 
-// Whether each day of the period is in one of the spans.
-pub spec fn has_days<T>(spans: [Span<T>], period: Period) -> Bool {
+// Whether each day of the period is in one of the entries.
+pub spec fn has_days<T>(entries: [Entry<T>], period: Period) -> Bool {
   every day: Day {
     if period.includes(day) {
-      any span in spans { span.period.includes(day) }
+      any entry in entries { entry.period.includes(day) }
     }
   }
 }
 
 // Whether the timeline has the piece's value, or its lack of one, on every day of the piece.
-pub spec fn Timeline.agrees_with(self, piece: Span<T?>) -> Bool {
+pub spec fn Timeline.agrees_with(self, piece: Entry<T?>) -> Bool {
   match piece.value {
-    some(value) => any span in @spans {
-      identical(span.value, value)
-        and span.period.first <= piece.period.first
-        and piece.period.last <= span.period.last
+    some(value) => any entry in @entries {
+      identical(entry.value, value)
+        and entry.period.first <= piece.period.first
+        and piece.period.last <= entry.period.last
     }
-    none => every span in @spans {
-      span.period.last < piece.period.first or piece.period.last < span.period.first
+    none => every entry in @entries {
+      entry.period.last < piece.period.first or piece.period.last < entry.period.first
     }
   }
 }
 
 pub spec fn Timeline.is_unset_in(self, period: Period) -> Bool {
-  every span in @spans {
-    span.period.last < period.first or period.last < span.period.first
+  every entry in @entries {
+    entry.period.last < period.first or period.last < entry.period.first
   }
 }
 

@@ -1,10 +1,13 @@
 // Which area each village was in on each day, by each agency's table.
 import ./counts { Area, Side }
-import ./periods { Day, Period, Span, Timeline }
+import ./periods { Day, Period, Entry, Timeline }
 import ./sheets { Mistake, Sheet, Spellings }
 import ./terms { is_in_during }
 
-// The areas of one source that a village has been in.
+// A village's unbroken time in one area.
+pub type Stay = Entry<Area>
+
+// A village's stays in the areas of one source.
 pub type History = Timeline<Area>
 
 // Villages that both agencies keep together from the first return to the last, or further if a span
@@ -19,7 +22,7 @@ pub type Patch {
 
 // Whether all of a history's areas are this source's.
 pub spec fn is_of(side: Side, history: History) -> Bool {
-  every stay in history.spans { stay.value.side == side }
+  every stay in history.entries { stay.value.side == side }
 }
 
 pub fn Patch.history(self, side: Side) -> read History {
@@ -33,7 +36,7 @@ pub fn Patch.history(self, side: Side) -> read History {
 pub fn Patch.areas_in(self, period: Period) -> List<Area> {
   claim every area: Area { result.has(area) == is_in_during(self, area, period) }
 
-  (@registry.spans + @health.spans)
+  (@registry.entries + @health.entries)
     .filter(stay => stay.period.overlaps(period))
     .map(stay => stay.value)
 }
@@ -100,47 +103,47 @@ fn history_of(village: Str, listings: [Listing], file: Str) -> History {
   }
 
   claim if succeeds {
-    every stay in result.spans {
+    every stay in result.entries {
       any listing in listings { listing.area == stay.value }
     }
   }
 
-  var stays = List<Listing>()
+  var runs = List<Listing>()
   sorted = listings.sorted_by(each => each.period.first)
   for at, listing in sorted {
     invariant every area: Area {
-      every day: Day { lists(stays, area, day) == lists(sorted[..at], area, day) }
+      every day: Day { lists(runs, area, day) == lists(sorted[..at], area, day) }
     }
 
-    invariant every stay in stays {
-      every k in at..sorted.size { stay.period.first <= sorted[k].period.first }
+    invariant every run in runs {
+      every k in at..sorted.size { run.period.first <= sorted[k].period.first }
     }
 
-    if edit stays.last() is some(stay) {
-      if stay.area == listing.area and listing.period.first <= stay.period.last + 1 {
+    if edit runs.last() is some(run) {
+      if run.area == listing.area and listing.period.first <= run.period.last + 1 {
         // Keep the line of the row that reaches furthest, since any clash is with that one.
-        if listing.period.last > stay.period.last { stay.line = listing.line }
-        stay.period = stay.period.joined(listing.period)
+        if listing.period.last > run.period.last { run.line = listing.line }
+        run.period = run.period.joined(listing.period)
         continue
       }
 
-      if listing.period.first <= stay.period.last {
-        prove lists(sorted[..at], stay.area, listing.period.first)
-        clash = "{stay.area.words()} (line {stay.line}) and {listing.area.name}"
+      if listing.period.first <= run.period.last {
+        prove lists(sorted[..at], run.area, listing.period.first)
+        clash = "{run.area.words()} (line {run.line}) and {listing.area.name}"
         fail Mistake { file, line: listing.line, message: "{village} is in both {clash} at once" }
       }
     }
 
-    stays.push(listing)
+    runs.push(listing)
   }
 
   var history = History.new()
-  for at, stay in stays {
-    invariant history.spans.size == at and every k in 0..at {
-      history.spans[k].period == stays[k].period and history.spans[k].value == stays[k].area
+  for at, run in runs {
+    invariant history.entries.size == at and every k in 0..at {
+      history.entries[k].period == runs[k].period and history.entries[k].value == runs[k].area
     }
 
-    history.add(stay.period, stay.area)
+    history.add(run.period, run.area)
   }
 
   history
@@ -177,8 +180,8 @@ pub fn patches(
   for histories, members in groups {
     prove is_history_of(members[0], histories.0, registry, window)
       and is_history_of(members[0], histories.1, health, window)
-    prove every stay in histories.0.spans { histories.0.holds(stay.value, stay.period.first) }
-    prove every stay in histories.1.spans { histories.1.holds(stay.value, stay.period.first) }
+    prove every stay in histories.0.entries { histories.0.holds(stay.value, stay.period.first) }
+    prove every stay in histories.1.entries { histories.1.holds(stay.value, stay.period.first) }
     found.push(Patch { villages: members, registry: histories.0, health: histories.1 })
   }
 
@@ -275,6 +278,6 @@ pub fn memberships(
   found
 }
 
-fn stays_in(table: Map<Text, History>, village: Text) -> List<Span<Area>> {
-  table.get(village)?.spans else []
+fn stays_in(table: Map<Text, History>, village: Text) -> List<Stay> {
+  table.get(village)?.entries else []
 }

@@ -3,8 +3,8 @@
 import ./counts { Area, Return, Side }
 import ./gaps { Cause, Gap }
 import ./inputs { Inputs }
-import ./periods { Day, Period, Span, Timeline, has_day }
-import ./places { Patch }
+import ./periods { Day, Period, Timeline, has_day }
+import ./places { Patch, Stay }
 import ./terms { has_blank, has_row, has_unplaced, is_listed, lacks_a_row, leaves_open }
 
 // A gap, and an area of the place that it belongs to.
@@ -130,7 +130,7 @@ fn absences_of(patch: Patch, at: Size, span: Period, filed: DaysFiled) -> List<A
   }
 
   var found = List<AreaGap>()
-  stays = patch.registry.spans + patch.health.spans
+  stays = patch.registry.entries + patch.health.entries
   for i, stay in stays {
     invariant every area: Area {
       every side: Side {
@@ -150,7 +150,7 @@ fn absences_of(patch: Patch, at: Size, span: Period, filed: DaysFiled) -> List<A
 fn absences_during(
   patch: Patch,
   at: Size,
-  stay: Span<Area>,
+  stay: Stay,
   span: Period,
   filed: DaysFiled,
 ) -> List<AreaGap> {
@@ -180,13 +180,7 @@ fn gaps_of(own: Area, cause: Cause, days: [Period]) -> List<AreaGap> {
   days.map(period => AreaGap { area: own, gap: Gap { cause, period } })
 }
 
-spec fn lacks_during(
-  patch: Patch,
-  stay: Span<Area>,
-  side: Side,
-  all: [Return],
-  span: Period,
-) -> Bool {
+spec fn lacks_during(patch: Patch, stay: Stay, side: Side, all: [Return], span: Period) -> Bool {
   any day: Day {
     span.includes(day)
       and stay.period.includes(day)

@@ -9,29 +9,29 @@ spec fn is_within(all: [Return], window: Period?) -> Bool {
 spec fn is_index(by_area: Map<Area, Timeline<Size>>, all: [Return]) -> Bool {
   (every at, filed in all {
     by_area.get(filed.area) is some(filings)
-      and any span in filings.spans { span.value == at and span.period == filed.period }
+      and any entry in filings.entries { entry.value == at and entry.period == filed.period }
   })
     and every area, filings in by_area {
-      every span in filings.spans {
-        span.value < all.size
-          and all[span.value].area == area
-          and all[span.value].period == span.period
+      every entry in filings.entries {
+        entry.value < all.size
+          and all[entry.value].area == area
+          and all[entry.value].period == entry.period
       }
     }
 }
 
-// Throughout a piece of its history, a village is in just the area that the piece names.
-proof fn only_area(history: History, stay: Span<Area?>) {
-  require history.agrees_with(stay)
+// Throughout a stretch of its history, a village is in just the area that the stretch names.
+proof fn only_area(history: History, stretch: Entry<Area?>) {
+  require history.agrees_with(stretch)
   claim every day: Day {
-    if stay.period.includes(day) {
-      every area: Area { history.holds(area, day) == (stay.value == area) }
+    if stretch.period.includes(day) {
+      every area: Area { history.holds(area, day) == (stretch.value == area) }
     }
   }
 }
 
 // Throughout a piece of its filings, an area has just the return that the piece names.
-proof fn only_return(coverage: Coverage, area: Area, filings: Timeline<Size>, piece: Span<Size?>) {
+proof fn only_return(coverage: Coverage, area: Area, filings: Timeline<Size>, piece: Entry<Size?>) {
   require coverage.returns_by_area.get(area) == filings and filings.agrees_with(piece)
   claim if piece.value is some(named) { named < coverage.returns.size }
   claim every day: Day {
@@ -45,12 +45,12 @@ proof fn only_return(coverage: Coverage, area: Area, filings: Timeline<Size>, pi
 }
 
 pub spec fn are_right(
-  covers: [Span<Cover>],
+  covers: [Entry<Cover>],
   all: [Return],
   history: History,
   period: Period,
 ) -> Bool {
-  every span in covers {
-    period.contains(span.period) and span.value.is_right_for(all, history, span.period)
+  every entry in covers {
+    period.contains(entry.period) and entry.value.is_right_for(all, history, entry.period)
   }
 }

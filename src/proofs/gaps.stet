@@ -1,63 +1,66 @@
 // The terms and lemmas by which `unplaced` and `doubts` are proved.
 part of gaps
 
-spec fn has_span(patch: Patch, area: Area, period: Period) -> Bool {
-  (any span in patch.registry.spans { span.value == area and span.period == period })
-    or any span in patch.health.spans { span.value == area and span.period == period }
+spec fn has_stay(patch: Patch, area: Area, period: Period) -> Bool {
+  (any stay in patch.registry.entries { stay.value == area and stay.period == period })
+    or any stay in patch.health.entries { stay.value == area and stay.period == period }
 }
 
-spec fn has_stay(stays: Map<Area, List<Stay>>, patch: Int, span: periods.Span<Area>) -> Bool {
-  stays.get(span.value) is some(held)
-    and any stay in held { stay.patch == patch and stay.period == span.period }
+spec fn has_holding(holdings: Map<Area, List<Holding>>, patch: Int, stay: Stay) -> Bool {
+  holdings.get(stay.value) is some(held)
+    and any holding in held { holding.patch == patch and holding.period == stay.period }
 }
 
-// Whether the stays are all real, and include those of the first `count` patches.
-spec fn has_all_stays(stays: Map<Area, List<Stay>>, patches: [Patch], count: Int) -> Bool {
-  (every area, held in stays {
-    every stay in held {
-      stay.patch < patches.size and has_span(patches[stay.patch], area, stay.period)
+// Whether the holdings are all real, and include those of the first `count` patches.
+spec fn has_all_holdings(holdings: Map<Area, List<Holding>>, patches: [Patch], count: Int) -> Bool {
+  (every area, held in holdings {
+    every holding in held {
+      holding.patch < patches.size and has_stay(patches[holding.patch], area, holding.period)
     }
   })
     and every at, patch in patches {
       if at < count {
-        (every span in patch.registry.spans { has_stay(stays, at, span) })
-          and every span in patch.health.spans { has_stay(stays, at, span) }
+        (every stay in patch.registry.entries { has_holding(holdings, at, stay) })
+          and every stay in patch.health.entries { has_holding(holdings, at, stay) }
       }
     }
 }
 
-spec fn is_lifetime(lifetime: Timeline<Bool>, stays: [Stay]) -> Bool {
+spec fn is_lifetime(lifetime: Timeline<Bool>, holdings: [Holding]) -> Bool {
   every day: Day {
-    lifetime.is_set(day) == any stay in stays { stay.period.includes(day) }
+    lifetime.is_set(day) == any holding in holdings { holding.period.includes(day) }
   }
 }
 
-spec fn are_lifetimes(lifetimes: Map<Area, Timeline<Bool>>, stays: Map<Area, List<Stay>>) -> Bool {
+spec fn are_lifetimes(
+  lifetimes: Map<Area, Timeline<Bool>>,
+  holdings: Map<Area, List<Holding>>,
+) -> Bool {
   every area: Area {
-    lifetimes.has(area) == stays.has(area)
-      and if stays.has(area) { is_lifetime(lifetimes[area], stays[area]) }
+    lifetimes.has(area) == holdings.has(area)
+      and if holdings.has(area) { is_lifetime(lifetimes[area], holdings[area]) }
   }
 }
 
-// Whether the return counts this stay's patch, and its source doesn't list that on this day.
-spec fn is_unlisted(stay: Stay, filed: Return, patches: [Patch], day: Int) -> Bool {
-  stay.patch < patches.size
-    and stay.period.overlaps(filed.period)
-    and not is_listed(patches[stay.patch], filed.area.side, day)
+// Whether the return counts this holding's patch, and its source doesn't list that on this day.
+spec fn is_unlisted(holding: Holding, filed: Return, patches: [Patch], day: Int) -> Bool {
+  holding.patch < patches.size
+    and holding.period.overlaps(filed.period)
+    and not is_listed(patches[holding.patch], filed.area.side, day)
 }
 
-// Whether these are the stays in one area.
-spec fn are_stays_in(area: Area, stays: [Stay], patches: [Patch]) -> Bool {
-  (every stay in stays { stay.patch < patches.size }) and every at, patch in patches {
+// Whether these are one area's holdings.
+spec fn are_holdings_of(area: Area, holdings: [Holding], patches: [Patch]) -> Bool {
+  (every holding in holdings { holding.patch < patches.size }) and every at, patch in patches {
     every day: Day {
       is_in(patch, area, day)
-        == any stay in stays { stay.patch == at and stay.period.includes(day) }
+        == any holding in holdings { holding.patch == at and holding.period.includes(day) }
     }
   }
 }
 
-proof fn idle_days(filed: Return, lifetime: Timeline<Bool>, stays: [Stay], patches: [Patch]) {
-  require are_stays_in(filed.area, stays, patches) and is_lifetime(lifetime, stays)
+proof fn idle_days(filed: Return, lifetime: Timeline<Bool>, holdings: [Holding], patches: [Patch]) {
+  require are_holdings_of(filed.area, holdings, patches) and is_lifetime(lifetime, holdings)
   claim every day: Day {
     is_idle(filed, patches, day) == (filed.period.includes(day) and not lifetime.is_set(day))
   }
@@ -67,30 +70,35 @@ proof fn idle_days(filed: Return, lifetime: Timeline<Bool>, stays: [Stay], patch
   }
 
   claim every at, patch in patches {
-    ever_counts(filed, patch)
-      == any stay in stays { stay.patch == at and stay.period.overlaps(filed.period) }
+    ever_counts(filed, patch) == any holding in holdings {
+      holding.patch == at and holding.period.overlaps(filed.period)
+    }
   }
 
-  prove every stay in stays {
-    if stay.period.overlaps(filed.period) {
-      is_in(patches[stay.patch], filed.area, max(stay.period.first, filed.period.first))
-        and counts_patch(filed, patches[stay.patch], max(stay.period.first, filed.period.first))
+  prove every holding in holdings {
+    if holding.period.overlaps(filed.period) {
+      is_in(patches[holding.patch], filed.area, max(holding.period.first, filed.period.first))
+        and counts_patch(
+          filed,
+          patches[holding.patch],
+          max(holding.period.first, filed.period.first),
+        )
     }
   }
 }
 
 proof fn covers_show_totals(
-  covers: [periods.Span<Cover>],
+  covers: [periods.Entry<Cover>],
   all: [Return],
   history: History,
   period: Period,
 ) {
   require coverage.are_right(covers, all, history, period) and all.size <= 1 << 48
-  claim every span in covers {
+  claim every cover in covers {
     every day: Day {
-      if span.period.includes(day) {
+      if cover.period.includes(day) {
         every area: Area {
-          (area_without_total(span.value, all) == area)
+          (area_without_total(cover.value, all) == area)
             == (history.holds(area, day) and not has_total(all, area, day))
         }
       }
