@@ -7,8 +7,8 @@ import ./counts { Return, Side }
 import ./coverage { Cell, Coverage }
 import ./gaps { Gap }
 import ./inputs { Inputs }
+import ./patches { Patch }
 import ./periods { Day, Period }
-import ./places { Patch }
 import ./terms {
   counts_patch, has_count, is_balanced, is_closed, is_complete, is_in_doubt, is_indivisible,
   is_proper_part, is_unplaced, overlap,
@@ -16,7 +16,7 @@ import ./terms {
 
 part proofs/blocks
 
-// Some of a block's place and time. `patch` is a position in `Inputs.patches`.
+// A patch, on a run of days when a block holds it. `patch` is a position in `Inputs.patches`.
 pub data Part { patch: Size, period: Period }
 
 // Since boundaries move, a block may hold a village for only some of its days.

@@ -1,5 +1,5 @@
 // The optional table of villages that touch.
-import ./places { Patch }
+import ./patches { Patch }
 import ./sheets { Column, Rows, Sheet, Spellings }
 
 // `patch` is a position in the list of patches.

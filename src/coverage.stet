@@ -1,7 +1,8 @@
 // Works out which return of each source counts a village on each day.
 import ./counts { Area, Return }
-import ./periods { Day, Period, Entry, Timeline }
-import ./places { History, Patch }
+import ./histories { History }
+import ./patches { Patch }
+import ./periods { Day, Entry, Period, Timeline }
 import ./terms { is_counted }
 
 part proofs/coverage

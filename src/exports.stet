@@ -6,7 +6,7 @@ import ./findings
 import ./inputs { Inputs }
 import ./leads { Lead }
 import ./periods
-import ./spans { Place }
+import ./places { Place }
 import ./standings { Standing }
 import ./wording
 

@@ -1,9 +1,10 @@
 // What's missing from the input, and so keeps a block from being compared.
 import ./counts { Area, Return, Side }
 import ./coverage { Cover, Coverage }
+import ./histories { History, Stay }
 import ./inputs { Inputs }
+import ./patches { Patch }
 import ./periods { Day, Period, Timeline, has_day }
-import ./places { History, Patch, Stay }
 import ./terms {
   counts_patch, ever_counts, has_total, is_counted, is_idle, is_in, is_in_doubt, is_listed,
   is_unplaced, is_unplaced_on, is_partly_unlisted, is_partly_unreported, may_hold_others,

@@ -1,8 +1,9 @@
 // Everything that the two agencies supplied, checked and put in order.
 import ./borders { Border }
 import ./counts { Return }
+import ./histories
+import ./patches { Membership, Patch }
 import ./periods { Period }
-import ./places { Membership, Patch }
 import ./sheets { Sheet, Spellings }
 
 pub data Sheets {
@@ -24,8 +25,8 @@ pub type Inputs {
 // The patches cover the days of the returns. To ask about any other days, give them as `span`.
 pub fn read(files: Sheets, span: Period? = none) -> Inputs {
   var villages = Spellings.new(), districts = Spellings.new(), areas = Spellings.new()
-  registry = places.read(:registry, files.registry_areas, edit districts, edit villages)
-  health = places.read(:health, files.health_areas, edit areas, edit villages)
+  registry = histories.read(:registry, files.registry_areas, edit districts, edit villages)
+  health = histories.read(:health, files.health_areas, edit areas, edit villages)
 
   var returns = counts.read(:registry, files.registry_counts, edit districts)
   returns.append(counts.read(:health, files.health_counts, edit areas))
@@ -38,15 +39,15 @@ pub fn read(files: Sheets, span: Period? = none) -> Inputs {
     (filed.period.first, side, ranks[side][filed.area.name])
   })
 
-  patches = places.patches(registry, health, window_for(returns, span))
-  memberships = places.memberships(patches, registry, health)
+  grouped = patches.build(registry, health, window_for(returns, span))
+  memberships = patches.memberships(grouped, registry, health)
   touching: List<Border> = if files.borders is some(sheet) {
-    borders.read(sheet, patches, edit villages)
+    borders.read(sheet, grouped, edit villages)
   } else {
     []
   }
 
-  Inputs { returns, patches, memberships, borders: touching }
+  Inputs { returns, patches: grouped, memberships, borders: touching }
 }
 
 // The days for which the tables are needed. A return that's partly in the span needs all of its

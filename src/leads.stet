@@ -25,7 +25,7 @@ pub fn Clue.words(self) -> Text {
   }
 }
 
-// Two blocks may be neighbors in time, in place, or in both.
+// Two blocks may be neighbors in time, across a boundary, or both.
 pub type Clues = late(Clue) | boundary(Clue) | both(late: Clue, boundary: Clue)
 
 pub fn Clues.is_late(self) -> Bool { self is not :boundary(_) }

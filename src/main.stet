@@ -6,9 +6,9 @@ import ./blocks { Block }
 import ./exports
 import ./inputs { Inputs, Sheets }
 import ./periods { Period }
+import ./places { Place }
 import ./report
 import ./sheets { Mistake, Sheet }
-import ./spans { Place }
 import ./standings { Standing }
 
 // Compares the registry's and the health service's birth counts, in the smallest blocks of place
@@ -91,7 +91,7 @@ fn read_blocks(folder: Path) -> (Inputs, List<Block>) {
 
 fn read_places(folder: Path, span: Period) -> (Inputs, List<Place>) {
   given = read_inputs(folder, span)
-  all = spans.build(given, span)
+  all = places.build(given, span)
   (given, all)
 }
 

@@ -1,283 +1,277 @@
-// Which area each village was in on each day, by each agency's table.
-import ./counts { Area, Side }
-import ./periods { Day, Period, Entry, Timeline }
-import ./sheets { Mistake, Sheet, Spellings }
-import ./terms { is_in_during }
+// Finds the places that can be compared over a span of days.
+//
+// Two areas that hold the same village during the span are in one place, even if they hold it on
+// different days, since a return can't say on which of its days its births fell.
+import graph
+import ./blocks { reported }
+import ./counts { Area, Return, Side }
+import ./gaps { Gap }
+import ./inputs { Inputs }
+import ./patches { Patch }
+import ./periods { Period }
+import ./place_gaps { AreaGap }
+import ./ranges { Range, Ranges }
+import ./terms { is_active, is_in_during, leaves_open, shares_no_village }
 
-// A village's unbroken time in one area.
-pub type Stay = Entry<Area>
+part proofs/places
 
-// A village's stays in the areas of one source.
-pub type History = Timeline<Area>
-
-// Villages that both agencies keep together from the first return to the last, or further if a span
-// reaches further. No count can tell them apart, so they're handled as one, and the work grows with
-// the boundaries and not with the villages. The histories have just those days.
-pub type Patch {
-  pub readonly villages: List<Text>,
-  pub readonly registry: History,
-  pub readonly health: History,
+pub data Place {
+  span: Period,
+  areas: List<Area>,
+  // The areas' returns that meet the span, whole.
+  returns: List<Return>,
+  // All that's missing on the span's days, including blank totals.
+  gaps: List<Gap>,
 }
-  claim is_of(:registry, @registry) and is_of(:health, @health)
 
-// Whether all of a history's areas are this source's.
-pub spec fn is_of(side: Side, history: History) -> Bool {
-  every stay in history.entries { stay.value.side == side }
+// A return that's partly in the span may have had all of its births there, or none of them.
+pub fn Place.range(self, side: Side) -> Range {
+  claim result.low == reported_inside(@returns, side, @span)
+  claim (result.high is none) == @lacks_births(side)
+  claim if result.high is some(high) { high == reported(@returns, side) }
+
+  low = @returns.sum(filed => if filed.period.is_within(@span) {
+    filed.births_for(side)
+  } else {
+    0
+  })
+
+  if @gaps.any(gap => gap.cause.concerns(side)) { return Range { low, high: none } }
+  Range { low, high: @returns.sum(filed => filed.births_for(side)) }
 }
 
-pub fn Patch.history(self, side: Side) -> read History {
-  match side {
-    :registry => @registry
-    :health => @health
+// All the births that a source reported in those of these returns that are wholly in the span.
+pub spec fn reported_inside(all: [Return], side: Side, span: Period) -> Int {
+  all.sum(filed => births_inside(filed, side, span))
+}
+
+spec fn births_inside(filed: Return, side: Side, span: Period) -> Int {
+  if filed.area.side == side and span.contains(filed.period) { filed.births else 0 } else { 0 }
+}
+
+pub spec fn Place.lacks_births(self, side: Side) -> Bool {
+  any gap in @gaps { gap.cause.concerns(side) }
+}
+
+pub fn Place.ranges(self) -> Ranges {
+  claim result.registry == @range(:registry) and result.health == @range(:health)
+
+  Ranges { registry: @range(:registry), health: @range(:health) }
+}
+
+pub fn Place.missing(self) -> List<Gap> { gaps.merged(@gaps) }
+
+// In order of name.
+pub fn Place.area_names(self, side: Side) -> List<Text> {
+  @areas.filter(area => area.side == side).map(area => area.name).sorted()
+}
+
+// The inputs have to have been read for this span.
+pub fn build(inputs: Inputs, span: Period) -> List<Place> {
+  // Each area with a village or a return on a day of the span is in exactly one place.
+  claim every area: Area {
+    is_active(area, inputs.returns, inputs.patches, span)
+      == any place in result { place.areas.has(area) }
   }
-}
 
-// The areas of either source that hold the patch on some day of a period. One may be there twice.
-pub fn Patch.areas_in(self, period: Period) -> List<Area> {
-  claim every area: Area { result.has(area) == is_in_during(self, area, period) }
+  claim are_apart(result)
 
-  (@registry.entries + @health.entries)
-    .filter(stay => stay.period.overlaps(period))
-    .map(stay => stay.value)
-}
+  // Two areas that hold the same village are in one place.
+  claim every place in result { shares_no_village(place.areas, inputs.patches, span) }
 
-// One row of an areas file.
-data Listing { area: Area, period: Period, line: Size }
-
-// Returns the history of each village.
-pub fn read(
-  side: Side,
-  sheet: Sheet,
-  edit area_names: Spellings,
-  edit village_names: Spellings,
-) -> Map<Text, History> {
-  claim if succeeds {
-    every _, history in result { is_of(side, history) }
+  // Nothing else joins them: no place is empty, or could be cut without parting two such areas.
+  claim every place in result {
+    place.areas.size > 0 and every group: List<Area> {
+      if shares_no_village(group, inputs.patches, span) {
+        every area in place.areas { group.has(area) == group.has(place.areas[0]) }
+      }
+    }
   }
 
-  var rows = sheet.rows(_ => [side.area_column(), ["village"], ["from"], ["to"]])
-  [area, village, opening, closing] = copy rows.columns else panic("each need has a column")
+  // A place has just its areas' returns that meet the span, whole.
+  claim every place in result {
+    place.span == span and place.returns == returns_of(place.areas, inputs.returns, span)
+  }
 
-  var listings = Map<Text, List<Listing>>()
-  while rows.next() {
-    invariant every _, listed in listings {
-      every each in listed { each.area.side == side }
+  // A source has no high end for the reasons that the rules give, and only then.
+  claim every place in result {
+    every side: Side {
+      place.lacks_births(side) == any area in place.areas {
+        leaves_open(area, side, inputs.returns, inputs.patches, span)
+      }
+    }
+  }
+
+  // Over a span that holds every return, the low ends add up to each source's total.
+  claim if every filed in inputs.returns { span.contains(filed.period) } {
+    every side: Side {
+      result.sum(place => reported_inside(place.returns, side, span))
+        == reported(inputs.returns, side)
+    }
+  }
+
+  meeting = inputs.returns.filter(filed => filed.period.overlaps(span))
+  place_of = label_areas(inputs.patches, meeting, span)
+  places = gather(place_of, meeting, place_gaps.find(inputs, span), span)
+  prove every place in places {
+    place.returns == returns_of(place.areas, inputs.returns, span)
+  } by {
+    filters_combine(place.areas, inputs.returns, span)
+  }
+
+  prove if every filed in inputs.returns { span.contains(filed.period) } {
+    every side: Side {
+      places.sum(place => reported_inside(place.returns, side, span))
+        == reported(inputs.returns, side)
+    }
+  } by {
+    low_ends_add_up(places, inputs.returns, :registry, span)
+    low_ends_add_up(places, inputs.returns, :health, span)
+  }
+
+  places
+}
+
+// Makes a place for each label, with its areas' returns and gaps.
+fn gather(
+  place_of: Map<Area, Size>,
+  meeting: [Return],
+  missing: [AreaGap],
+  span: Period,
+) -> List<Place> {
+  claim every area: Area {
+    place_of.has(area) == any place in result { place.areas.has(area) }
+  }
+
+  claim every place in result { is_gathered(place, place_of, meeting) and place.span == span }
+  claim every j in 0..result.size {
+    every i in 0..j {
+      place_of.get(result[i].areas[0]) != place_of.get(result[j].areas[0])
+    }
+  }
+
+  claim every place in result { has_its_gaps(place, missing) }
+
+  returns_by_label = meeting.group_by(filed => place_of.get(filed.area))
+  gaps_by_label = missing.group_by(found => place_of.get(found.area))
+  groups = place_of.keys().group_by(area => place_of.get(area)).entry_list()
+  var places = List<Place>()
+  for at, group in groups {
+    invariant places.size == at and every k in 0..at { places[k].areas == groups[k].value }
+    invariant every place in places { is_gathered(place, place_of, meeting) and place.span == span }
+    invariant every place in places { has_its_gaps(place, missing) }
+
+    place = Place {
+      span,
+      areas: group.value,
+      returns: returns_by_label.get(group.key) else [],
+      gaps: (gaps_by_label.get(group.key) else []).map(found => found.gap),
     }
 
-    name = area_names.settle(rows.filled_cell(area))
-    village_name = village_names.settle(rows.filled_cell(village))
-    first = if rows.cell(opening).is_empty() { periods.first_day } else { rows.days(opening).first }
-    last = if rows.cell(closing).is_empty() { periods.last_day } else { rows.days(closing).last }
-    listing = Listing {
-      area: Area { side, name },
-      period: rows.period(first, last),
-      line: rows.line(),
-    }
-
-    listings.get_or_insert(village_name, []).push(listing)
+    prove every area: Area { place.areas.has(area) == (place_of.get(area) == group.key) }
+    proof filter_same(
+      meeting,
+      filed => place_of.get(filed.area) == group.key,
+      filed => place.areas.has(filed.area),
+    )
+    prove has_its_gaps(place, missing)
+    places.push(place)
   }
 
-  var histories = Map<Text, History>()
-  for name, listed in listings { histories[name] = history_of(name, listed, sheet.name) }
-  histories
+  places
 }
 
-// Rows for the same area may overlap or follow each other, as when a table is reissued each year.
-fn history_of(village: Str, listings: [Listing], file: Str) -> History {
-  // The village is in an area on just the days that some row says so.
-  claim if succeeds {
+// Whether no area is in two places.
+spec fn are_apart(places: [Place]) -> Bool {
+  every j in 0..places.size {
+    every i in 0..j {
+      every area in places[i].areas { not places[j].areas.has(area) }
+    }
+  }
+}
+
+pub spec fn returns_of(areas: [Area], all: [Return], span: Period) -> [Return] {
+  all.filter(filed => filed.period.overlaps(span) and areas.has(filed.area))
+}
+
+// Labels each area that holds a village or has one of these returns. Two get the same label if a
+// chain of shared villages joins them.
+fn label_areas(patches: [Patch], meeting: [Return], span: Period) -> Map<Area, Size> {
+  claim every area: Area {
+    result.has(area)
+      == ((any patch in patches { is_in_during(patch, area, span) })
+        or any filed in meeting { filed.area == area })
+  }
+
+  claim keeps_together(result, patches, span)
+  claim is_finest(result, patches, span)
+
+  held = patches.map(patch => patch.areas_in(span))
+  numbers = number_areas(held, meeting)
+  joined = join(held, numbers)
+  labels = joined.labels(numbers.size)
+  var label_of = Map<Area, Size>()
+  for area, number in numbers { label_of[area] = labels[number] }
+
+  prove every area, label in label_of {
+    numbers.get(area) is some(number) and label == joined.smallest_in_set(number)
+  }
+
+  prove every at, patch in patches {
     every area: Area {
-      every day: Day { result.holds(area, day) == lists(listings, area, day) }
-    }
-  }
-
-  // The rows are only refused if they put it in two areas on one day.
-  claim if fails {
-    any day: Day {
-      any one in listings {
-        any other in listings {
-          one.area != other.area and one.period.includes(day) and other.period.includes(day)
-        }
+      if is_in_during(patch, area, span) {
+        held[at].has(area) and label_of.get(area) == label_of.get(held[at][0])
       }
     }
   }
 
-  claim if succeeds {
-    every stay in result.entries {
-      any listing in listings { listing.area == stay.value }
-    }
+  prove every group: List<Area> {
+    if shares_no_village(group, patches, span) { parts_none(group, held) }
   }
 
-  var runs = List<Listing>()
-  sorted = listings.sorted_by(each => each.period.first)
-  for at, listing in sorted {
-    invariant every area: Area {
-      every day: Day { lists(runs, area, day) == lists(sorted[..at], area, day) }
-    }
-
-    invariant every run in runs {
-      every k in at..sorted.size { run.period.first <= sorted[k].period.first }
-    }
-
-    if edit runs.last() is some(run) {
-      if run.area == listing.area and listing.period.first <= run.period.last + 1 {
-        // Keep the line of the row that reaches furthest, since any clash is with that one.
-        if listing.period.last > run.period.last { run.line = listing.line }
-        run.period = run.period.joined(listing.period)
-        continue
-      }
-
-      if listing.period.first <= run.period.last {
-        prove lists(sorted[..at], run.area, listing.period.first)
-        clash = "{run.area.words()} (line {run.line}) and {listing.area.name}"
-        fail Mistake { file, line: listing.line, message: "{village} is in both {clash} at once" }
-      }
-    }
-
-    runs.push(listing)
-  }
-
-  var history = History.new()
-  for at, run in runs {
-    invariant history.entries.size == at and every k in 0..at {
-      history.entries[k].period == runs[k].period and history.entries[k].value == runs[k].area
-    }
-
-    history.add(run.period, run.area)
-  }
-
-  history
+  label_of
 }
 
-spec fn lists(listings: [Listing], area: Area, day: Int) -> Bool {
-  any listing in listings { listing.area == area and listing.period.includes(day) }
-}
-
-// The patches, and the villages in each, are in order of name.
-pub fn patches(
-  registry: Map<Text, History>,
-  health: Map<Text, History>,
-  window: Period,
-) -> List<Patch> {
-  proved require every _, history in registry { is_of(:registry, history) }
-  proved require every _, history in health { is_of(:health, history) }
-
-  // Each village of either table is in a patch, which has its areas for each day of the window.
-  claim every village: Text {
-    (registry.has(village) or health.has(village))
-      == any patch in result { patch.villages.has(village) }
+// Numbers the areas from 0. `held` has those of each patch.
+fn number_areas(held: [List<Area>], meeting: [Return]) -> Map<Area, Size> {
+  claim every area: Area {
+    result.has(area)
+      == ((any sharing in held { sharing.has(area) })
+        or any filed in meeting { filed.area == area })
   }
 
-  claim every patch in result {
-    patch.villages.size > 0 and every village in patch.villages {
-      is_history_of(village, patch.registry, registry, window)
-        and is_history_of(village, patch.health, health, window)
+  claim is_numbering(result)
+
+  var numbers = Map<Area, Size>()
+  for sharing in held {
+    for area in sharing { _ = numbers.get_or_insert(area, numbers.size) }
+  }
+
+  for filed in meeting { _ = numbers.get_or_insert(filed.area, numbers.size) }
+
+  numbers
+}
+
+// Joins the numbers of each patch's areas.
+fn join(held: [List<Area>], numbers: Map<Area, Size>) -> graph.UnionFind {
+  proved require is_numbering(numbers)
+  proved require every sharing in held {
+    every area in sharing { numbers.has(area) }
+  }
+
+  claim every sharing in held { joins_all(result, sharing, numbers) }
+  claim joins_no_more(result, held, numbers)
+
+  var joined = graph.UnionFind.new()
+  for at, sharing in held {
+    for i, area in sharing {
+      invariant every k in 0..at { joins_all(joined, held[k], numbers) }
+      invariant joins_no_more(joined, held, numbers)
+      invariant every k in 0..i { are_joined(joined, sharing[0], sharing[k], numbers) }
+
+      _ = joined.union(numbers[sharing[0]], numbers[area])
     }
   }
 
-  var found = List<Patch>()
-  groups = kept_together(registry, health, window)
-  for histories, members in groups {
-    prove is_history_of(members[0], histories.0, registry, window)
-      and is_history_of(members[0], histories.1, health, window)
-    prove every stay in histories.0.entries { histories.0.holds(stay.value, stay.period.first) }
-    prove every stay in histories.1.entries { histories.1.holds(stay.value, stay.period.first) }
-    found.push(Patch { villages: members, registry: histories.0, health: histories.1 })
-  }
-
-  found
-}
-
-// The villages that have each pair of histories.
-fn kept_together(
-  registry: Map<Text, History>,
-  health: Map<Text, History>,
-  window: Period,
-) -> Map<(History, History), List<Text>> {
-  claim every village: Text {
-    (registry.has(village) or health.has(village))
-      == any _, members in result { members.has(village) }
-  }
-
-  claim every histories, members in result {
-    members.size > 0 and every village in members {
-      is_history_of(village, histories.0, registry, window)
-        and is_history_of(village, histories.1, health, window)
-    }
-  }
-
-  villages = Set.of(registry.keys() + health.keys()).keys().sorted()
-  prove every village: Text {
-    (registry.has(village) or health.has(village)) == villages.has(village)
-  }
-
-  var groups = Map<(History, History), List<Text>>()
-  for at, village in villages {
-    invariant every k in 0..at {
-      any _, members in groups { members.has(villages[k]) }
-    }
-
-    invariant every histories, members in groups {
-      members.size > 0 and every each in members {
-        villages.has(each)
-          and is_history_of(each, histories.0, registry, window)
-          and is_history_of(each, histories.1, health, window)
-      }
-    }
-
-    histories = (history_in(registry, village, window), history_in(health, village, window))
-    groups.get_or_insert(histories, []).push(village)
-  }
-
-  groups
-}
-
-fn history_in(table: Map<Text, History>, village: Text, window: Period) -> History {
-  claim is_history_of(village, result, table, window)
-
-  if table.get(village) is some(own) { own.within(window) } else { History.new() }
-}
-
-// Whether a history has the village in just the areas that the table does, on the window's days.
-spec fn is_history_of(
-  village: Text,
-  history: History,
-  table: Map<Text, History>,
-  window: Period,
-) -> Bool {
-  every area: Area {
-    every day: Day {
-      history.holds(area, day)
-        == (window.includes(day) and table.get(village) is some(own) and own.holds(area, day))
-    }
-  }
-}
-
-// A village that's in an area at some time, even outside the window. `patch` is its patch's
-// position.
-pub data Membership { village: Text, patch: Size, area: Area }
-
-// For each patch and each area that any of its villages is ever in, the first such village.
-pub fn memberships(
-  all: [Patch],
-  registry: Map<Text, History>,
-  health: Map<Text, History>,
-) -> List<Membership> {
-  var found = List<Membership>()
-  for at, patch in all {
-    var seen = Set<Area>()
-    for village in patch.villages {
-      for stay in stays_in(registry, village) + stays_in(health, village) {
-        if seen.add(stay.value) {
-          found.push(Membership { village, patch: at, area: stay.value })
-        }
-      }
-    }
-  }
-
-  found
-}
-
-fn stays_in(table: Map<Text, History>, village: Text) -> List<Stay> {
-  table.get(village)?.entries else []
+  joined
 }

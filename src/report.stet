@@ -8,8 +8,8 @@ import ./gaps { Gap }
 import ./inputs { Inputs }
 import ./leads { Lead }
 import ./periods { Period }
+import ./places { Place }
 import ./ranges { Ranges }
-import ./spans { Place }
 import ./standings { Standing }
 import ./wording { Detail }
 

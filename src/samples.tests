@@ -1,8 +1,8 @@
 // Small inputs for the tests. Each file is given as its rows, with spaces between them.
 import ./inputs { Inputs, Sheets }
 import ./periods { Period }
+import ./places { Place }
 import ./sheets { Sheet }
-import ./spans { Place }
 
 pub fn sheet(name: Str, headings: Str, rows: Str) -> Sheet {
   Sheet { name, text: "{headings}\n{rows.replace(" ", "\n")}" }
@@ -27,6 +27,6 @@ fn month(name: Str) -> Period { periods.parse(name) else panic("that's a month")
 // Reads the files for a span, and builds its places.
 pub fn read_places(files: Sheets, span: Period) -> (Inputs, List<Place>) {
   given = inputs.read(files, span)
-  all = spans.build(given, span)
+  all = places.build(given, span)
   (given, all)
 }

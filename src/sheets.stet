@@ -168,7 +168,7 @@ pub fn Spellings.settle(edit self, name: Str) -> Text {
   @by_key.get_or_insert_by(unicode.name_key(name), () => copy name)
 }
 
-// Each spelling's place in order of name, which doesn't depend on its case.
+// Each spelling's position in order of name, which doesn't depend on its case.
 pub fn Spellings.ranks(self) -> Map<Text, Size> {
   var ranks = Map<Text, Size>()
   for at, key in @by_key.keys().sorted() { ranks[@by_key[key]] = at }

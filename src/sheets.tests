@@ -81,9 +81,9 @@ fn are_read_alike(one: Sheets, other: Sheets) -> Bool {
     and a.borders == b.borders
 }
 
-fn is_refused_as_ditto(files: Sheets, place: Str) -> Bool {
+fn is_refused_as_ditto(files: Sheets, file_and_line: Str) -> Bool {
   refusal = refusal_of(files)
-  refusal.starts_with("{place}: ") and refusal.contains("may be a ditto mark")
+  refusal.starts_with("{file_and_line}: ") and refusal.contains("may be a ditto mark")
 }
 
 test "a file is read as if a column of notes weren't there, unless one looks like a ditto mark" (
@@ -93,8 +93,8 @@ test "a file is read as if a column of notes weren't there, unless one looks lik
   var rng = random.new(seed), marks = List<Text>()
   noted =
     with_one_changed(files, each(0..file_count), sheet => annotated(sheet, edit marks, edit rng))
-  if marks.first() is some(place) {
-    expect is_refused_as_ditto(noted, place)
+  if marks.first() is some(file_and_line) {
+    expect is_refused_as_ditto(noted, file_and_line)
   } else {
     expect are_read_alike(noted, files)
   }
@@ -144,8 +144,8 @@ test "a file that lacks a column is refused as if a column of notes weren't ther
   lacking = with_one_changed(files, which, sheet => misspelled(sheet, pick))
   noted = with_one_changed(lacking, which, sheet => annotated(sheet, edit marks, edit rng))
   expect refusal_of(lacking).contains("there's no column called")
-  if marks.first() is some(place) and place.ends_with(":1") {
-    expect is_refused_as_ditto(noted, place)
+  if marks.first() is some(file_and_line) and file_and_line.ends_with(":1") {
+    expect is_refused_as_ditto(noted, file_and_line)
   } else {
     expect refusal_of(noted) == refusal_of(lacking)
   }

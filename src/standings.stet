@@ -2,7 +2,7 @@
 import unicode
 import ./blocks
 import ./counts { Area }
-import ./spans { Place }
+import ./places { Place }
 
 // `place` is a position in the list of places, and the first rank is 1.
 pub data Standing { place: Size, rank: Int? }
@@ -75,7 +75,7 @@ spec fn is_short(place: Place) -> Bool {
 
 // The health service's low end, less all that the registry reported.
 spec fn margin(place: Place) -> Int {
-  spans.reported_inside(place.returns, :health, place.span)
+  places.reported_inside(place.returns, :health, place.span)
     - blocks.reported(place.returns, :registry)
 }
 

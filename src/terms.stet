@@ -2,8 +2,9 @@
 // use only the tables and the returns, and nothing that the program works out from them. A patch
 // stands for each of its villages.
 import ./counts { Area, Return, Side }
+import ./histories { History }
+import ./patches { Patch }
 import ./periods { Day, Period }
-import ./places { History, Patch }
 
 // Whether a return is for this day, and for the area that a village with this history was in then.
 pub spec fn is_counted(filed: Return, history: History, day: Int) -> Bool {

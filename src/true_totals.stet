@@ -1,11 +1,11 @@
-// Proves that a range holds the true total. Unlike the claims on `spans.build`, this starts from
+// Proves that a range holds the true total. Unlike the claims on `places.build`, this starts from
 // the births themselves, and not from the rules for a range's ends.
 import ./blocks
 import ./counts { Area, Return, Side }
 import ./inputs { Inputs }
+import ./patches { Patch }
 import ./periods { Day, Period }
-import ./places { Patch }
-import ./spans { Place }
+import ./places { Place }
 import ./terms {
   counts_patch, has_row, is_in, is_in_during, is_listed, lacks_a_row, leaves_open,
   shares_no_village,
@@ -50,7 +50,7 @@ pub spec fn has_no_repeat(all: [Return]) -> Bool {
 pub proof fn true_total_is_in_range(inputs: Inputs, span: Period, side: Side, births: [Birth]) {
   require has_no_repeat(inputs.returns)
   require every birth in births { inputs.patches.has(birth.patch) }
-  claim if spans.build(inputs, span) returns built {
+  claim if places.build(inputs, span) returns built {
     every place in built {
       if place.range(side) returns range {
         if are_reported(births, side, place.returns) {
@@ -60,14 +60,14 @@ pub proof fn true_total_is_in_range(inputs: Inputs, span: Period, side: Side, bi
     }
   }
 
-  if spans.build(inputs, span) returns built {
+  if places.build(inputs, span) returns built {
     all_between_ends(built, inputs.returns, inputs.patches, span, side, births)
   }
 }
 
 spec fn is_between_ends(place: Place, side: Side, births: [Birth]) -> Bool {
   total = true_total(births, place.areas, place.span)
-  spans.reported_inside(place.returns, side, place.span) <= total
+  places.reported_inside(place.returns, side, place.span) <= total
     and (place.lacks_births(side) or total <= blocks.reported(place.returns, side))
 }
 
@@ -82,7 +82,7 @@ proof fn all_between_ends(
   require has_no_repeat(all) and every birth in births { patches.has(birth.patch) }
   require every place in built {
     place.span == span
-      and place.returns == spans.returns_of(place.areas, all, span)
+      and place.returns == places.returns_of(place.areas, all, span)
       and shares_no_village(place.areas, patches, span)
       and place.lacks_births(side)
         == any area in place.areas { leaves_open(area, side, all, patches, span) }
@@ -141,9 +141,9 @@ proof fn counted_once(birth: Birth, all: [Return], side: Side, period: Period) {
 }
 
 proof fn is_above_low_end(place: Place, all: [Return], side: Side, births: [Birth]) {
-  require has_no_repeat(all) and place.returns == spans.returns_of(place.areas, all, place.span)
+  require has_no_repeat(all) and place.returns == places.returns_of(place.areas, all, place.span)
   require are_reported(births, side, place.returns)
-  claim spans.reported_inside(place.returns, side, place.span)
+  claim places.reported_inside(place.returns, side, place.span)
     <= true_total(births, place.areas, place.span)
 
   span = place.span
@@ -154,7 +154,7 @@ proof fn is_above_low_end(place: Place, all: [Return], side: Side, births: [Birt
     counted_once(birth, place.returns, side, span)
   }
 
-  prove spans.reported_inside(place.returns, side, span)
+  prove places.reported_inside(place.returns, side, span)
     <= place.returns.sum(filed => counted_inside(filed, births, side, span))
 }
 
@@ -165,7 +165,7 @@ proof fn is_below_high_end(
   side: Side,
   births: [Birth],
 ) {
-  require has_no_repeat(all) and place.returns == spans.returns_of(place.areas, all, place.span)
+  require has_no_repeat(all) and place.returns == places.returns_of(place.areas, all, place.span)
   require shares_no_village(place.areas, patches, place.span)
   require are_reported(births, side, place.returns)
     and every birth in births { patches.has(birth.patch) }
@@ -201,7 +201,7 @@ proof fn is_counted_in(
   require patches.has(birth.patch) and shares_no_village(areas, patches, span)
   require every area in areas { not leaves_open(area, side, all, patches, span) }
   claim if is_born_in(birth, areas, span) {
-    any filed in spans.returns_of(areas, all, span) {
+    any filed in places.returns_of(areas, all, span) {
       filed.area.side == side and counts_patch(filed, birth.patch, birth.day)
     }
   }

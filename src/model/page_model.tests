@@ -107,15 +107,15 @@ fn Page.add_shortfalls(edit self, world: World, all: [ModelBlock]) {
     @add("   {whereabouts(block)}")
 
     for lead in late[at] + beside[at].filter(each => not late[at].has(each)) {
-      (in_time, in_place) = (late_clues(world, block, lead), boundary_clues(world, block, lead))
+      (in_time, across) = (late_clues(world, block, lead), boundary_clues(world, block, lead))
       (question, endings) = if not beside[at].has(lead) {
         ("Late registration?", in_time.map(clue => ", and {clue}"))
       } else if not late[at].has(lead) {
-        ("Across a boundary?", in_place.map(clue => ", and {clue}"))
+        ("Across a boundary?", across.map(clue => ", and {clue}"))
       } else {
         (
           "Late registration, or across a boundary?",
-          Set.of(in_time).keys().flat_map(one => in_place.map(other => ": {one}, and {other}")),
+          Set.of(in_time).keys().flat_map(one => across.map(other => ": {one}, and {other}")),
         )
       }
 

@@ -1,5 +1,5 @@
 // The terms and lemmas by which `build` is proved.
-part of spans
+part of places
 
 // Whether each area has a number of its own, below their count.
 spec fn is_numbering(numbers: Map<Area, Size>) -> Bool {
@@ -81,7 +81,7 @@ spec fn is_gathered(place: Place, labels: Map<Area, Size>, meeting: [Return]) ->
 
 spec fn has_its_gaps(place: Place, missing: [AreaGap]) -> Bool {
   every side: Side {
-    place.lacks_births(side) == any area in place.areas { span_gaps.has_gap(missing, area, side) }
+    place.lacks_births(side) == any area in place.areas { place_gaps.has_gap(missing, area, side) }
   }
 }
 

@@ -1,10 +1,11 @@
-// What's missing on the days of a span. Unlike a block, a place lacks a return even if the other
+// What a place lacks on a span's days. Unlike a block, a place lacks a return even if the other
 // source has none either, and doubt plays no part.
 import ./counts { Area, Return, Side }
 import ./gaps { Cause, Gap }
+import ./histories { Stay }
 import ./inputs { Inputs }
+import ./patches { Patch }
 import ./periods { Day, Period, Timeline, has_day }
-import ./places { Patch, Stay }
 import ./terms { has_blank, has_row, has_unplaced, is_listed, lacks_a_row, leaves_open }
 
 // A gap, and an area of the place that it belongs to.
