@@ -5,6 +5,7 @@
 import graph
 import ./counts { Return, Side }
 import ./coverage { Cell, Coverage }
+import ./doubts
 import ./gaps { Gap }
 import ./inputs { Inputs }
 import ./patches { Patch }
@@ -125,7 +126,7 @@ pub fn build(inputs: Inputs) -> List<Block> {
   var blocks = gather(inputs.returns, block_of, block_count)
   add_cells(edit blocks, block_of, inputs.patches, coverage)
   add_gaps(edit blocks, block_of, gaps.unplaced(inputs))
-  add_gaps(edit blocks, block_of, gaps.doubts(inputs, coverage))
+  add_gaps(edit blocks, block_of, doubts.find(inputs, coverage))
 
   prove every b, block in blocks {
     has_gap(blocks, b)

@@ -1,14 +1,11 @@
 // What's missing from the input, and so keeps a block from being compared.
 import ./counts { Area, Return, Side }
 import ./coverage { Cover, Coverage }
-import ./histories { History, Stay }
+import ./histories { Stay }
 import ./inputs { Inputs }
 import ./patches { Patch }
 import ./periods { Day, Period, Timeline, has_day }
-import ./terms {
-  counts_patch, ever_counts, has_total, is_counted, is_idle, is_in, is_in_doubt, is_listed,
-  is_unplaced, is_unplaced_on, is_partly_unlisted, is_partly_unreported, may_hold_others,
-}
+import ./terms { counts_patch, ever_counts, is_idle, is_in, is_listed, is_unplaced, is_unplaced_on }
 import ./wording { Detail }
 
 part proofs/gaps
@@ -16,17 +13,19 @@ part proofs/gaps
 pub type Cause =
   | left_blank(Area)  // The area's row has no total.
   | no_return(Area)   // The area has no row.
-  // One source's table leaves out villages that the other lists.
+  // One source's table leaves out villages that the other lists. This is also a doubt, if a return
+  // of that source counts them on its other days.
   | no_area(side: Side, patch: Size)
   | no_villages(Area)  // The area has a row, and its table doesn't say what that covers.
-  // The area's return may hold births of another area, whose return is absent or blank.
-  | in_doubt(area: Area, other: Area)
+  // The other kind of doubt: the area's return may hold births of another area, whose return is
+  // absent or blank.
+  | may_hold(area: Area, other: Area)
 
 // Whether this may hide births from a source's returns for a place. A return with no villages could
 // be for anywhere, so nothing says what either source should have counted.
 pub fn Cause.concerns(self, side: Side) -> Bool {
   match self {
-    :left_blank(area) | :no_return(area) | :in_doubt(area, _) => area.side == side
+    :left_blank(area) | :no_return(area) | :may_hold(area, _) => area.side == side
     :no_area(lacking, _) => lacking == side
     :no_villages(_) => true
   }
@@ -61,7 +60,7 @@ pub fn Gap.words(self, patches: [Patch], detail: Detail = :brief) -> Text {
     :no_area(side, patch) =>
       "no {side.area_noun} lists {wording.listed(patches[patch].villages, detail)} for {when}"
     :no_villages(area) => "{area.words()} has a return but no villages for {when}"
-    :in_doubt(area, other) =>
+    :may_hold(area, other) =>
       "{area.words()} may hold births of {other.name}, whose return is missing for {when}"
   }
 }
@@ -82,123 +81,6 @@ pub fn outside_blocks(inputs: Inputs) -> List<Gap> {
   }
 
   merged(gaps)
-}
-
-// Returns the days that put a return in doubt, each with its position.
-//
-// The input can't say which boundaries an agency used. So if a village moves during a return's
-// period, and its other area reports nothing, the return may hold its births for those days too.
-// So it may if its table leaves the village out on days when the other source's table lists it.
-pub fn doubts(inputs: Inputs, coverage: Coverage) -> List<(Size, Gap)> {
-  proved require coverage.returns == inputs.returns
-  claim every at, filed in inputs.returns {
-    is_in_doubt(filed, inputs.returns, inputs.patches) == any found in result { found.0 == at }
-  }
-
-  var gaps = List<(Size, Gap)>()
-  for i, patch in inputs.patches {
-    invariant every at, filed in inputs.returns {
-      is_in_doubt(filed, inputs.returns, inputs.patches[..i]) == any found in gaps { found.0 == at }
-    }
-
-    gaps.append(doubts_from(patch, i, :registry, inputs.returns, coverage))
-    gaps.append(doubts_from(patch, i, :health, inputs.returns, coverage))
-  }
-
-  gaps
-}
-
-// The doubts that one patch raises in one source. `position` is the patch's.
-fn doubts_from(
-  patch: Patch,
-  position: Size,
-  side: Side,
-  all: [Return],
-  coverage: Coverage,
-) -> List<(Size, Gap)> {
-  proved require coverage.returns == all
-  claim every at, filed in all {
-    may_hold_others(filed, all, patch.history(side), patch.history(side.other()))
-      == any found in result { found.0 == at }
-  }
-
-  own = patch.history(side)
-  other = patch.history(side.other())
-  var gaps = List<(Size, Gap)>()
-
-  // If a return counts a village on one of its days and not on another, a stay begins or ends in
-  // between.
-  moved = coverage.returns_at_moves(own).keys()
-  for i, at in moved {
-    invariant every k, filed in all {
-      (moved[..i].has(k)
-          and (is_partly_unreported(filed, all, own) or is_partly_unlisted(filed, own, other)))
-        == any found in gaps { found.0 == k }
-    }
-
-    unreported = unreported_days(all[at], own, all, coverage)
-    unlisted = days_only_in(other, own, all[at].period)
-      .map(period => Gap { cause: :no_area(side, position), period })
-    found = (unreported + unlisted).map(gap => (at, gap))
-    gaps.append(found)
-  }
-
-  gaps
-}
-
-// The days of a period on which one table lists a village, and the other doesn't.
-fn days_only_in(listing: History, lacking: History, period: Period) -> List<Period> {
-  claim every day: Day {
-    has_day(result, day)
-      == (period.includes(day) and listing.is_set(day) and not lacking.is_set(day))
-  }
-
-  var days = List<Period>()
-  holes = lacking.holes(period)
-  for i, hole in holes {
-    invariant every day: Day {
-      has_day(days, day) == (has_day(holes[..i], day) and listing.is_set(day))
-    }
-
-    days.append(listing.runs(hole))
-  }
-
-  days
-}
-
-// The days of a return on which a village is in another area, which has no total for them.
-fn unreported_days(
-  filed: Return,
-  history: History,
-  all: [Return],
-  coverage: Coverage,
-) -> List<Gap> {
-  proved require coverage.returns == all
-  claim (result.size > 0) == is_partly_unreported(filed, all, history)
-
-  var gaps = List<Gap>()
-  covers = coverage.covers(history, filed.period)
-  for i, cover in covers {
-    invariant (gaps.size > 0) == any k in 0..i {
-      area_without_total(covers[k].value, all) is some(other) and other != filed.area
-    }
-
-    if area_without_total(cover.value, all) is some(other) and other != filed.area {
-      gaps.push(Gap { cause: :in_doubt(filed.area, other), period: cover.period })
-    }
-  }
-
-  proof covers_show_totals(covers, all, history, filed.period)
-  gaps
-}
-
-// The area that a village is in, if its return is absent or blank.
-fn area_without_total(cover: Cover, all: [Return]) -> Area? {
-  match cover {
-    :counted(at) => if all[at].births is none { all[at].area } else { none }
-    :no_return(area) => area
-    :no_area => none
-  }
 }
 
 // Returns the days for which a return counts births in no known place, each with its position.

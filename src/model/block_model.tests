@@ -119,7 +119,7 @@ pub fn missing(world: World, block: ModelBlock, is_full: Bool = false) -> List<M
   for row in block.rows {
     area = area_words(row.side, row.area)
     for day in world.unplaced_days(row) { lacking.add("{area} has a return but no villages", day) }
-    for (other, day) in world.doubts(row) {
+    for (other, day) in world.unreported_days(row) {
       lacking.add("{area} may hold births of {area_name(other)}, whose return is missing", day)
     }
 

@@ -298,7 +298,10 @@ pub fn World.excess(self, group: [Row]) -> Int? {
   health = group.filter(row => row.side == 1)
   if @counted_by(registry) != @counted_by(health) { return none }
   if group.any(row => row.births is none or @unplaced_days(row).size > 0) { return none }
-  if group.any(row => @doubts(row).size > 0 or @unlisted_days(row).size > 0) { return none }
+  if group.any(row => @unreported_days(row).size > 0 or @unlisted_days(row).size > 0) {
+    return none
+  }
+
   registry.sum(row => row.births else 0) - health.sum(row => row.births else 0)
 }
 
@@ -318,9 +321,9 @@ pub fn World.unplaced_days(self, row: Row) -> List<Int> {
   days
 }
 
-// Each day of a row on which a village that it counts is in another area, which has no total for
-// that day. The area comes first.
-pub fn World.doubts(self, row: Row) -> List<(Int, Int)> {
+// One kind of doubt: each day of a row on which a village that it counts is in another area, which
+// has no total for that day. The area comes first.
+pub fn World.unreported_days(self, row: Row) -> List<(Int, Int)> {
   var found = List<(Int, Int)>()
   for areas in @area_on[row.side] {
     if not areas[row.first..=row.last].has(row.area) { continue }
@@ -333,8 +336,8 @@ pub fn World.doubts(self, row: Row) -> List<(Int, Int)> {
   found
 }
 
-// Each day of a row on which a village that it counts is only in the other source's table. The
-// village comes first.
+// The other kind: each day of a row on which a village that it counts is only in the other source's
+// table. The village comes first.
 pub fn World.unlisted_days(self, row: Row) -> List<(Int, Int)> {
   var found = List<(Int, Int)>()
   for village, areas in @area_on[row.side] {

@@ -1,4 +1,4 @@
-// The terms and lemmas by which `unplaced` and `doubts` are proved.
+// The terms and lemmas by which `unplaced` is proved.
 part of gaps
 
 spec fn has_stay(patch: Patch, area: Area, period: Period) -> Bool {
@@ -83,25 +83,6 @@ proof fn idle_days(filed: Return, lifetime: Timeline<Bool>, holdings: [Holding],
           patches[holding.patch],
           max(holding.period.first, filed.period.first),
         )
-    }
-  }
-}
-
-proof fn covers_show_totals(
-  covers: [periods.Entry<Cover>],
-  all: [Return],
-  history: History,
-  period: Period,
-) {
-  require coverage.are_right(covers, all, history, period) and all.size <= 1 << 48
-  claim every cover in covers {
-    every day: Day {
-      if cover.period.includes(day) {
-        every area: Area {
-          (area_without_total(cover.value, all) == area)
-            == (history.holds(area, day) and not has_total(all, area, day))
-        }
-      }
     }
   }
 }
