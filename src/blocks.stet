@@ -4,15 +4,16 @@
 // be in one block. Nothing else joins returns, so no block could be smaller.
 import graph
 import ./counts { Return, Side }
-import ./coverage { Cell, Coverage }
+import ./coverage { Cell, Cover, Coverage }
 import ./doubts
-import ./gaps { Gap }
+import ./gaps { Cause, Gap }
 import ./inputs { Inputs }
+import ./no_villages
 import ./patches { Patch }
 import ./periods { Day, Period }
 import ./terms {
   counts_patch, has_count, is_balanced, is_closed, is_complete, is_in_doubt, is_indivisible,
-  is_proper_part, is_unplaced, overlap,
+  is_proper_part, lacks_villages, overlap,
 }
 
 part proofs/blocks
@@ -24,8 +25,8 @@ pub data Part { patch: Size, period: Period }
 pub data Block {
   returns: List<Return> = [],
   parts: List<Part> = [],
-  // Where only one source has a row, or a row is unplaced or in doubt. Blank totals are seen in
-  // `returns`.
+  // Where only one source has a row, or a row lacks villages or is in doubt. Blank totals are seen
+  // in `returns`.
   gaps: List<Gap> = [],
 }
 
@@ -99,7 +100,7 @@ pub fn build(inputs: Inputs) -> List<Block> {
     if not block.lacks_a_return() { is_balanced(block.returns, inputs.patches) }
   }
 
-  // A block is marked incomplete if a return is missing, has no known place or is in doubt, and
+  // A block is marked incomplete if a return is missing, lacks villages or is in doubt, and
   // only then.
   claim every block in result {
     block.lacks_a_return() == not is_complete(block.returns, inputs.returns, inputs.patches)
@@ -125,13 +126,13 @@ pub fn build(inputs: Inputs) -> List<Block> {
   (block_of, block_count) = label_returns(inputs, coverage)
   var blocks = gather(inputs.returns, block_of, block_count)
   add_cells(edit blocks, block_of, inputs.patches, coverage)
-  add_gaps(edit blocks, block_of, gaps.unplaced(inputs))
+  add_gaps(edit blocks, block_of, no_villages.find(inputs))
   add_gaps(edit blocks, block_of, doubts.find(inputs, coverage))
 
   prove every b, block in blocks {
     has_gap(blocks, b)
       == (not is_balanced(block.returns, inputs.patches) or any filed in block.returns {
-        is_unplaced(filed, inputs.patches) or is_in_doubt(filed, inputs.returns, inputs.patches)
+        lacks_villages(filed, inputs.patches) or is_in_doubt(filed, inputs.returns, inputs.patches)
       })
   } by {
     balanced_block(block.returns, b, inputs.returns, block_of, inputs.patches)
@@ -296,14 +297,21 @@ fn any_return(cell: Cell) -> Size? {
   }
 }
 
+// Why a source doesn't count a patch, or none if it does.
+fn cause_of(cover: Cover, side: Side, patch: Size) -> Cause? {
+  match cover {
+    :counted(_) => none
+    :no_return(area) => :no_return(area)
+    :no_area => :no_area(side, patch)
+  }
+}
+
 // A patch's cells have to be added in order of time.
 fn Block.add_cell(edit self, patch: Size, cell: Cell) {
   period = cell.period
-  if gaps.cause_of(cell.registry, :registry, patch) is some(cause) {
-    @gaps.push(Gap { cause, period })
-  }
+  if cause_of(cell.registry, :registry, patch) is some(cause) { @gaps.push(Gap { cause, period }) }
 
-  if gaps.cause_of(cell.health, :health, patch) is some(cause) { @gaps.push(Gap { cause, period }) }
+  if cause_of(cell.health, :health, patch) is some(cause) { @gaps.push(Gap { cause, period }) }
 
   if edit @parts.last() is some(part)
       and part.patch == patch

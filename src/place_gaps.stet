@@ -4,9 +4,12 @@ import ./counts { Area, Return, Side }
 import ./gaps { Cause, Gap }
 import ./histories { Stay }
 import ./inputs { Inputs }
+import ./no_villages
 import ./patches { Patch }
 import ./periods { Day, Period, Timeline, has_day }
-import ./terms { has_blank, has_row, has_unplaced, is_listed, lacks_a_row, leaves_open }
+import ./terms {
+  has_blank, has_row, has_return_but_no_villages, is_listed, lacks_a_row, leaves_open,
+}
 
 // A gap, and an area of the place that it belongs to.
 pub data AreaGap { area: Area, gap: Gap }
@@ -25,7 +28,7 @@ pub fn find(inputs: Inputs, span: Period) -> List<AreaGap> {
     }
   }
 
-  blanks(inputs.returns, span) + absences(inputs, span) + unplaced(inputs, span)
+  blanks(inputs.returns, span) + absences(inputs, span) + without_villages(inputs, span)
 }
 
 fn blanks(all: [Return], span: Period) -> List<AreaGap> {
@@ -193,15 +196,16 @@ spec fn lacks_during(patch: Patch, stay: Stay, side: Side, all: [Return], span: 
   }
 }
 
-fn unplaced(inputs: Inputs, span: Period) -> List<AreaGap> {
+fn without_villages(inputs: Inputs, span: Period) -> List<AreaGap> {
   claim every area: Area {
     every side: Side {
-      has_gap(result, area, side) == has_unplaced(inputs.returns, area, inputs.patches, span)
+      has_gap(result, area, side)
+        == has_return_but_no_villages(inputs.returns, area, inputs.patches, span)
     }
   }
 
   var found = List<AreaGap>()
-  all = gaps.unplaced(inputs)
+  all = no_villages.find(inputs)
   for i, (at, gap) in all {
     invariant every area: Area {
       every side: Side {

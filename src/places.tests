@@ -54,7 +54,7 @@ test "a village that neither table lists isn't missing" {
 }
 
 test "a return with no villages is judged on all of its days, and then cut to the span" {
-  // Ash leaves the health service's table, and so leaves H's return with no known place.
+  // Ash leaves the health service's table, and so leaves H's return with no villages.
   files = sample("N,Ash,,2024-01", "H,Ash,,2024-01", "N,2024-01,1", "H,2024-01,2024-03,9")
   expect reasons(files, january).is_empty()
   expect reasons(files, february) == ["health area H has a return but no villages for 2024-02"]

@@ -7,6 +7,7 @@ import ./findings { Shortfall, Tally }
 import ./gaps { Gap }
 import ./inputs { Inputs }
 import ./leads { Lead }
+import ./outside_blocks
 import ./periods { Period }
 import ./places { Place }
 import ./ranges { Ranges }
@@ -18,7 +19,7 @@ pub fn overview(given: Inputs, all: [Block]) -> Text {
     summary_table(all),
     shortfall_section(given, all),
     incomplete_section(given, all),
-    unreported_section(given),
+    outside_blocks_section(given),
     if all.is_empty() { "" } else { titled("All blocks", block_table(all)) },
   ]
 
@@ -74,10 +75,10 @@ fn incomplete_section(given: Inputs, all: [Block]) -> Text {
   titled("Incomplete blocks, not compared", text)
 }
 
-fn unreported_section(given: Inputs) -> Text {
+fn outside_blocks_section(given: Inputs) -> Text {
   titled(
     "Missing where the other source has no return either",
-    gap_lines(gaps.outside_blocks(given), given),
+    gap_lines(outside_blocks.find(given), given),
   )
 }
 

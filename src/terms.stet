@@ -65,7 +65,7 @@ pub spec fn is_indivisible(whole: [Return], patches: [Patch]) -> Bool {
 pub spec fn is_complete(group: [Return], all: [Return], patches: [Patch]) -> Bool {
   is_balanced(group, patches) and every filed in group {
     filed.births is not none
-      and not is_unplaced(filed, patches)
+      and not lacks_villages(filed, patches)
       and not is_in_doubt(filed, all, patches)
   }
 }
@@ -108,9 +108,9 @@ pub spec fn has_total(all: [Return], area: Area, day: Int) -> Bool {
   }
 }
 
-// Whether a return counts births in no known place. Either its area has no villages at all in its
+// Whether a return's area "has a return but no villages". Either it has none at all in the return's
 // period, or it has none on some day when one of them is in no area of that source.
-pub spec fn is_unplaced(filed: Return, patches: [Patch]) -> Bool {
+pub spec fn lacks_villages(filed: Return, patches: [Patch]) -> Bool {
   (every patch in patches { not ever_counts(filed, patch) }) or any day: Day {
     is_idle(filed, patches, day) and any patch in patches {
       ever_counts(filed, patch) and not is_listed(patch, filed.area.side, day)
@@ -119,7 +119,7 @@ pub spec fn is_unplaced(filed: Return, patches: [Patch]) -> Bool {
 }
 
 // Whether this is one of the days that make it so.
-pub spec fn is_unplaced_on(filed: Return, patches: [Patch], day: Int) -> Bool {
+pub spec fn lacks_villages_on(filed: Return, patches: [Patch], day: Int) -> Bool {
   is_idle(filed, patches, day)
     and ((every patch in patches { not ever_counts(filed, patch) }) or any patch in patches {
       ever_counts(filed, patch) and not is_listed(patch, filed.area.side, day)
@@ -180,7 +180,7 @@ pub spec fn leaves_open(
 ) -> Bool {
   (area.side == side and has_blank(all, area, span))
     or (any patch in patches { lacks_a_row(patch, area, side, all, span) })
-    or has_unplaced(all, area, patches, span)
+    or has_return_but_no_villages(all, area, patches, span)
 }
 
 pub spec fn has_blank(all: [Return], area: Area, span: Period) -> Bool {
@@ -205,9 +205,15 @@ pub spec fn has_row(all: [Return], area: Area, day: Int) -> Bool {
 }
 
 // Whether an area "has a return but no villages" for a day of the span.
-pub spec fn has_unplaced(all: [Return], area: Area, patches: [Patch], span: Period) -> Bool {
+pub spec fn has_return_but_no_villages(
+  all: [Return],
+  area: Area,
+  patches: [Patch],
+  span: Period,
+) -> Bool {
   any filed in all {
-    filed.area == area
-      and any day: Day { span.includes(day) and is_unplaced_on(filed, patches, day) }
+    filed.area == area and any day: Day {
+      span.includes(day) and lacks_villages_on(filed, patches, day)
+    }
   }
 }

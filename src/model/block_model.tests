@@ -118,7 +118,10 @@ pub fn missing(world: World, block: ModelBlock, is_full: Bool = false) -> List<M
   var lacking = MissingDays {}
   for row in block.rows {
     area = area_words(row.side, row.area)
-    for day in world.unplaced_days(row) { lacking.add("{area} has a return but no villages", day) }
+    for day in world.days_without_villages(row) {
+      lacking.add("{area} has a return but no villages", day)
+    }
+
     for (other, day) in world.unreported_days(row) {
       lacking.add("{area} may hold births of {area_name(other)}, whose return is missing", day)
     }
@@ -152,7 +155,7 @@ fn unlisted_words(world: World, side: Int, village: Int, is_full: Bool) -> Text 
 }
 
 // The returns that are missing for villages and days that neither source counts.
-pub fn unreported(world: World) -> List<ModelGap> {
+pub fn outside_blocks(world: World) -> List<ModelGap> {
   counted = world.counted_by(world.rows)
   first = world.rows.map(row => row.first).min() else return []
   last = world.rows.map(row => row.last).max() else return []

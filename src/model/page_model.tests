@@ -62,12 +62,12 @@ pub fn report(world: World, printed: Str) -> Text {
     page.add_gaps(block_model.missing(world, block))
   }
 
-  unreported = block_model.unreported(world)
-  if unreported.size > 0 {
+  outside = block_model.outside_blocks(world)
+  if outside.size > 0 {
     page.begin("Missing where the other source has no return either")
   }
 
-  page.add_gaps(unreported)
+  page.add_gaps(outside)
 
   if all.size > 0 {
     page.begin("All blocks")

@@ -69,7 +69,7 @@ fn place_of(world: World, span: ModelSpan, areas: [(Int, Int)], rows: [Row]) -> 
   var lacking = MissingDays {}, is_open = [false, false]
   for row in rows {
     area = area_words(row.side, row.area)
-    for day in world.unplaced_days(row).filter(each => span.first <= each <= span.last) {
+    for day in world.days_without_villages(row).filter(each => span.first <= each <= span.last) {
       lacking.add("{area} has a return but no villages", day)
       is_open = [true, true]
     }

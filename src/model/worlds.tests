@@ -297,7 +297,7 @@ pub fn World.excess(self, group: [Row]) -> Int? {
   registry = group.filter(row => row.side == 0)
   health = group.filter(row => row.side == 1)
   if @counted_by(registry) != @counted_by(health) { return none }
-  if group.any(row => row.births is none or @unplaced_days(row).size > 0) { return none }
+  if group.any(row => row.births is none or @days_without_villages(row).size > 0) { return none }
   if group.any(row => @unreported_days(row).size > 0 or @unlisted_days(row).size > 0) {
     return none
   }
@@ -307,7 +307,7 @@ pub fn World.excess(self, group: [Row]) -> Int? {
 
 // All of a row's days if it counts no village, or else those with none that the table doesn't
 // account for.
-pub fn World.unplaced_days(self, row: Row) -> List<Int> {
+pub fn World.days_without_villages(self, row: Row) -> List<Int> {
   counted = @counted_by([row]).keys()
   var days = List<Int>()
   for day in row.first..=row.last {

@@ -1,5 +1,5 @@
-// The terms and lemmas by which `unplaced` is proved.
-part of gaps
+// The terms and lemmas by which `find` is proved.
+part of no_villages
 
 spec fn has_stay(patch: Patch, area: Area, period: Period) -> Bool {
   (any stay in patch.registry.entries { stay.value == area and stay.period == period })
@@ -43,7 +43,7 @@ spec fn are_lifetimes(
 }
 
 // Whether the return counts this holding's patch, and its source doesn't list that on this day.
-spec fn is_unlisted(holding: Holding, filed: Return, patches: [Patch], day: Int) -> Bool {
+spec fn is_unexplained(holding: Holding, filed: Return, patches: [Patch], day: Int) -> Bool {
   holding.patch < patches.size
     and holding.period.overlaps(filed.period)
     and not is_listed(patches[holding.patch], filed.area.side, day)
