@@ -1,6 +1,7 @@
 // The optional table of villages that touch.
 import ./patches { Patch }
-import ./sheets { Column, Rows, Sheet, Spellings }
+import ./sheets { Column, Rows, Sheet }
+import ./spellings { Spellings }
 
 // `patch` is a position in the list of patches.
 pub data Village { name: Text, patch: Size }

@@ -1,6 +1,8 @@
 // The totals that each agency reports.
+import ./headings { Heading, Need }
 import ./periods { Period }
-import ./sheets { Column, Mistake, Need, Rows, Sheet, Spellings }
+import ./sheets { Column, Mistake, Rows, Sheet }
+import ./spellings { Spellings }
 
 pub table Side | area_noun: Str {
   registry     | "registry district"
@@ -49,7 +51,7 @@ pub fn window_of(all: [Return]) -> Period? {
 }
 
 pub fn read(side: Side, sheet: Sheet, edit area_names: Spellings) -> List<Return> {
-  var rows = sheet.rows(headings => needs_of(side, headings))
+  var rows = sheet.rows(heading => needs_of(side, heading))
   (area, dating, count) = match copy rows.columns {
     [name, month, births] => (name, Dating.month(month), births)
     [name, opening, closing, births] => (name, Dating.ends(opening, closing), births)
@@ -76,8 +78,8 @@ pub fn read(side: Side, sheet: Sheet, edit area_names: Spellings) -> List<Return
 type Dating = month(Column) | ends(opening: Column, closing: Column)
 
 // A file that has one end needs the other, since its returns may not be for single months.
-fn needs_of(side: Side, headings: [Text]) -> List<Need> {
-  if headings.has("from") or headings.has("to") {
+fn needs_of(side: Side, heading: Heading) -> List<Need> {
+  if heading.meets(["from", "to"]) {
     [side.area_column(), ["from"], ["to"], ["births"]]
   } else {
     [side.area_column(), ["from", "month"], ["births"]]

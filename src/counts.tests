@@ -1,7 +1,7 @@
 import ./model/calendar
 
 // Each return as "area period births @line", or else the mistake.
-fn outcome(text: Str) -> Text {
+pub fn outcome(text: Str) -> Text {
   var names = Spellings.new()
   returns = read(:health, Sheet { name: "c.csv", text }, edit names) catch e { return e.words() }
   returns
@@ -26,11 +26,6 @@ test "a spreadsheet's habits are accepted" {
   expect outcome(
     "\u{feff}Births; Note ;Month;AREA\r\n;;;\r\n3;x;2024-01; Öst \r\n4;;2024-02;ÖST\r\n"
   ) == "Öst 2024-01 3 @3; Öst 2024-02 4 @4"
-}
-
-test "any of four separators will do" {
-  separator = each(",", ";", "\t", "|")
-  expect outcome("area,month,births\nA,2024-01,3".replace(",", separator)) == "A 2024-01 3 @2"
 }
 
 test "a month is ignored beside from and to" {
@@ -123,101 +118,7 @@ fn days_read(text: Str) -> (Int, Int)? {
   (calendar.from_program(returns[0].period.first), calendar.from_program(returns[0].period.last))
 }
 
-test "other separators in a column that isn't read don't get a file refused" {
-  ages = "by age (<20, 20-24, 25-29, 30-34, 35+)"
-  text = each(
-    "district;month;births;{ages}\nNorth;2024-01;10;1, 3, 3, 2, 1\n",
-    "district;month;births;\"{ages}\"\nNorth;2024-01;10;\"1, 3, 3, 2, 1\"\n",
-    "district\tmonth\tbirths\t{ages}\nNorth\t2024-01\t10\t1, 3, 3, 2, 1\n",
-    "area,from,to,births,by week (1;2;3;4;5)\nNorth,2024-01,2024-01,10,2;3;3;1;1\n",
-    "district;month;births;office\nNorth;2024-01;10;\"Town Hall, Room 2\n12, High Street\nAsh, North\"\n",
-  )
-
-  expect outcome(text) == "North 2024-01 10 @2"
-}
-
-test "a file that lacks a column is refused by that column's name, whatever else it has" {
-  ages = "by age (<20, 20-24, 25-29, 30-34, 35+)"
-  expect outcome("district;month;{each(ages, "\"{ages}\"")}\nNorth;2024-01;1, 3, 3, 2, 1\n")
-    == "c.csv:1: there's no column called births"
-  expect outcome("place;month;births;by (region, district, village)")
-    == "c.csv:1: there's no column called area or district"
-  expect outcome("area;month;total (by week, month, births, deaths)")
-    == "c.csv:1: there's no column called births"
-  expect outcome("\"place\";\"when\";\"{ages}\"\nNorth;2024-01;1, 3, 3, 2, 1\n")
-    == "c.csv:1: there's no column called area or district"
-}
-
-test "if several separators give the columns, the first of comma, semicolon, tab and bar is taken" {
-  separators = [",", ";", "\t", "|"]
-  (a, b) = (each(0..4), each(0..4))
-  if a == b { return }
-  (one, other) = (separators[a], separators[b])
-  head = "area,month,births,x".replace(",", one) + ",area,month,births,y,z".replace(",", other)
-  row = "A,2024-01,1,x".replace(",", one) + ",B,2024-01,2,y,z".replace(",", other)
-  expect outcome("{head}\n{row}") == if a < b { "A 2024-01 1 @2" } else { "B 2024-01 2 @2" }
-}
-
-test "a separator that gives from without to doesn't give the columns" {
-  expect outcome("area;month;births;x,area,month,births,from\nA;2024-01;1;x,B,2024-01,2,2024-01")
-    == "A 2024-01 1 @2"
-}
-
 test "a row is skipped if it has only a note, as it would be without that column" {
   expect outcome("area,month,births,note\nA,2024-01,3,\n,,,checked in May") == "A 2024-01 3 @2"
   expect outcome("area,month,births,note\n,,3,total") == "c.csv:2: area is blank"
-}
-
-test "a heading that isn't CSV is refused for that, and not for its columns" {
-  separator = each(",", ";", "\t", "|")
-  expect outcome("area,month,births,size 5\"\nA,2024-01,3,".replace(",", separator))
-    == "c.csv:1: an unquoted cell contains a quote"
-}
-
-const ditto =
-  "a quote isn't closed on its line, and may be a ditto mark. Write out what it stands for"
-
-test "ditto marks don't hide the rows between them" {
-  head = "area,month,births,note\nA,2024-01,10,by post\n"
-  (mark, between) = (each("\"\n", "\"  \n", "\"\r\n"), each("", "B,2024-02,5,\n"))
-  expect outcome("{head}A,2024-02,10,{mark}{between}A,2024-03,10,{mark}") == "c.csv:3: {ditto}"
-}
-
-test "a ditto mark is refused in any column, whatever follows it" {
-  rows = each(
-    "\",2024-02,10,\n\",2024-03,10,",
-    "A,2024-02,\" ,x\nA,2024-03,\" ,y",
-    "A,2024-02,10,\"\nA,2024-03,10,\"by post\"",
-    "A,2024-02,10,\"\nA,\",10,",
-    "A,2024-02,10,\"\nA,2024-03,10,",
-  )
-
-  separator = each(",", ";", "\t", "|")
-  expect outcome("area,month,births,note\n{rows}".replace(",", separator)) == "c.csv:2: {ditto}"
-}
-
-test "a ditto mark is refused in the heading too" {
-  separator = each(",", ";", "\t", "|")
-  mark = each("\"", "\" ")
-  expect outcome("area,month,births,{mark}\nA,2024-01,1,{mark}\n".replace(",", separator))
-    == "c.csv:1: {ditto}"
-  expect outcome("\u{feff}\",area,month,births\n\",A,2024-01,1\n".replace(",", separator))
-    == "c.csv:1: {ditto}"
-}
-
-test "a ditto mark is refused by its own line, after any mistake in an earlier row" {
-  head = "area,month,births,office,note\n"
-  rows = "A,2024-02,10,\"Town Hall\nAsh\",\"\nA,2024-03,10,,\"{each("", ",,")}\n"
-  expect outcome(head + rows) == "c.csv:3: {ditto}"
-  expect outcome(head + "A,,10,,\n" + rows) == "c.csv:2: month is blank"
-}
-
-test "other cells of several lines are read, and so is a quote that's closed on its line" {
-  note = each("Town Hall,\nAsh", "\"\"\nAsh", "Ash \"\"\n", ";\nAsh", "\t\nAsh", " , Ash", "\"\"")
-  expect outcome("area,month,births,note\nA,2024-01,3,\"{note}\"\n") == "A 2024-01 3 @2"
-}
-
-test "a stray quote inside a cell isn't taken for a ditto mark" {
-  expect outcome("area,month,births,note\nA,2024-01,3,5\"\nA,2024-02,3,6\"\n")
-    == "c.csv:2: an unquoted cell contains a quote"
 }

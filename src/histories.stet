@@ -1,7 +1,8 @@
 // Which area each village was in on each day, by each agency's table.
 import ./counts { Area, Side }
 import ./periods { Day, Entry, Period, Timeline }
-import ./sheets { Mistake, Sheet, Spellings }
+import ./sheets { Mistake, Sheet }
+import ./spellings { Spellings }
 
 // A village's unbroken time in one area.
 pub type Stay = Entry<Area>

@@ -4,7 +4,8 @@ import ./counts { Return }
 import ./histories
 import ./patches { Membership, Patch }
 import ./periods { Period }
-import ./sheets { Sheet, Spellings }
+import ./sheets { Sheet }
+import ./spellings { Spellings }
 
 pub data Sheets {
   registry_areas: Sheet,

@@ -3,7 +3,6 @@ import random
 import ./counts { Return }
 import ./inputs { Sheets }
 import ./model/worlds { World }
-import ./samples
 import ./sheet_edits { Grid, file_count, with_one_changed }
 
 const all_separators: List<Text> = [",", ";", "\t", "|"]
@@ -36,12 +35,6 @@ fn has_two_readings(heading: [Text], separator: Str) -> Bool {
   separator == "\t"
     and heading.size == 3
     and [",", ";"].any(other => middle.starts_with(other) and middle.ends_with(other))
-}
-
-test "a heading with two readings has the earlier separator's, even if it has tabs" {
-  files = samples.sample("N,Ash,, S,Elm,,", "")
-  borders = Sheet { name: "borders.csv", text: "village\t;note;\tneighbor\nAsh;;Elm" }
-  expect inputs.read(Sheets { ..files, borders }).borders.size == 1
 }
 
 // The same rows and a few empty ones, with any separator, and with notes in any position. Adds the
