@@ -1,4 +1,5 @@
 // The optional table of villages that touch.
+import ./headings { Need }
 import ./patches { Patch }
 import ./sheets { Column, Rows, Sheet }
 import ./spellings { Spellings }
@@ -8,6 +9,9 @@ pub data Village { name: Text, patch: Size }
 
 pub data Border { one: Village, other: Village }
 
+const village_column = Need(["village"])
+const neighbor_column = Need(["neighbor", "neighbour"])
+
 // Returns one border for each pair of patches that touch: the first in order of name.
 pub fn read(sheet: Sheet, patches: [Patch], edit village_names: Spellings) -> List<Border> {
   var patch_of = Map<Text, Size>()
@@ -15,8 +19,9 @@ pub fn read(sheet: Sheet, patches: [Patch], edit village_names: Spellings) -> Li
     for name in patch.villages { patch_of[name] = at }
   }
 
-  var rows = sheet.rows(_ => [["village"], ["neighbor", "neighbour"]])
-  [village, neighbor] = copy rows.columns else panic("each need has a column")
+  var rows = sheet.rows(_ => [village_column, neighbor_column])
+  village = rows.column(village_column)
+  neighbor = rows.column(neighbor_column)
 
   var borders = List<Border>()
   while rows.next() {

@@ -20,8 +20,8 @@ pub fn Side.other(self) -> Side {
 // file that has both means something else by it, such as a region.
 pub fn Side.area_column(self) -> Need {
   match self {
-    :registry => ["district", "area"]
-    :health => ["area", "district"]
+    :registry => Need(["district", "area"])
+    :health => Need(["area", "district"])
   }
 }
 
@@ -50,13 +50,18 @@ pub fn window_of(all: [Return]) -> Period? {
   window
 }
 
+const from_column = Need(["from"])
+const to_column = Need(["to"])
+const births_column = Need(["births"])
+
+// A file that lacks this has no dates at all, so it's told of both ways to give them.
+const month_column = Need { names: ["month"], wording: "from or month" }
+
 pub fn read(side: Side, sheet: Sheet, edit area_names: Spellings) -> List<Return> {
   var rows = sheet.rows(heading => needs_of(side, heading))
-  (area, dating, count) = match copy rows.columns {
-    [name, month, births] => (name, Dating.month(month), births)
-    [name, opening, closing, births] => (name, Dating.ends(opening, closing), births)
-    else => panic("each need has a column")
-  }
+  area = rows.column(side.area_column())
+  dating = dating_of(rows)
+  count = rows.column(births_column)
 
   var returns = List<Return>(), total = 0
   while rows.next() {
@@ -74,15 +79,27 @@ pub fn read(side: Side, sheet: Sheet, edit area_names: Spellings) -> List<Return
   returns
 }
 
+// A file that has one end needs the other, since its returns may not be for single months.
+fn is_dated_by_ends(heading: Heading) -> Bool {
+  heading.meets(from_column) or heading.meets(to_column)
+}
+
+fn needs_of(side: Side, heading: Heading) -> List<Need> {
+  if is_dated_by_ends(heading) {
+    [side.area_column(), from_column, to_column, births_column]
+  } else {
+    [side.area_column(), month_column, births_column]
+  }
+}
+
 // The columns that give a return's period.
 type Dating = month(Column) | ends(opening: Column, closing: Column)
 
-// A file that has one end needs the other, since its returns may not be for single months.
-fn needs_of(side: Side, heading: Heading) -> List<Need> {
-  if heading.meets(["from", "to"]) {
-    [side.area_column(), ["from"], ["to"], ["births"]]
+fn dating_of(rows: Rows) -> Dating {
+  if is_dated_by_ends(rows.heading) {
+    :ends(rows.column(from_column), rows.column(to_column))
   } else {
-    [side.area_column(), ["from", "month"], ["births"]]
+    :month(rows.column(month_column))
   }
 }
 

@@ -1,5 +1,6 @@
 // Which area each village was in on each day, by each agency's table.
 import ./counts { Area, Side }
+import ./headings { Need }
 import ./periods { Day, Entry, Period, Timeline }
 import ./sheets { Mistake, Sheet }
 import ./spellings { Spellings }
@@ -18,6 +19,10 @@ pub spec fn is_of(side: Side, history: History) -> Bool {
 // One row of an areas file.
 data Listing { area: Area, period: Period, line: Size }
 
+const village_column = Need(["village"])
+const from_column = Need(["from"])
+const to_column = Need(["to"])
+
 // Returns the history of each village.
 pub fn read(
   side: Side,
@@ -29,8 +34,11 @@ pub fn read(
     every _, history in result { is_of(side, history) }
   }
 
-  var rows = sheet.rows(_ => [side.area_column(), ["village"], ["from"], ["to"]])
-  [area, village, opening, closing] = copy rows.columns else panic("each need has a column")
+  var rows = sheet.rows(_ => [side.area_column(), village_column, from_column, to_column])
+  area = rows.column(side.area_column())
+  village = rows.column(village_column)
+  opening = rows.column(from_column)
+  closing = rows.column(to_column)
 
   var listings = Map<Text, List<Listing>>()
   while rows.next() {

@@ -18,13 +18,14 @@ pub type Rows {
   file: Str,
   reader: csv.Reader,
   ditto: Ditto?,  // The file is refused when the reader comes to this.
-  heading: Heading = Heading([]),
-  // One for each need, in the same order. No other column is looked at.
-  pub readonly columns: List<Column> = [],
+  pub readonly heading: Heading = Heading([]),
+  needed: List<Column> = [],  // No other column is looked at.
 }
 
 pub data Column { name: Text, at: Size }
 
+// Refuses the file for the first need that it doesn't meet.
+//
 // `needs_of` is given the heading, since a file may have a choice of columns. It's read here,
 // since `csv.named_reader` refuses any name that's repeated.
 pub fn Sheet.rows(self, needs_of: fn(Heading) -> List<Need>) -> Rows {
@@ -40,7 +41,7 @@ pub fn Sheet.rows(self, needs_of: fn(Heading) -> List<Need>) -> Rows {
     rows.reader.max_cells = rows.heading.names.size
   }
 
-  rows.columns = needs_of(rows.heading).map(need => rows.column(need))
+  rows.needed = needs_of(rows.heading).map(need => rows.column(need))
   rows
 }
 
@@ -52,7 +53,7 @@ pub fn Rows.next(edit self) -> Bool {
       fail @mistake("{csv.ErrorKind.wrong_cell_count.message()}")
     }
 
-    if @columns.any(column => not @cell(column).is_empty()) { return true }
+    if @needed.any(column => not @cell(column).is_empty()) { return true }
   }
 
   false
@@ -88,9 +89,9 @@ pub fn Rows.mistake(self, message: Str) -> Mistake {
   Mistake { file: @file, line: @line(), message }
 }
 
-// The column with the first of these names that the file has. It mustn't be there twice.
-fn Rows.column(self, names: Need) -> Column {
-  for name in names {
+// The column that meets one of the needs that the file was opened with. It mustn't be there twice.
+pub fn Rows.column(self, need: Need) -> Column {
+  for name in need.names {
     at = @heading.names.find_where(each => each == name) else continue
     if @heading.names.count(each => each == name) > 1 {
       fail @mistake("two columns are called {name}")
@@ -99,7 +100,7 @@ fn Rows.column(self, names: Need) -> Column {
     return Column { name, at }
   }
 
-  fail @mistake("there's no column called {names.join(" or ")}")
+  fail @mistake("there's no column called {need.wording}")
 }
 
 pub fn Rows.cell(self, column: Column) -> Str { unicode.trim(@reader.row[column.at]) }
