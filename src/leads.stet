@@ -1,32 +1,31 @@
 // Finds the surpluses next to each shortfall, which may hold its missing births. They're only
 // pointed out: no birth is ever moved from one block to another.
-import ./blocks { Block }
+import ./blocks { Block, Verdict }
 import ./counts { Area }
 import ./findings
 import ./inputs { Inputs }
 import ./periods { Entry, Timeline }
 
-// Why two blocks are neighbors.
-pub type Clue =
-  // The second block takes over this village on the day after the first leaves off.
-  | follows(village: Text)
+// The second block takes over this village on the day after the first leaves off.
+pub data LateClue { village: Text }
+
+pub fn LateClue.words(self) -> Text { "it comes next in {@village}" }
+
+pub type BoundaryClue =
   // On some day, each block holds one of these villages.
   | touches(village: Text, neighbor: Text)
   // On some day, one block holds the village, and the other an area that it's in at another time.
   | moved(village: Text, area: Area)
 
-fn Clue.is_late(self) -> Bool { self is :follows(_) }
-
-pub fn Clue.words(self) -> Text {
+pub fn BoundaryClue.words(self) -> Text {
   match self {
-    :follows(village) => "it comes next in {village}"
     :touches(village, neighbor) => "{village} borders {neighbor}"
     :moved(village, area) => "{village} is in {area.words()} at another time"
   }
 }
 
-// Two blocks may be neighbors in time, across a boundary, or both.
-pub type Clues = late(Clue) | boundary(Clue) | both(late: Clue, boundary: Clue)
+// Why two blocks are neighbors. They have at most one clue of each kind.
+pub type Clues = late(LateClue) | boundary(BoundaryClue) | both(LateClue, BoundaryClue)
 
 pub fn Clues.is_late(self) -> Bool { self is not :boundary(_) }
 
@@ -53,23 +52,14 @@ pub fn find(given: Inputs, all: [Block]) -> List<Lead> {
 
   verdicts = all.map(block => block.verdict())
   var leads = List<Lead>()
-  known = neighbors(given, all).clues
-  for pair, clue in known {
+  known = neighbors(given, all, verdicts).clues
+  for pair, clues in known {
     invariant are_distinct(leads)
     invariant every lead in leads {
-      late = Pair { from: lead.shortfall, to: lead.surplus, is_late: true }
-      source = Pair { ..late, is_late: known.has(late) }
-      not _rest.has(source)
+      not _rest.has(Pair { from: lead.shortfall, to: lead.surplus })
     }
 
     if verdicts[pair.from] is :shortfall(_) and verdicts[pair.to] is :surplus(births) {
-      clues: Clues = match (pair.is_late, known.get(Pair { ..pair, is_late: not pair.is_late })) {
-        (true, none) => :late(clue)
-        (true, some(boundary)) => :both(clue, boundary)
-        (false, none) => :boundary(clue)
-        (false, some(_)) => continue  // It goes with the late clue.
-      }
-
       leads.push(Lead { shortfall: pair.from, surplus: pair.to, births, clues })
     }
   }
@@ -86,44 +76,68 @@ spec fn are_distinct(leads: [Lead]) -> Bool {
   }
 }
 
-data Pair { from: Size, to: Size, is_late: Bool }
+// Two positions in the list of blocks.
+data Pair { from: Size, to: Size }
 
 // For each two blocks, the first clue of each kind is kept.
-type Neighbors { clues: Map<Pair, Clue> = Map() }
+type Neighbors { verdicts: [Verdict], clues: Map<Pair, Clues> = Map() }
 
-fn Neighbors.add(edit self, from: Size, to: Size, clue: Clue) {
-  pair = Pair { from, to, is_late: clue.is_late() }
-  if from != to and not @clues.has(pair) { @clues[pair] = clue }
+// A large country has millions of other neighbors, which aren't worth keeping.
+fn Neighbors.could_be_a_lead(self, pair: Pair) -> Bool {
+  @verdicts[pair.from] is :shortfall(_) and @verdicts[pair.to] is :surplus(_)
+}
+
+fn Neighbors.add_late(edit self, pair: Pair, clue: LateClue) {
+  if not @could_be_a_lead(pair) { return }
+  match @clues.get(pair) {
+    none => @clues[pair] = :late(clue)
+    some(:boundary(boundary)) => @clues[pair] = :both(clue, boundary)
+    some(:late(_) | :both(_, _)) => {}
+  }
+}
+
+fn Neighbors.add_boundary(edit self, pair: Pair, clue: BoundaryClue) {
+  if not @could_be_a_lead(pair) { return }
+  match @clues.get(pair) {
+    none => @clues[pair] = :boundary(clue)
+    some(:late(late)) => @clues[pair] = :both(late, clue)
+    some(:boundary(_) | :both(_, _)) => {}
+  }
 }
 
 // Adds each two blocks that these timelines have on the same day.
-fn Neighbors.add_side_by_side(edit self, here: Timeline<Size>, there: Timeline<Size>, clue: Clue) {
+fn Neighbors.add_side_by_side(
+  edit self,
+  here: Timeline<Size>,
+  there: Timeline<Size>,
+  clue: BoundaryClue,
+) {
   for entry in here.entries {
     for piece in there.cut(entry.period) {
       other = piece.value else continue
-      @add(entry.value, other, clue)
-      @add(other, entry.value, clue)
+      @add_boundary(Pair { from: entry.value, to: other }, clue)
+      @add_boundary(Pair { from: other, to: entry.value }, clue)
     }
   }
 }
 
-fn neighbors(given: Inputs, all: [Block]) -> Neighbors {
+fn neighbors(given: Inputs, all: [Block], verdicts: [Verdict]) -> Neighbors {
   by_patch = blocks_by_patch(all, given.patches.size)
   by_area = blocks_by_area(all)
-  var found = Neighbors {}
+  var found = Neighbors { verdicts }
 
   // A real border is better evidence than a past boundary, so these go first.
   for border in given.borders {
-    clue = Clue.touches(border.one.name, border.other.name)
+    clue = BoundaryClue.touches(border.one.name, border.other.name)
     found.add_side_by_side(by_patch[border.one.patch], by_patch[border.other.patch], clue)
   }
 
   for at, patch in given.patches {
-    village = patch.villages[0]
+    clue = LateClue { village: patch.villages[0] }
     entries = by_patch[at].entries
     for i in 1..entries.size {
       if entries[i - 1].period.last + 1 == entries[i].period.first {
-        found.add(entries[i - 1].value, entries[i].value, :follows(village))
+        found.add_late(Pair { from: entries[i - 1].value, to: entries[i].value }, clue)
       }
     }
   }

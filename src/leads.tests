@@ -2,20 +2,18 @@ import ./inputs { Sheets }
 import ./model/worlds { Scale, World, rows_of }
 import ./samples { sample, sheet }
 
-fn Clues.list(self) -> List<Clue> {
+fn Clues.words(self) -> Text {
   match self {
-    :late(clue) | :boundary(clue) => [clue]
-    :both(late, boundary) => [late, boundary]
+    :late(clue) => clue.words()
+    :boundary(clue) => clue.words()
+    :both(late, boundary) => "{late.words()}, {boundary.words()}"
   }
 }
 
 fn leads_of(files: Sheets) -> Text {
   given = inputs.read(files)
   find(given, blocks.build(given))
-    .map(lead => {
-      reasons = lead.clues.list().map(clue => clue.words())
-      "{lead.shortfall} to {lead.surplus} (+{lead.births}): {reasons.join(", ")}"
-    })
+    .map(lead => "{lead.shortfall} to {lead.surplus} (+{lead.births}): {lead.clues.words()}")
     .join("; ")
 }
 
@@ -74,9 +72,11 @@ test "the leads match the model's" (seed: u64) {
     }
   }
 
-  found = find(given, all).flat_map(lead => {
-    lead.clues.list().map(clue => (Int(lead.shortfall), Int(lead.surplus), clue.is_late()))
-  })
+  var found = List<(Int, Int, Bool)>()
+  for lead in find(given, all) {
+    if lead.clues.is_across_a_boundary() { found.push((lead.shortfall, lead.surplus, false)) }
+    if lead.clues.is_late() { found.push((lead.shortfall, lead.surplus, true)) }
+  }
 
   expect found.sorted() == expected
 }
