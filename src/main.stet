@@ -9,7 +9,7 @@ import ./periods { Period }
 import ./places { Place }
 import ./report
 import ./sheets { Mistake, Sheet }
-import ./standings { Standing }
+import ./standings { Selection }
 
 // Compares the registry's and the health service's birth counts, in the smallest blocks of place
 // and time that divide no count. FOLDER holds these CSV files, with these columns:
@@ -95,11 +95,10 @@ fn read_places(folder: Path, span: Period) -> (Inputs, List<Place>) {
   (given, all)
 }
 
-// The places to print. They're ranked in the whole country, whichever are asked for.
-fn standings_in(scope: Scope, all: [Place], span: Period) -> List<Standing> {
-  name = scope.district else return standings.rank(all)
+fn select(scope: Scope, all: [Place], span: Period) -> Selection {
+  name = scope.district else return :country(standings.rank(all))
   own = standings.of_district(all, name) else fail NoSuchDistrict { name, span }
-  [own]
+  :district(own)
 }
 
 fn run(command: Command) -> Text {
@@ -121,12 +120,12 @@ fn run(command: Command) -> Text {
     :span(folder, from, to, scope) => {
       span = read_span(from, to)
       (given, all) = read_places(folder.path(), span)
-      report.span_overview(given, span, all, standings_in(scope, all, span), scope.district)
+      report.span_overview(given, span, all, select(scope, all, span))
     }
     :places(folder, from, to, scope) => {
       span = read_span(from, to)
       (given, all) = read_places(folder.path(), span)
-      exports.place_rows(given, all, standings_in(scope, all, span))
+      exports.place_rows(given, all, select(scope, all, span).standings())
     }
   }
 }

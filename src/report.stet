@@ -11,7 +11,7 @@ import ./outside_blocks
 import ./periods { Period }
 import ./places { Place }
 import ./ranges { Ranges }
-import ./standings { Standing }
+import ./standings { Selection }
 import ./wording { Detail }
 
 pub fn overview(given: Inputs, all: [Block]) -> Text {
@@ -200,24 +200,17 @@ fn block_table(all: [Block]) -> Text {
   unicode.format_table(rows, [:right, :left, :right, :right])
 }
 
-// The sums of all the ranges, and then each place that's listed. If a district was asked for,
-// that's just its own.
-pub fn span_overview(
-  given: Inputs,
-  span: Period,
-  all: [Place],
-  listed: [Standing],
-  district: Text? = none,
-) -> Text {
+// The sums of all the ranges, and then each place that's selected.
+pub fn span_overview(given: Inputs, span: Period, all: [Place], selection: Selection) -> Text {
   compared = all.map(place => place.ranges())
   var text = line("{span.words()}: {ranges.total(compared).words()}")
-  for standing in listed {
+  for standing in selection.standings() {
     place = all[standing.place]
     both = compared[standing.place]
     rank = standing.rank.map(number => "{number}. ") else ""
     names = "{area_list(place.area_names(:registry))} / {area_list(place.area_names(:health))}"
     text.add(line("{rank}{names}: {place_outcome(both)}; {both.words()}"))
-    if district is some(name) { text.add(sharing_line(place, name)) }
+    if selection is :district(own) { text.add(sharing_line(place, own.name)) }
     text.add(gap_lines(place.missing(), given))
   }
 
@@ -228,8 +221,7 @@ pub fn span_overview(
 fn sharing_line(place: Place, district: Str) -> Text {
   others = place.area_names(:registry).size - 1
   if others == 0 { return "" }
-  name = standings.spelling_of(place, district) else panic("the place is the district's")
-  line("   {name} shares these figures with {others.with_noun("other district")}.")
+  line("   {district} shares these figures with {others.with_noun("other district")}.")
 }
 
 fn place_outcome(both: Ranges) -> Text {

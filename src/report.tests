@@ -156,7 +156,7 @@ test "the random worlds' reports have every kind of line, as the model has it" {
 
 fn span_of(files: Sheets, span: Period) -> Text {
   (given, all) = read_places(files, span)
-  span_overview(given, span, all, standings.rank(all))
+  span_overview(given, span, all, :country(standings.rank(all)))
 }
 
 test "a span with no places has just its sums" {
@@ -190,7 +190,8 @@ test "a span gives the largest count exactly, and cuts a long list of areas shor
 test "the name of a district that shares its place can't send the terminal a command" {
   name = "N\u{1b}[2J"
   (given, all) = read_places(sample("{name},Ash,, S,Elm,,", "H,Ash,, H,Elm,,"), january)
-  expect span_overview(given, january, all, standings.rank(all), name)
+  own = standings.of_district(all, name) else panic("the sample has the district")
+  expect span_overview(given, january, all, :district(own))
     .contains("\n   N\u{fffd}[2J shares these figures with 1 other district.\n")
 }
 

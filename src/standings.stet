@@ -37,26 +37,42 @@ pub fn rank(all: [Place]) -> List<Standing> {
   })
 }
 
-// The standing that a district's place has in the whole country. The place is kept whole, since a
-// health area's total may hold other districts' births too, which would pass for a shortfall.
-pub fn of_district(all: [Place], name: Str) -> Standing? {
+// A district as the files spell it, and the standing that its place has in the whole country.
+pub data District { name: Text, standing: Standing }
+
+// The place is kept whole, since a health area's total may hold other districts' births too, which
+// would pass for a shortfall.
+pub fn of_district(all: [Place], name: Str) -> District? {
   // It's found just if some place has a registry district of that name.
   claim (result is not none) == any place in all { has_district(place, name) }
 
   // The place is the district's, and its rank is the one in the whole country's list.
-  claim if result is some(own) { rank(all).has(own) and has_district(all[own.place], name) }
+  claim if result is some(own) {
+    rank(all).has(own.standing) and has_district(all[own.standing.place], name)
+  }
 
   // A registrar is given a rank just if their place is complete, and sure to be short.
-  claim if result is some(own) { (own.rank is not none) == is_short(all[own.place]) }
+  claim if result is some(own) {
+    (own.standing.rank is not none) == is_short(all[own.standing.place])
+  }
 
   key = unicode.name_key(name)
-  rank(all).first_where(standing => all[standing.place].areas.any(area => is_district(area, key)))
+  for standing in rank(all) {
+    area = all[standing.place].areas.first_where(each => is_district(each, key)) else continue
+    return District { name: area.name, standing }
+  }
+
+  none
 }
 
-// How the files spell a district of this place.
-pub fn spelling_of(place: Place, name: Str) -> Text? {
-  key = unicode.name_key(name)
-  place.areas.first_where(area => is_district(area, key))?.name
+// The places to print. They're ranked in the whole country, whichever are asked for.
+pub type Selection = country(List<Standing>) | district(District)
+
+pub fn Selection.standings(self) -> List<Standing> {
+  match self {
+    :country(all) => all
+    :district(own) => [own.standing]
+  }
 }
 
 fn is_district(area: Area, key: Str) -> Bool {

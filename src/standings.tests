@@ -56,7 +56,7 @@ test "the order and the ranks match the model's" (seed: u64) {
 
 fn looked_up(files: Sheets, name: Str) -> Text? {
   (_, all) = read_places(files, january)
-  of_district(all, name).map(standing => outline(standing, all))
+  of_district(all, name).map(own => outline(own.standing, all))
 }
 
 test "a district has its whole place, and that place's rank in the country" {
