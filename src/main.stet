@@ -5,9 +5,11 @@ import system
 import ./blocks { Block }
 import ./exports
 import ./inputs { Inputs, Sheets }
+import ./pages/report_page
+import ./pages/show_page
+import ./pages/span_page
 import ./periods { Period }
 import ./places { Place }
-import ./report
 import ./sheets { Mistake, Sheet }
 import ./standings { Selection }
 
@@ -105,12 +107,12 @@ fn run(command: Command) -> Text {
   match command {
     :report(folder) => {
       (given, all) = read_blocks(folder.path())
-      report.overview(given, all)
+      report_page.render(given, all)
     }
     :show(folder, number) => {
       (given, all) = read_blocks(folder.path())
       if number > all.size { fail NoSuchBlock { number, count: all.size } }
-      report.details(given, all, number - 1)
+      show_page.render(given, all, number - 1)
     }
     :blocks(folder) => {
       (given, all) = read_blocks(folder.path())
@@ -120,7 +122,7 @@ fn run(command: Command) -> Text {
     :span(folder, from, to, scope) => {
       span = read_span(from, to)
       (given, all) = read_places(folder.path(), span)
-      report.span_overview(given, span, all, select(scope, all, span))
+      span_page.render(given, span, all, select(scope, all, span))
     }
     :places(folder, from, to, scope) => {
       span = read_span(from, to)

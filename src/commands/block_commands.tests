@@ -94,7 +94,7 @@ test "show prints the model's page for each block, and for no other" (seed: u64)
   with_files(world.sheets, () => {
     for block in all {
       printed = output_of("show in {block.number}")
-      expect printed == page_model.details(world, block, printed)
+      expect printed == page_model.show(world, block, printed)
     }
 
     expect run_command("show in {all.size + 1}").exit_code == 2

@@ -168,7 +168,7 @@ fn boundary_clues(world: World, short: ModelBlock, over: ModelBlock) -> List<Tex
   if borders.is_empty() { moves.keys() } else { borders.keys() }
 }
 
-pub fn details(world: World, block: ModelBlock, printed: Str) -> Text {
+pub fn show(world: World, block: ModelBlock, printed: Str) -> Text {
   var page = Page(printed)
   page.add("Block {block.number}, {period(block)}: {outcome(block)} ({totals(block)})")
 
