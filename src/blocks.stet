@@ -1,4 +1,4 @@
-// Builds the smallest blocks of place and time that divide no return.
+// Builds the smallest blocks of villages and days that divide no return.
 //
 // Two returns that count the same village on the same day can't be compared apart, so they have to
 // be in one block. Nothing else joins returns, so no block could be smaller.

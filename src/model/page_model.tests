@@ -1,7 +1,7 @@
 // The model of what `report`, `show` and `span` print for a random world, line by line.
 import ./block_model { ModelBlock, ModelGap, area_words, period_words, shortened, sources }
 import ./calendar { day_count }
-import ./place_model { ModelSpan, ModelPlace }
+import ./place_model { ModelPlace, ModelSpan }
 import ./worlds { World, area_name, village_count, village_name }
 
 // The expected lines. Where the rules leave a choice, this follows what was printed if it may.

@@ -1,7 +1,7 @@
 // The model of a random world's places over a span, by the rules in README.md.
 import random
 import ../periods { Period }
-import ./block_model { ModelGap, MissingDays, area_nouns, area_words, shortened }
+import ./block_model { MissingDays, ModelGap, area_nouns, area_words, shortened }
 import ./calendar { date, day_count, month_of }
 import ./worlds { Row, Scale, World, area_name, village_count }
 

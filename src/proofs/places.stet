@@ -107,6 +107,7 @@ proof fn low_ends_add_up(places: [Place], all: [Return], side: Side, span: Perio
     places.sum(place => share(place, filed.area, births_inside(filed, side, span)))
       == births_inside(filed, side, span)
   } by {
+    // No area is in two places, so just one of the shares isn't 0.
     one_share(places, filed.area, births_inside(filed, side, span))
   }
 
