@@ -62,9 +62,6 @@
 - A return of 0 is kept whole like any other, though it could be divided exactly.
 - A blank return holds its block together as a filled one would. If it's in doubt too, it gets both
   lines. An absent row joins nothing.
-- A return for an area with no villages is kept, in an incomplete block of its own.
-- If an area has no villages for part of a return's period, the block is incomplete, unless the
-  table puts all of its villages in other areas then, as when a district is formed in mid-month.
 - Blocks are numbered by their first day, and then by their first return, the registry's first and
   by area name, whatever its case. The order of the rows doesn't matter, but new data can change
   the numbers. Equal shortfalls are ranked in this order.

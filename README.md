@@ -1,26 +1,21 @@
 # Birth Totals That Compare
 
-`birth-totals` compares a national registry's birth counts with the health service's, although the
-two count by different areas and periods. It builds the smallest blocks of place and time that both
-cover completely, ranks the blocks where the registry falls short, and points out neighboring
-surpluses that may hold the missing births. It can also compare each place over a year, or any
-other span, by exact ranges. It never divides a total by estimate.
+`birth-totals` shows where births may be going unregistered. It compares a national registry's birth
+counts with the health service's, although the two count by different areas and periods.
+
+It does that without dividing any total by estimate. It groups the counts into *blocks*, which are
+the smallest sets of villages and days that both sources cover completely. Then it ranks the blocks
+where the registry falls short, and points out neighboring surpluses that may hold the missing
+births. It can also compare the two over a year, or any other span of days that you choose.
 
 ## Running it
 
-    stet release -o out/birth-totals     # builds it
+From the top of this project, build the program and ask for a report on the folder example/:
 
-    out/birth-totals report example      # shortfalls, their likely causes, and what's missing
-    out/birth-totals show example 2      # the villages and returns of block 2
-    out/birth-totals blocks example      # every block, as CSV
-    out/birth-totals returns example     # every count with its block, as CSV
+    stet release -o out/birth-totals
+    out/birth-totals report example
 
-    out/birth-totals span example 2024-01 2024-06     # each place's least shortfall over a span
-    out/birth-totals places example 2024-01 2024-06   # the same places, as CSV
-
-    out/birth-totals span example 2024-01 2024-03 --district Southmoor   # one district's place
-
-The report on the folder example/ begins:
+The report begins:
 
                 Blocks  Registry  Health
     Shortfall        3       249     284
@@ -43,24 +38,33 @@ The report on the folder example/ begins:
     Block 5: 2024-04 to 2024-06; registry: Eastvale; health: Vale Hospital
        registry district Eastvale has no return for 2024-05
 
-A *shortfall* means that the registry has fewer births than the health service, and a *surplus* that
-it has more. The percentage is of the health service's count. In the CSV, `difference` is the
-registry's count less the health service's.
+A *return* is one area's count for one period. A *shortfall* means that the registry has fewer births
+than the health service, and a *surplus* that it has more. The percentage is of the health service's
+count. A block that lacks a return is *incomplete*, and is never ranked. A surplus that may be either
+late or across a boundary gets one line, among the late ones, which begins "Late registration, or
+across a boundary?"
 
-A surplus that may be either late or across a boundary gets one line, among the late ones, which
-begins "Late registration, or across a boundary?" `blocks` has it in both columns.
+The other commands take the same folder:
 
-It exits with 0 whatever it finds, with 1 for a mistake in a file, with 2 for a wrong command line
-or a file that can't be read, and with 3 if its output couldn't be written. Ten years of 600,000
-villages, with 3 million weekly returns, took about 8 seconds and 1 GB. Villages that move
-or are first listed during those years cost more: with 60,000 that did so on scattered days, a
-country a tenth that size took as much. On the 600,000 villages, `span` and `places` take about as
-long as `report`, and up to 1.2 GB. A span back to the scattered days when each village was founded
-took 2.4 GB.
+    out/birth-totals show example 2      # the villages and returns of block 2
+    out/birth-totals blocks example      # every block, as CSV
+    out/birth-totals returns example     # every count with its block, as CSV
+
+    out/birth-totals span example 2024-01 2024-06     # each place's least shortfall over a span
+    out/birth-totals places example 2024-01 2024-06   # the same places, as CSV
+
+    out/birth-totals span example 2024-01 2024-03 --district Southmoor   # one district's place
+
+In the CSV of `blocks`, `difference` is the registry's count less the health service's, and a surplus
+that may be either late or across a boundary is in both of those columns.
+
+The program exits with 0 whatever it finds, with 1 for a mistake in a file, with 2 for a wrong
+command line or a file that can't be read, and with 3 if its output couldn't be written.
 
 ## The input
 
-A folder holds these CSV files, in UTF-8. Other columns are ignored, even if their names repeat.
+To compare your own counts, put these CSV files in a folder, in UTF-8. Other columns are ignored,
+even if their names repeat.
 
 | File | Columns | A row says that |
 |-|-|-|
@@ -86,9 +90,17 @@ A folder holds these CSV files, in UTF-8. Other columns are ignored, even if the
 ## How blocks are made
 
 Two returns go in one block if they count the same village on the same day. The block is complete
-if none of its returns is blank or in doubt, and both sources count exactly the same villages on the
-same days. So periods that seldom end together, such as weeks and months, make long blocks, and
-areas that overlap in a chain make wide ones.
+if both sources count exactly the same villages on the same days, and none of its returns is blank,
+without villages or in doubt. So periods that seldom end together, such as weeks and months, make
+long blocks, and areas that overlap in a chain make wide ones.
+
+An area *has a return but no villages* if its table doesn't say whose births that return counted.
+That happens in two ways:
+- The table gives the area no village on any day of the return, as when its name is misspelled. The
+  return is kept, in an incomplete block of its own.
+- The area has no village on some of the return's days, and one of the villages that the return
+  counts is then in no area of that source, as when a return begins before the table does. Nothing
+  is missing if they're all in other areas then, as when a district is formed in mid-month.
 
 A return is *in doubt* if a village that it counts is, on another day of its period, in another area
 of the same source, and that area's return for that day is absent or blank. Say that Mill became
@@ -180,81 +192,69 @@ area's. If no such district has a village or a return on a day of the span, the 
 a message, and exits with 2. The files are checked whole first, so a mistake in any district's rows
 exits with 1. The other commands don't take the option.
 
+`--district` leaves out a return that was filed under a misspelled district, so look at the whole
+list too before you act on a shortfall.
+
+## Time and memory
+
+Ten years of 600,000 villages, with 3 million weekly returns, took about 8 seconds and 1 GB. Villages
+that move or are first listed during those years cost more: with 60,000 that did so on scattered
+days, a country a tenth that size took as much. On the 600,000 villages, `span` and `places` take
+about as long as `report`, and up to 1.2 GB. A span back to the scattered days when each village was
+founded took 2.4 GB.
+
+One mistyped year in a return, such as 1924 for 2024, can make `report` much slower. Years that only
+one source covers make the report very long, since each of their returns is an incomplete block.
+
 ## What's proved, and what's tested
 
 **The proofs take the tables of villages as true.** A return is taken to count the villages that its
 table puts in its area, for just the days that it does. If an agency counted by other boundaries, or
 filed births under the wrong area, a shortfall can be false, even one that says "at least".
 
-Proved of the blocks:
-- Each count is in exactly one block, whole, and the blocks add up to each source's total. So does
-  the summary's Total.
-- A block is compared only if both sources count exactly the same villages on the same days in it.
-- A block is incomplete if they don't, as when a row is absent or a village is unlisted. It's also
-  incomplete if one of its returns is blank or in doubt, or if an area "has a return but no
-  villages", as NOTES.md explains. No other block is incomplete, and an incomplete one is never
-  ranked.
-- The blocks are the smallest. Returns that count the same village on the same day are in one
-  block, nothing else joins them, and no part of a block could be compared by itself.
-- Every complete block in which the registry has fewer births is ranked once, by its exact
-  shortfall, largest first.
-- A surplus that's pointed out is the exact surplus of a complete block, and is pointed out only for
-  a ranked block, at most once for each. That the two blocks are neighbors is only tested.
+These rules are proved, for any returns and tables that the program has read:
+- Each count is in exactly one block, whole, and the blocks add up to each source's total.
+- Returns are grouped as described above, and no part of a block could be compared by itself.
+- A block is incomplete for just the reasons given above, and is then never ranked. Every complete
+  block with a shortfall is ranked once, by its exact size.
+- A surplus that's pointed out is the exact surplus of a complete block, and is listed at most once
+  under each shortfall.
+- Areas are grouped into places as described above, and each return with a day in the span is in
+  exactly one place, whole.
+- A place's ranges are the sums described above, and the births that each source knows of add up to a
+  number in its range. That holds however they fell among a return's days, and whatever the missing
+  returns hold. So a least shortfall is never overstated, and a surplus or an equal place really is one.
+- Just the complete places with a least shortfall are ranked, the largest first. `--district` gives
+  the district's whole place, with the rank that it has in the whole country.
 
-Proved of the places, for every span:
-- Areas that hold the same village during the span are in one place, and nothing else joins them.
-  Each return with a day in the span is in exactly one place, whole.
-- A place's ranges are the sums described above, and lack a high end for just the reasons given.
-  Over a span that holds every return, the low ends add up to each source's total.
-- The births that a source knows of, in a place and span, add up to a number in its range. That holds
-  however they fell among each return's days, and whatever the missing returns hold.
-- So a least shortfall is never overstated, and a place that's called a surplus or equal really is.
-- Every place is listed once. Just those that are complete and have a least shortfall are ranked,
-  largest first and ahead of the rest. So an incomplete place never is.
-- `--district` finds a place if, and only if, one has a registry district of that name. It gives that
-  whole place, with the rank that it has in the whole country, or no rank if it has none there.
+So are three steps that prepare the input: merging a village's rows, grouping the villages that stay
+together, and finding two returns of one area for one day.
 
-Three of the steps that prepare the input are proved too:
-- Merging a village's rows keeps it in just the areas that they list, on just those days, and
-  refuses them only if they put it in two areas at once.
-- Villages that always share their areas are handled as a group. That loses no village, and changes
-  no village's areas on the days that are being compared.
-- The check for two returns of one area on one day fails if there are any, and only then.
+The rest is only tested. That includes:
+- reading the files and the command line, and deciding which spellings are one name
+- choosing the days for which the tables are needed, and passing each step's result to the next
+- finding which blocks are neighbors
+- the names and days that are given for what's missing, the blocks' numbers, and the order of ties
+- the high ends of the country's sums, and that a place isn't called unclear when it's over or equal
+- everything about printing
 
-The proofs don't cover reading the files or the command line, which spellings count as one name,
-choosing the days for which the tables are needed, passing each step's result to the next, or
-printing. Nor do they cover the high ends of the whole country's sums, on `span`'s first line. They
-don't rule out a crash. As it runs, the program checks that no sum overflows, and would stop rather
-than go on.
+The tests compare all six commands with a slow, day-by-day model on random countries of five
+villages. They also try examples, damaged files and one large made-up country. The proofs don't rule
+out a crash, and a sum that overflowed would stop the program.
 
-The claims are on `build` in src/blocks.stet and src/spans.stet, in src/true_totals.stet, and beside
-the code that ranks and compares. src/terms.stet defines their terms.
+## Working on it
 
-Only tested, against a day-by-day model on random countries:
-- That exactly the neighboring surpluses are pointed out, each with a true reason and with the
-  number of other shortfalls that share it.
-- Which returns are named as missing, including those that both sources lack, and the areas,
-  villages and days that are named for a doubt.
-- That no block is short or over if every area counts by its table, except that it may also report
-  its villages' births for days that their other area left out, or that only the other source's
-  table lists.
-- The blocks' numbers, their lists of villages, the order of equal shortfalls, and the summary's
-  other rows.
-- The reasons that a place gives, the order of places by name, and that a place isn't called unclear
-  when it's over or equal.
-- That no place is short or over if no birth is lost, in the same sense as for blocks, even when
-  one district is asked for.
-- That `span` and `places` print the same figures, status and rank for a district, with the option
-  or without it, and that `span` names a district that shares its place.
-- All else that the commands print, apart from the tables' padding, the CSV headings of `blocks` and
-  `places`, and the order of a place's reasons that begin on one day, which examples check.
+`stet test` runs the tests, and `stet prove` proves the claims. NOTES.md has the rules that must
+always hold, and the smaller ones that this page leaves out.
 
-Those countries have five villages and up to four areas in each source. They last eight days, or
-four months of monthly, quarterly and weekly returns, and their tables have blank ends, months and
-repeated rows. Their spans cut through the returns, hold them all or miss them all. Random input
-also tests extra and repeated columns, notes and ditto marks with each separator, each way of giving
-a return's period, and that no command prints a name's control characters. Mistakes in the files,
-long lists and odd names are tested by examples and by damaged files, and size by a large made-up
-country.
-
-NOTES.md has the rules that apply where SPEC.md is silent.
+| To find | Look in src/ at |
+|-|-|
+| the command line | main.stet |
+| how the files are read | inputs.stet, which calls the readers of each file, and sheets.stet |
+| how blocks are made, ranked and given hints | blocks.stet, findings.stet and leads.stet |
+| what can be missing | gaps.stet, and then doubts.stet, no_villages.stet, outside_blocks.stet and place_gaps.stet |
+| how places are made, compared and ranked | places.stet, ranges.stet and standings.stet |
+| what's printed | pages/ and exports.stet |
+| the main claims | `build` in blocks.stet and places.stet, and true_totals.stet. terms.stet defines their terms |
+| the slow model | model/, starting with worlds.tests |
+| the tests of whole commands | main.tests and commands/ |
